@@ -1,0 +1,69 @@
+// The tally as it's written in its file: one line from the last recount, and then one for each
+// entry. Each line also has a checksum in front.
+//
+//     counted BYTES MESSAGES
+//     reserve|confirm|release|credit SIZE NAME
+import ./checked_lines { Chain, escape, parse_size, unescape }
+import ./tally { Action, Entry, Tally }
+import ./usage { Usage }
+
+// What the last recount found.
+pub data Baseline { counted: Usage }
+
+pub type Journal {
+  pub readonly baseline: Baseline,
+  pub readonly entries: List<Entry>,
+  pub readonly tally: Tally,
+  chain: Chain,
+}
+
+pub type Reading =
+  | sound(Journal)
+  | damaged(line_number: Int, readable: Journal?)  // `readable` has the lines above that one.
+  | missing
+
+// Returns a journal with no entries, and the contents of its file.
+pub fn start(baseline: Baseline) -> (Journal, Text) {
+  var chain = Chain.new()
+  line = chain.line("counted {baseline.counted.bytes} {baseline.counted.messages}")
+  (Journal { baseline, entries: [], tally: Tally.new(baseline.counted), chain }, line)
+}
+
+// Returns the line to append to the file, or none if the entry can't follow the earlier ones.
+pub fn Journal.add(edit self, entry: Entry) -> Text? {
+  if not @tally.apply(entry) { return none }
+  @entries.push(entry)
+  @chain.line("{entry.action.name} {entry.size} {escape(entry.name)}")
+}
+
+pub fn parse(contents: [u8]) -> Reading {
+  if contents.is_empty() { return :missing }
+
+  var so_far: Journal? = none, chain = Chain.new()
+  bad_line = chain.read(contents, line => {
+    if edit so_far is some(journal) {
+      parse_entry(line) is some(entry) and journal.add(entry) is not none
+    } else {
+      so_far = parse_baseline(line).map(baseline => start(baseline).0)
+      so_far is not none
+    }
+  })
+
+  if bad_line is some(line_number) { return :damaged(line_number, so_far) }
+  journal = so_far else panic("a file that isn't empty has a first line")
+  :sound(Journal { ..journal, chain })
+}
+
+fn parse_baseline(line: Str) -> Baseline? {
+  ["counted", bytes, messages] = line.split(' ').list() else return none
+  Baseline { counted: Usage { bytes: try parse_size(bytes), messages: try parse_size(messages) } }
+}
+
+fn parse_entry(line: Str) -> Entry? {
+  [action, size, name] = line.split(' ').list() else return none
+  Entry {
+    action: try Action.from_name(action),
+    name: try unescape(name),
+    size: try parse_size(size),
+  }
+}
