@@ -3,9 +3,12 @@
 pub data Usage { bytes: Size = 0, messages: Size = 0 }
 
 pub Usage is Shown {
-  fn text(self) -> Text {
-    "{@bytes.with_noun("byte", "bytes")} in {@messages.with_noun("message", "messages")}"
-  }
+  fn text(self) -> Text { "{amount(@bytes, "byte")} in {amount(@messages, "message")}" }
+}
+
+// This puts no commas in the number, since scripts read it too.
+pub fn amount(count: Int, unit: Str) -> Text {
+  if count == 1 or count == -1 { "{count} {unit}" } else { "{count} {unit}s" }
 }
 
 // Adds one message. Returns none if the sum is too large to be a Size.

@@ -1,0 +1,79 @@
+// A Maildir and the quota files that we keep in it:
+//
+//     quota/limits   the byte and message limits
+//     quota/tally    see journal.stet
+//
+// The limits have a file of their own, so that a tally can always be rebuilt from nothing.
+import io
+import ./checked_lines { Chain, parse_size }
+import ./journal { Reading }
+import ./usage { Usage }
+
+// `patience` is how long to wait for a lock that another process holds.
+pub type Mailbox {
+  pub readonly path: Path,
+  pub readonly top: io.Folder,
+  pub readonly patience: Duration,
+}
+
+pub table Problem | message: LogLine {
+  no_limits       | "the mailbox has no limits yet: set them with the limit command"
+  bad_limits      | "quota/limits is damaged: set the limits again with the limit command"
+  locked          | "another process has been holding the tally for too long"
+}
+
+pub Problem is Shown {
+  fn text(self) -> LogLine { @message }
+}
+
+pub fn open(path: Path, patience: Duration) -> Mailbox {
+  top = io.Folder.open_to_edit(path)
+  if not top.exists("quota/limits") { fail Problem.no_limits }
+  Mailbox { path, top, patience }
+}
+
+// Makes the Maildir too, if it isn't there yet.
+pub fn set_limits(path: Path, limits: Usage, patience: Duration) {
+  top = io.Folder.open_or_create(path)
+  for name in ["cur", "new", "tmp", "quota"] { top.make_folders(name) }
+  quota = top.subfolder("quota")
+  _lock = lock_tally(quota, patience)
+  var chain = Chain.new()
+  quota.save("limits", chain.line("{limits.bytes} {limits.messages}"))
+}
+
+// The lock is on the folder, since its files are replaced.
+fn lock_tally(quota: io.Folder, patience: Duration) -> io.Lock {
+  quota.lock(patience) catch io.Error { reason: :busy, .. } { fail Problem.locked }
+}
+
+fn read_limits(quota: io.Folder) -> Usage {
+  var limits: Usage? = none, chain = Chain.new()
+  bad_line = chain.read(quota.read("limits"), line => {
+    limits = parse_limits(line)
+    limits is not none
+  })
+
+  if bad_line is not none { fail Problem.bad_limits }
+  limits else fail Problem.bad_limits
+}
+
+fn parse_limits(line: Str) -> Usage? {
+  (bytes, messages) = line.cut(' ')
+  Usage { bytes: try parse_size(bytes), messages: try parse_size(try messages) }
+}
+
+// One process's turn at the tally. Every other process waits until it's dropped, so keep it short.
+pub type Turn {
+  pub readonly limits: Usage,
+  pub readonly reading: Reading,
+  quota: io.Folder,
+  lock: io.Lock,
+}
+
+pub fn Mailbox.take_turn(self) -> Turn {
+  quota = @top.subfolder("quota")
+  lock = lock_tally(quota, @patience)
+  contents = quota.read("tally") catch io.Error { reason: :missing, .. } { [] }
+  Turn { limits: read_limits(quota), reading: journal.parse(contents), quota, lock }
+}
