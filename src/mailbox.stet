@@ -2,11 +2,12 @@
 //
 //     quota/limits   the byte and message limits
 //     quota/tally    see journal.stet
+//     quota/recount  locked by the one process that's recounting
 //
 // The limits have a file of their own, so that a tally can always be rebuilt from nothing.
 import io
 import ./checked_lines { Chain, parse_size }
-import ./journal { Reading }
+import ./journal { Baseline, Reading }
 import ./usage { Usage }
 
 // `patience` is how long to wait for a lock that another process holds.
@@ -20,6 +21,8 @@ pub table Problem | message: LogLine {
   no_limits       | "the mailbox has no limits yet: set them with the limit command"
   bad_limits      | "quota/limits is damaged: set the limits again with the limit command"
   locked          | "another process has been holding the tally for too long"
+  recounting      | "another process is still recounting"
+  too_large       | "the messages add up to more than can be counted"
 }
 
 pub Problem is Shown {
@@ -76,4 +79,21 @@ pub fn Mailbox.take_turn(self) -> Turn {
   lock = lock_tally(quota, @patience)
   contents = quota.read("tally") catch io.Error { reason: :missing, .. } { [] }
   Turn { limits: read_limits(quota), reading: journal.parse(contents), quota, lock }
+}
+
+pub fn Turn.replace_tally(edit self, baseline: Baseline) {
+  (fresh, contents) = journal.start(baseline)
+  @quota.save("tally", contents)
+  @reading = :sound(fresh)
+}
+
+pub const recount_lock_path = "quota/recount"
+
+// The right to recount. Take it before a turn at the tally, and never during one.
+pub type RecountLock { pub readonly file: io.File }
+
+pub fn Mailbox.lock_recount(self, patience: Duration) -> RecountLock {
+  file = @top.open_to_write(recount_lock_path, durable: false)
+  file.lock(patience) catch io.Error { reason: :busy, .. } { fail Problem.recounting }
+  RecountLock { file }
 }

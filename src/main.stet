@@ -4,6 +4,7 @@ import io
 import settings
 import system
 import ./mailbox
+import ./recount
 import ./usage { Usage }
 
 // Keeps a Maildir within its quota.
@@ -14,6 +15,7 @@ data Options {
 
 type Command =
   | limit(mailbox: cli.File, Limits)  // set the limits, and make the mailbox if it's missing
+  | recount(mailbox: cli.File)        // count the folders, and compact the tally
   | status(mailbox: cli.File)         // print the limits and the tally
 
 data Limits {
@@ -52,19 +54,25 @@ fn print_status(path: Path, patience: Duration) {
   Console.print(text)
 }
 
+fn print_recount(path: Path, patience: Duration) {
+  box = mailbox.open(path, patience)
+  Console.print("counted: {recount.run(box, box.lock_recount(patience))}")
+}
+
 fn run(options: Options) -> u8 {
   match options.command {
     :limit(folder, limits) => {
       usage = Usage { bytes: limits.bytes.value, messages: limits.messages }
       mailbox.set_limits(folder.path(), usage, options.wait)
     }
+    :recount(folder) => print_recount(folder.path(), options.wait)
     :status(folder) => print_status(folder.path(), options.wait)
   }
 
   0
 }
 
-fn main() -> u8 {
+pub fn main() -> u8 {
   system.private_file_modes()
   options = cli.read<Options>("mailquota") catch e { return cli.report(e) }
   run(options) catch e { io.report(try_later, "mailquota: {e}") }

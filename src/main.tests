@@ -1,13 +1,6 @@
 // These tests run the real main on a simulated machine.
 import server/scenarios { CommandResult, run_command, write_file }
-
-// Runs a test on a machine whose mailbox, `box`, may hold 100 bytes in 4 messages.
-fn with_mailbox(scene: fn()) {
-  scenarios.run(main, autostart: false, () => {
-    expect run_command("limit box --bytes 100 --messages 4") == CommandResult {}
-    scene()
-  })
-}
+import ./scenes { with_mailbox }
 
 test "limits can be set, changed and shown" with scenarios {
   with_mailbox(() => {

@@ -1,0 +1,181 @@
+// Takes a census of a mailbox on disk, with inotify to report what changes meanwhile. It holds
+// nobody up, and the programs that move messages needn't know about it.
+import system
+import tasks
+import unix { Change, FileInfo, Watch, Watcher }
+import ./census { Census, Event, File, FileId, Place, Sighting }
+import ./mailbox { Mailbox, RecountLock }
+import ./maildir
+
+// The scan has lost track of the mailbox, and has to start again.
+pub data Upset {}
+
+pub Upset is Shown {
+  fn text(self) -> LogLine { "the folders changed too fast for a recount" }
+}
+
+// Events are collected after this many lookups, so that the kernel's queue doesn't overflow.
+const batch_size = 1000
+
+// Each round looks up only what the last one left unknown, so a few are usually enough.
+const max_rounds = 1000
+
+// This only ends a wait for an event that will never come, as when the mailbox has been replaced.
+const marker_timeout = 1m
+
+// What a watch is on.
+type Watched = marker | mail_folder | message_folder(Size)
+
+pub type Scan {
+  pub readonly census: Census = Census.new(),
+  mailbox: read Mailbox,
+  lock: read RecountLock,
+  watcher: Watcher,
+  watched: Map<Int, Watched> = Map(),
+  folders: List<Text> = [],
+  unsynced: Set<Size> = Set(),  // These folders have lost a name since we synced them.
+}
+
+// Lists every folder. The census is exact only after `catch_up`.
+pub fn start(mailbox: Mailbox, lock: RecountLock) -> Scan {
+  watcher = match Watch.open() {
+    :ok(opened) => opened
+    :failed(reason) => fail mailbox.top.error("(inotify)", reason)
+  }
+
+  var scan = Scan { mailbox, lock, watcher }
+  scan.watch_folders()
+  for folder in 0..scan.folders.size { scan.list(folder) }
+  scan
+}
+
+// Each folder is watched before anything in it is looked at, so no change falls in between.
+fn Scan.watch_folders(edit self) {
+  @watch(mailbox.recount_lock_path, :marker)
+  @watch("", :mail_folder)
+  subfolders = maildir.subfolders(@mailbox.top)
+  for name in subfolders { @watch(name, :mail_folder) }
+  @folders = maildir.message_folders(@mailbox.top, subfolders)
+  for folder in 0..@folders.size { @watch(@folders[folder], :message_folder(folder)) }
+  @mailbox.top.sync()
+}
+
+fn Scan.watch(edit self, below: Str, watched: Watched) {
+  path = if below.is_empty() {
+    @mailbox.path
+  } else {
+    @mailbox.path.inside(below) else fail @mailbox.top.error(below, :invalid)
+  }
+
+  match Watch.add(@watcher, path) {
+    :ok(id) => @watched[id] = watched
+    :failed(reason) => fail @mailbox.top.error(below, reason)
+  }
+}
+
+fn Scan.list(edit self, folder: Size) {
+  opened = @mailbox.top.subfolder(@folders[folder])
+  opened.sync()  // Or else a power cut could bring back a message that we didn't count.
+  names = opened.list_names().filter(name => maildir.is_message_name(name))
+  for name in names { @census.add_name(Place { folder, name }) }
+  @look_up(folder, names)
+}
+
+fn Scan.look_up(edit self, folder: Size, names: [Text]) {
+  opened = @mailbox.top.subfolder(@folders[folder])
+  for batch in names.chunks(batch_size) {
+    var sightings = List<Sighting>()
+    for name in batch {
+      stat = opened.stat(name) else continue
+      size = Size.of(stat.size) else fail opened.error(name, :too_large)
+      file = File { id: FileId { device: stat.device, inode: stat.inode }, size }
+      sightings.push(Sighting {
+        place: Place { folder, name },
+        file: if stat.kind is :file { file } else { none },
+      })
+    }
+
+    @advance(sightings)
+  }
+}
+
+// Makes the census exact as of some instant during this call.
+pub fn Scan.catch_up(edit self) {
+  claim if succeeds { @census.is_settled() }
+
+  for _ in 0..max_rounds {
+    @advance([])
+    for folder, places in @census.unknown.keys().group_by(place => place.folder) {
+      @look_up(folder, places.map(place => copy place.name))
+    }
+
+    if @census.is_settled() {
+      for folder in replace(edit @unsynced, Set()) { @mailbox.top.sync(@folders[folder]) }
+      return
+    }
+  }
+
+  fail Upset {}
+}
+
+fn Scan.advance(edit self, sightings: [Sighting]) {
+  // Linux holds a folder's lock until it has queued both events of a rename, and reading the folder
+  // takes that lock. So this waits out a rename whose first half we've seen.
+  for folder in @census.folders_with_departures() {
+    opened = @mailbox.top.subfolder(@folders[folder])
+    if FileInfo.read_names(opened.handle, true) is :failed(reason) { fail opened.error("", reason) }
+  }
+
+  events = @collect_events()
+  for event in events {
+    if event is :removed(place) | :left(place, _) { @unsynced.add(place.folder) }
+  }
+
+  @census.advance(sightings, events)
+}
+
+// Returns every event up to now. To know when it has them all, it makes one of its own, and reads
+// as far as that.
+fn Scan.collect_events(self) -> List<Event> {
+  @lock.file.write_at(0, "\n")
+  var events = List<Event>(), has_seen_marker = false
+  while not has_seen_marker {
+    for change in @read_changes() {
+      if change.kind is :events_lost | :watch_ended { fail Upset {} }
+      match @watched.get(change.id) else panic("a change is to something that we watch") {
+        :marker => if change.kind is :written { has_seen_marker = true }
+        :mail_folder => if changes_layout(change) { fail Upset {} }
+        :message_folder(folder) => if event_of(folder, change) is some(event) { events.push(event) }
+      }
+    }
+  }
+
+  events
+}
+
+fn Scan.read_changes(self) -> List<Change> {
+  match tasks.limit_waits(marker_timeout, () => Watch.read(@watcher)) {
+    :ok(changes) => changes
+    :failed(reason) => fail @mailbox.top.error("(inotify)", reason)
+    :timed_out | :canceled | :malformed => fail Upset {}
+  }
+}
+
+fn changes_layout(change: Change) -> Bool {
+  name = system.decode_file_name(change.name)
+  change.is_folder
+    and change.kind is :created | :removed | :moved_away | :moved_here
+    and (maildir.is_mail_folder_name(name) or maildir.is_message_folder_name(name))
+}
+
+fn event_of(folder: Size, change: Change) -> Event? {
+  place = Place { folder, name: system.decode_file_name(change.name) }
+  if not maildir.is_message_name(place.name) { return none }
+  match change.kind {
+    :created | :written => :written(place)
+    :removed => :removed(place)
+    :moved_away => :left(place, change.move_id)
+    :moved_here => :arrived(place, change.move_id)
+    :closed_after_write | :metadata_changed | :watch_ended | :events_lost | :unreadable => none
+  }
+}
