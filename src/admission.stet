@@ -34,3 +34,9 @@ pub fn decide(tally: Tally, standing: Standing, limits: Usage, size: Size) -> De
   if tally.stored.has_room_for(size, limits) { return :wait_for_others }
   if standing is :verified { :over_quota } else { :recount }
 }
+
+// A reservation isn't enough by itself. Since it was made, the limits may have been lowered, or a
+// recount may have found mail that the tally didn't have.
+pub fn may_place(tally: Tally, limits: Usage, name: Str, size: Size) -> Bool {
+  tally.reserved.get(name) == size and tally.charged.is_within(limits)
+}

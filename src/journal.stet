@@ -22,6 +22,14 @@ pub type Reading =
   | damaged(line_number: Int, readable: Journal?)  // `readable` has the lines above that one.
   | missing
 
+// Returns as much of the journal as could be read.
+pub fn Reading.readable(self) -> read Journal? {
+  match self {
+    :sound(journal) | :damaged(_, some(journal)) => journal
+    :damaged(_, none) | :missing => none
+  }
+}
+
 // Returns a journal with no entries, and the contents of its file.
 pub fn start(baseline: Baseline) -> (Journal, Text) {
   var chain = Chain.new()

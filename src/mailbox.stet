@@ -8,6 +8,7 @@
 import io
 import ./checked_lines { Chain, parse_size }
 import ./journal { Baseline, Reading }
+import ./tally { Entry }
 import ./usage { Usage }
 
 // `patience` is how long to wait for a lock that another process holds.
@@ -70,6 +71,7 @@ fn parse_limits(line: Str) -> Usage? {
 pub type Turn {
   pub readonly limits: Usage,
   pub readonly reading: Reading,
+  pub readonly has_recounted: Bool = false,
   quota: io.Folder,
   lock: io.Lock,
 }
@@ -81,10 +83,25 @@ pub fn Mailbox.take_turn(self) -> Turn {
   Turn { limits: read_limits(quota), reading: journal.parse(contents), quota, lock }
 }
 
-pub fn Turn.replace_tally(edit self, baseline: Baseline) {
-  (fresh, contents) = journal.start(baseline)
+// Appends an entry to a sound tally. Only a reservation is synced, since losing any other entry can
+// only leave the tally too high.
+pub fn Turn.record(edit self, entry: Entry) {
+  :sound(before) = @reading else panic("entries are only added to a sound tally")
+  var after = copy before
+  line = after.add(entry) else panic("an entry is checked against the tally before it's recorded")
+  var file = @quota.open_appender("tally", wait: 0s)
+  file.add(line)
+  if entry.action is :reserve { file.sync() }
+  @reading = :sound(after)
+}
+
+// Replaces the tally with a recount's, and the reservations that are still open.
+pub fn Turn.replace_tally(edit self, baseline: Baseline, reservations: [Entry]) {
+  var (fresh, contents) = journal.start(baseline)
+  for entry in reservations { contents += fresh.add(entry) else fail Problem.too_large }
   @quota.save("tally", contents)
   @reading = :sound(fresh)
+  @has_recounted = true
 }
 
 pub const recount_lock_path = "quota/recount"

@@ -3,6 +3,7 @@ import cli
 import io
 import settings
 import system
+import ./delivery
 import ./mailbox
 import ./recount
 import ./usage { Usage }
@@ -14,13 +15,18 @@ data Options {
 }
 
 type Command =
-  | limit(mailbox: cli.File, Limits)  // set the limits, and make the mailbox if it's missing
-  | recount(mailbox: cli.File)        // count the folders, and compact the tally
-  | status(mailbox: cli.File)         // print the limits and the tally
+  | limit(mailbox: cli.File, Limits)      // set the limits, and make the mailbox if it's missing
+  | deliver(mailbox: cli.File, Delivery)  // deliver the message on standard input
+  | recount(mailbox: cli.File)            // count the folders, and compact the tally
+  | status(mailbox: cli.File)             // print the limits and the tally
 
 data Limits {
   bytes: ByteCount,  // the most bytes, such as 5000 or 2G
   messages: Size,    // the most messages
+}
+
+data Delivery {
+  size: Size?,  // the message's exact size, to get an answer before it's read
 }
 
 data ByteCount { value: Size }
@@ -37,9 +43,29 @@ ByteCount is Shown, FromText {
 
 Options is cli.Cli { command as "COMMAND" }
 Limits is cli.Cli { bytes as "--bytes SIZE" }
+Delivery is cli.Cli { size as "--size BYTES" }
 
-// This is EX_TEMPFAIL from sysexits.h, for which a mail server keeps the message and tries again.
+// These are from sysexits.h. A mail server keeps a message after the first, and bounces it after
+// the second.
 const try_later: u8 = 75
+const over_quota: u8 = 77
+
+fn deliver(path: Path, declared_size: Size?, patience: Duration) -> u8 {
+  answer = delivery.deliver(mailbox.open(path, patience), declared_size) catch e {
+    return answer_with(try_later, "try later: {e}")
+  }
+
+  match answer {
+    :accept(placed) => answer_with(0, "accept {placed}")
+    :over_quota => answer_with(over_quota, "over quota")
+  }
+}
+
+// A mail server acts on the exit code, so that mustn't change if the line can't be printed.
+fn answer_with(code: u8, line: Str) -> u8 {
+  io.write_stdout("{line}\n") catch e { Log.line("mailquota: {e}") }
+  code
+}
 
 fn print_status(path: Path, patience: Duration) {
   turn = mailbox.open(path, patience).take_turn()
@@ -56,7 +82,7 @@ fn print_status(path: Path, patience: Duration) {
 
 fn print_recount(path: Path, patience: Duration) {
   box = mailbox.open(path, patience)
-  Console.print("counted: {recount.run(box, box.lock_recount(patience))}")
+  Console.print("counted: {recount.run(box, box.lock_recount(patience)).finish()}")
 }
 
 fn run(options: Options) -> u8 {
@@ -65,6 +91,7 @@ fn run(options: Options) -> u8 {
       usage = Usage { bytes: limits.bytes.value, messages: limits.messages }
       mailbox.set_limits(folder.path(), usage, options.wait)
     }
+    :deliver(folder, message) => return deliver(folder.path(), message.size, options.wait)
     :recount(folder) => print_recount(folder.path(), options.wait)
     :status(folder) => print_status(folder.path(), options.wait)
   }
@@ -74,6 +101,12 @@ fn run(options: Options) -> u8 {
 
 pub fn main() -> u8 {
   system.private_file_modes()
-  options = cli.read<Options>("mailquota") catch e { return cli.report(e) }
+  options = cli.read<Options>("mailquota") catch e {
+    code = cli.report(e)
+
+    // A mail server would bounce the message for the usual code, 2.
+    return if code != 0 and Env.args().any(word => word == "deliver") { try_later } else { code }
+  }
+
   run(options) catch e { io.report(try_later, "mailquota: {e}") }
 }

@@ -1,7 +1,9 @@
 // Helpers for the tests that run the real main on a simulated machine.
 import io
 import sim
-import server/scenarios { CommandResult, main_host, run_command, write_file }
+import server/scenarios {
+  CommandResult, HostProcess, main_host, run_command, start_command, wait, write_file,
+}
 import ./main
 
 // Runs a test on a machine whose mailbox, `box`, may hold 100 bytes in 4 messages.
@@ -34,3 +36,29 @@ pub fn interrupted(command: Str, input: Str = "", meanwhile: concurrent fn()) ->
   if interruption is none { meanwhile() }
   result
 }
+
+pub fn send(size: Size) -> CommandResult { run_command("deliver box", input: "x".repeat(size)) }
+
+// Starts a delivery, which reserves its room and then waits for the test to type the message.
+pub fn start_delivery(size: Size) -> HostProcess {
+  process = start_command("deliver box --size {size}")
+  wait(1s)
+  expect process.exit_code() is none
+  process
+}
+
+pub fn finish_delivery(process: HostProcess, size: Size) -> Int? {
+  process.type_text("x".repeat(size))
+  process.close_input()
+  process.wait_for_exit(1m)
+}
+
+// Returns the sizes of the files below the mailbox whose paths contain `part`.
+pub fn sizes_in(part: Str) -> List<Int> {
+  main_host().edit_disk(disk => disk.files.filter_map((path, contents) => {
+    if path.contains("box/") and path.contains(part) { contents.size } else { none }
+  }))
+}
+
+// Returns the sizes of the messages that are really in the mailbox, in order.
+pub fn messages() -> List<Int> { (sizes_in("/new/") + sizes_in("/cur/")).sorted() }

@@ -1,0 +1,117 @@
+// Delivers one message: reserve its size, write it, place it, and confirm it.
+//
+// The reservation is on the disk before the message can be, and stays charged until it's confirmed
+// or a recount has looked. So whenever a delivery dies, the tally can only be too high.
+import ./admission { Decision, Standing }
+import ./draft { Draft }
+import ./mailbox { Mailbox, Turn }
+import ./recount
+import ./tally { Entry, Tally }
+
+// Every failure also means try later.
+pub type Answer = accept(path: Text) | over_quota
+
+pub table Delay | message: LogLine {
+  room_is_held  | "the room is reserved for other deliveries"
+  lost_room     | "the tally or the limits changed during the delivery"
+}
+
+pub Delay is Shown {
+  fn text(self) -> LogLine { @message }
+}
+
+// Reads the message from standard input. With `declared_size`, it answers before reading anything
+// that doesn't fit.
+pub fn deliver(mailbox: Mailbox, declared_size: Size?) -> Answer {
+  var message = draft.create(mailbox)
+  answer = offer(mailbox, edit message, declared_size) catch e {
+    give_up(mailbox, message)
+    fail e
+  }
+
+  if answer is :over_quota { tidy(() => message.discard(mailbox)) }
+  answer
+}
+
+fn offer(mailbox: Mailbox, edit message: Draft, declared_size: Size?) -> Answer {
+  if declared_size is none { message.fill(none) }
+  match reserve(mailbox, message.name, declared_size else message.size) {
+    :accept => {}
+    :over_quota => return :over_quota
+    :wait_for_others => fail Delay.room_is_held
+    :recount => panic("a recount verifies the tally")
+  }
+
+  if declared_size is not none { message.fill(declared_size) }
+  message.sync()
+  place_and_confirm(mailbox, edit message)
+  :accept(message.path())
+}
+
+fn reserve(mailbox: Mailbox, name: Str, size: Size) -> Decision {
+  at_first = reserve_without_recount(mailbox, name, size)
+  if at_first is not :recount { return at_first }
+
+  // Whoever held this lock may have just made the recount that we need.
+  lock = mailbox.lock_recount(mailbox.patience)
+  after_waiting = reserve_without_recount(mailbox, name, size)
+  if after_waiting is not :recount { return after_waiting }
+
+  var counted = recount.run(mailbox, lock)
+  decision = reserve_in_turn(mailbox, edit counted.turn, name, size)
+  _ = counted.finish()
+  decision
+}
+
+fn reserve_without_recount(mailbox: Mailbox, name: Str, size: Size) -> Decision {
+  var turn = mailbox.take_turn()
+  reserve_in_turn(mailbox, edit turn, name, size)
+}
+
+fn reserve_in_turn(mailbox: Mailbox, edit turn: Turn, name: Str, size: Size) -> Decision {
+  :sound(journal) = turn.reading else return :recount
+  standing = standing_of(mailbox, turn, journal.tally)
+  decision = admission.decide(journal.tally, standing, turn.limits, size)
+  if decision is :accept { turn.record(Entry { action: :reserve, name, size }) }
+  decision
+}
+
+fn standing_of(mailbox: Mailbox, turn: Turn, tally: Tally) -> Standing {
+  if turn.has_recounted { return :verified }
+  if tally.reserved.all((name, _) => draft.is_under_way(mailbox, name)) {
+    :unverified
+  } else {
+    :doubtful
+  }
+}
+
+fn place_and_confirm(mailbox: Mailbox, edit message: Draft) {
+  var turn = mailbox.take_turn()
+  :sound(journal) = turn.reading else fail Delay.lost_room
+  if not admission.may_place(journal.tally, turn.limits, message.name, message.size) {
+    fail Delay.lost_room
+  }
+
+  message.place(mailbox)
+
+  // The message has been delivered, so to fail now would have it sent twice.
+  tidy(() => turn.record(Entry { action: :confirm, name: message.name, size: message.size }))
+}
+
+fn give_up(mailbox: Mailbox, message: Draft) {
+  // If the message may be in a folder, its reservation has to stay until a recount has looked.
+  if not message.may_be_placed { tidy(() => release(mailbox, message.name)) }
+  tidy(() => message.discard(mailbox))
+}
+
+fn release(mailbox: Mailbox, name: Str) {
+  var turn = mailbox.take_turn()
+  if turn.reading is :sound(journal) and journal.tally.reserved.get(name) is some(size) {
+    turn.record(Entry { action: :release, name, size })
+  }
+}
+
+// Runs a step whose failure changes no answer, since the next recount makes up for it.
+fn tidy<E: Shown>(step: fn() fails E) {
+  step() catch e { Log.line("mailquota: left for the next recount: {e}") }
+}

@@ -1,0 +1,107 @@
+import server/scenarios {
+  CommandResult, read_file, remove_file, run_command, start_command, write_file,
+}
+import ./scenes { finish_delivery, messages, plant, send, sizes_in, start_delivery, with_mailbox }
+
+const bounced = CommandResult { exit_code: 77, stdout: "over quota\n" }
+
+test "a message is accepted whole, until a limit is reached exactly" with scenarios {
+  with_mailbox(() => {
+    result = run_command("deliver box", input: "Subject: hi\r\n\r\n")
+    expect result.exit_code == 0
+      and result.stdout.strip_prefix("accept ") is some(path)
+      and read_file("box/{path.trim()}") == "Subject: hi\r\n\r\n"
+
+    expect send(86) == bounced
+    expect send(85).exit_code == 0
+    expect send(1) == bounced
+    expect send(0).exit_code == 0 and send(0).exit_code == 0
+    expect send(0) == bounced
+    expect messages() == [0, 0, 15, 85] and sizes_in("/tmp/").is_empty()
+  })
+}
+
+test "a tally that's too high bounces nothing" with scenarios {
+  with_mailbox(() => {
+    plant("cur/a", 100)
+    expect send(50) == bounced
+    remove_file("box/cur/a")
+    expect send(50).exit_code == 0
+  })
+}
+
+test "room that a running delivery holds means try later, even after a recount" with scenarios {
+  with_mailbox(() => {
+    slow = start_delivery(60)
+    if each(false, true) { expect run_command("recount box").exit_code == 0 }
+    expect send(41) == CommandResult {
+      exit_code: 75,
+      stdout: "try later: the room is reserved for other deliveries\n",
+    }
+
+    expect send(40).exit_code == 0
+    expect finish_delivery(slow, 60) == 0
+    expect messages() == [40, 60] and send(1) == bounced
+  })
+}
+
+test "room that a dead delivery held is given back, and its draft is removed" with scenarios {
+  with_mailbox(() => {
+    plant("tmp/someone-elses", 3)
+    start_delivery(60).signal(:kill)
+    expect send(100).exit_code == 0
+    expect sizes_in("/tmp/") == [3]
+  })
+}
+
+test "a message that isn't the declared size is never placed, and its room is released"
+    with scenarios {
+  with_mailbox(() => {
+    result = run_command("deliver box --size 3", input: each("", "ab", "abcd"))
+    expect result == CommandResult {
+      exit_code: 75,
+      stdout: "try later: the message's size isn't the 3 that --size gave\n",
+    }
+
+    expect messages().is_empty() and sizes_in("/tmp/").is_empty()
+    expect read_file("box/quota/tally") is some(tally) and tally.contains(" release 3 ")
+  })
+}
+
+test "a delivery whose room is taken away places nothing" with scenarios {
+  with_mailbox(() => {
+    slow = start_delivery(60)
+    if each(false, true) {
+      expect run_command("limit box --bytes 59 --messages 4").exit_code == 0
+    } else {
+      remove_file("box/quota/tally")
+      expect send(59).exit_code == 0
+    }
+
+    expect finish_delivery(slow, 60) == 75 and not messages().has(60)
+  })
+}
+
+test "a damaged tally is rebuilt before it's used" with scenarios {
+  with_mailbox(() => {
+    expect send(60).exit_code == 0
+    write_file("box/quota/tally", each("", "00000000 counted 0 0\n", "\0\0\0"))
+    expect send(41).exit_code == 77 and send(40).exit_code == 0
+  })
+}
+
+test "a mistake in the setup means try later" with scenarios {
+  with_mailbox(() => {
+    expect run_command(
+      each("deliver nowhere", "deliver", "deliver box --size x", "--wat deliver box")
+    ).exit_code == 75
+  })
+}
+
+test "the exit code is still the answer if nobody reads the output" with scenarios {
+  with_mailbox(() => {
+    process = start_command("deliver box")
+    process.close_output()
+    expect finish_delivery(process, 5) == 0 and messages() == [5]
+  })
+}

@@ -1,0 +1,86 @@
+// A message on its way in, as a file in tmp.
+//
+// Its delivery keeps the file locked, and the kernel unlocks it when that process dies. That's how
+// the others tell a slow delivery from a dead one, with no timeout and no process ID.
+import codec
+import file_details
+import io
+import ./mailbox { Mailbox }
+
+// Other programs' files in tmp are none of our business, so ours are marked.
+const suffix = ".mailquota"
+
+// `may_be_placed` is true once we've tried to move it to new, even if that failed.
+pub type Draft {
+  pub readonly name: Text,
+  pub readonly size: Size = 0,
+  pub readonly may_be_placed: Bool = false,
+  file: io.File,
+}
+
+pub data WrongSize { declared: Size }
+
+pub WrongSize is Shown {
+  fn text(self) -> LogLine { "the message's size isn't the {@declared} that --size gave" }
+}
+
+pub fn create(mailbox: Mailbox) -> Draft {
+  loop {
+    name = "{Clock.now().seconds()}.R{codec.hex(Random.bytes(12))}{suffix}"
+    file = mailbox.top.create_new("tmp/{name}", replacing: none)
+    file.lock(mailbox.patience)
+
+    // A recount may have swept it away just before we locked it.
+    if file_details.metadata_of(file).links > 0 { return Draft { name, file } }
+  }
+}
+
+// Copies the message from standard input. It never writes more than was declared.
+pub fn Draft.fill(edit self, declared_size: Size?) {
+  while io.read_stdin_chunk() is some(chunk) {
+    size = Size.of(@size + chunk.size) else fail @file.error(:too_large)
+    if declared_size is some(declared) and size > declared { fail WrongSize { declared } }
+    @file.write_at(@size, chunk)
+    @size = size
+  }
+
+  if declared_size is some(declared) and @size != declared { fail WrongSize { declared } }
+}
+
+pub fn Draft.sync(self) { @file.sync() }
+
+// Moves the message to new, durably. Sync it first.
+pub fn Draft.place(edit self, mailbox: Mailbox) {
+  @may_be_placed = true
+  mailbox.top.rename("tmp/{@name}", @path(), durable: false)
+  mailbox.top.sync("new")
+}
+
+// Where the message is once it has been placed.
+pub fn Draft.path(self) -> Text { "new/{@name}" }
+
+pub fn Draft.discard(self, mailbox: Mailbox) {
+  mailbox.top.remove("tmp/{@name}", durable: false)
+  if @may_be_placed { mailbox.top.remove(@path()) }
+}
+
+// Returns true if the delivery with this name is running, and has yet to place its message.
+pub fn is_under_way(mailbox: Mailbox, name: Str) -> Bool {
+  file = mailbox.top.open("tmp/{name}") catch io.Error { reason: :missing, .. } { return false }
+  not try_lock(file)
+}
+
+// Removes the drafts of deliveries that have died.
+pub fn sweep(mailbox: Mailbox) {
+  for name in mailbox.top.list_names("tmp") {
+    if not name.ends_with(suffix) { continue }
+    file = mailbox.top.open("tmp/{name}") catch io.Error { reason: :missing, .. } { continue }
+    if try_lock(file) { mailbox.top.remove("tmp/{name}", durable: false) }
+  }
+}
+
+// The lock is shared, so that two processes that ask at once don't take each other for the owner.
+fn try_lock(file: io.File) -> Bool {
+  file.lock(0s, shared: true) catch io.Error { reason: :busy, .. } { return false }
+  true
+}
