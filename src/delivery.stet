@@ -3,6 +3,7 @@
 // The reservation is on the disk before the message can be, and stays charged until it's confirmed
 // or a recount has looked. So whenever a delivery dies, the tally can only be too high.
 import ./admission { Decision, Standing }
+import ./chores { tidy }
 import ./draft { Draft }
 import ./mailbox { Mailbox, Turn }
 import ./recount
@@ -109,9 +110,4 @@ fn release(mailbox: Mailbox, name: Str) {
   if turn.reading is :sound(journal) and journal.tally.reserved.get(name) is some(size) {
     turn.record(Entry { action: :release, name, size })
   }
-}
-
-// Runs a step whose failure changes no answer, since the next recount makes up for it.
-fn tidy<E: Shown>(step: fn() fails E) {
-  step() catch e { Log.line("mailquota: left for the next recount: {e}") }
 }

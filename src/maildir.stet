@@ -12,6 +12,20 @@ pub fn is_message_folder_name(name: Str) -> Bool { message_folder_names.has(name
 
 pub fn is_message_name(name: Str) -> Bool { not name.is_empty() and not name.starts_with(".") }
 
+// Drops the flags, which change as the message is read or answered.
+pub fn unique_name(file_name: Str) -> Str { file_name.cut(':').0 }
+
+// Returns the folder and the file's name, or none if no message could be at this path.
+pub fn split_message_path(path: Str) -> (Str, Str)? {
+  (folder, some(file_name)) = path.cut_last('/') else return none
+  is_message_folder = match folder.cut('/') {
+    (inbox_part, none) => is_message_folder_name(inbox_part)
+    (subfolder, some(part)) => is_mail_folder_name(subfolder) and is_message_folder_name(part)
+  }
+
+  if is_message_folder and is_message_name(file_name) { (folder, file_name) } else { none }
+}
+
 // Returns the names of the mail folders other than the inbox.
 pub fn subfolders(top: io.Folder) -> List<Text> {
   top.list()

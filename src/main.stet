@@ -3,6 +3,7 @@ import cli
 import io
 import settings
 import system
+import ./deletion { NoSuchMessage }
 import ./delivery
 import ./mailbox
 import ./recount
@@ -15,10 +16,11 @@ data Options {
 }
 
 type Command =
-  | limit(mailbox: cli.File, Limits)      // set the limits, and make the mailbox if it's missing
+  | limit(mailbox: cli.File, Limits)  // set the limits, and make the mailbox if it's missing
   | deliver(mailbox: cli.File, Delivery)  // deliver the message on standard input
-  | recount(mailbox: cli.File)            // count the folders, and compact the tally
-  | status(mailbox: cli.File)             // print the limits and the tally
+  | delete(mailbox: cli.File, message: Text)  // delete a message, such as .Trash/cur/NAME
+  | recount(mailbox: cli.File)  // count the folders, and compact the tally
+  | status(mailbox: cli.File)  // print the limits and the tally
 
 data Limits {
   bytes: ByteCount,  // the most bytes, such as 5000 or 2G
@@ -49,6 +51,7 @@ Delivery is cli.Cli { size as "--size BYTES" }
 // the second.
 const try_later: u8 = 75
 const over_quota: u8 = 77
+const no_such_message: u8 = 66
 
 fn deliver(path: Path, declared_size: Size?, patience: Duration) -> u8 {
   answer = delivery.deliver(mailbox.open(path, patience), declared_size) catch e {
@@ -65,6 +68,14 @@ fn deliver(path: Path, declared_size: Size?, patience: Duration) -> u8 {
 fn answer_with(code: u8, line: Str) -> u8 {
   io.write_stdout("{line}\n") catch e { Log.line("mailquota: {e}") }
   code
+}
+
+fn delete(path: Path, message: Str, patience: Duration) -> u8 {
+  deletion.delete(mailbox.open(path, patience), message) catch NoSuchMessage(_) {
+    return io.report(no_such_message, "mailquota: no such message: {message}")
+  }
+
+  0
 }
 
 fn print_status(path: Path, patience: Duration) {
@@ -92,6 +103,7 @@ fn run(options: Options) -> u8 {
       mailbox.set_limits(folder.path(), usage, options.wait)
     }
     :deliver(folder, message) => return deliver(folder.path(), message.size, options.wait)
+    :delete(folder, message) => return delete(folder.path(), message, options.wait)
     :recount(folder) => print_recount(folder.path(), options.wait)
     :status(folder) => print_status(folder.path(), options.wait)
   }

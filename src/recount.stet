@@ -5,6 +5,7 @@
 // those can then be half done.
 import io
 import ./census
+import ./chores { tidy }
 import ./draft
 import ./journal { Baseline }
 import ./mailbox { Mailbox, Problem, RecountLock, Turn }
@@ -20,7 +21,7 @@ const max_attempts = 5
 pub type Recount { pub turn: Turn, counted: Usage, scan: Scan }
 
 pub fn run(mailbox: Mailbox, lock: RecountLock) -> Recount {
-  draft.sweep(mailbox)
+  tidy(() => draft.sweep(mailbox))
   for _ in 0..max_attempts {
     return attempt(mailbox, lock) catch e {
       if e is Upset(_) | io.Error { reason: :missing, .. } { continue }

@@ -62,3 +62,9 @@ pub fn sizes_in(part: Str) -> List<Int> {
 
 // Returns the sizes of the messages that are really in the mailbox, in order.
 pub fn messages() -> List<Int> { (sizes_in("/new/") + sizes_in("/cur/")).sorted() }
+
+// Returns what the tally says is stored.
+pub fn stored() -> Text {
+  status = run_command("status box").stdout
+  status.lines()[1].strip_prefix("stored: ") else panic("no tally: {status}")
+}

@@ -1,0 +1,4 @@
+// Runs a step whose failure changes no answer, since a later recount makes up for it.
+pub fn tidy<E: Shown>(step: fn() fails E) {
+  step() catch e { Log.line("mailquota: left for a later recount: {e}") }
+}
