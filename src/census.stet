@@ -3,6 +3,7 @@
 //
 // A listing alone would miss a message that moves to a folder that has already been listed, and see
 // one twice that moves the other way.
+import ./maildir
 import ./usage { Usage }
 
 // A name in one of the mailbox's folders, which are numbered.
@@ -101,7 +102,7 @@ pub data Message { name: Text, size: Size }
 pub fn Census.messages(self) -> Map<FileId, Message> {
   var messages = Map<FileId, Message>()
   for place, file in @known {
-    messages[file.id] = Message { name: place.name, size: file.size }
+    messages[file.id] = Message { name: maildir.unique_name(place.name), size: file.size }
   }
 
   messages

@@ -60,7 +60,9 @@ fn reserve(mailbox: Mailbox, name: Str, size: Size) -> Decision {
 
   var counted = recount.run(mailbox, lock)
   decision = reserve_in_turn(mailbox, edit counted.turn, name, size)
-  _ = counted.finish()
+  report = counted.finish(mailbox)
+  _ = take lock
+  report.log()
   decision
 }
 

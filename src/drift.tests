@@ -72,7 +72,7 @@ test "each difference is traced to its message and its cause" (fates: List<(Fate
   }
 
   counted = Usage { bytes: earlier.sum(message => message.size), messages: earlier.size }
-  var (log, _) = journal.start(Baseline { counted })
+  var (log, _) = journal.start(Baseline { counted, id: "1f" })
   for entry in entries { expect log.add(entry) is not none }
 
   drift = explain(log, abandoned, earlier, found)

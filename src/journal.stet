@@ -1,14 +1,14 @@
 // The tally as it's written in its file: one line from the last recount, and then one for each
 // entry. Each line also has a checksum in front.
 //
-//     counted BYTES MESSAGES
+//     counted BYTES MESSAGES RECOUNT-ID
 //     reserve|confirm|release|credit SIZE NAME
 import ./checked_lines { Chain, escape, parse_size, unescape }
 import ./tally { Action, Entry, Tally }
 import ./usage { Usage }
 
-// What the last recount found.
-pub data Baseline { counted: Usage }
+// What the last recount found. `id` ties it to that recount's inventory.
+pub data Baseline { counted: Usage, id: Text }
 
 pub type Journal {
   pub readonly baseline: Baseline,
@@ -33,7 +33,7 @@ pub fn Reading.readable(self) -> read Journal? {
 // Returns a journal with no entries, and the contents of its file.
 pub fn start(baseline: Baseline) -> (Journal, Text) {
   var chain = Chain.new()
-  line = chain.line("counted {baseline.counted.bytes} {baseline.counted.messages}")
+  line = chain.line("counted {baseline.counted.bytes} {baseline.counted.messages} {baseline.id}")
   (Journal { baseline, entries: [], tally: Tally.new(baseline.counted), chain }, line)
 }
 
@@ -63,8 +63,11 @@ pub fn parse(contents: [u8]) -> Reading {
 }
 
 fn parse_baseline(line: Str) -> Baseline? {
-  ["counted", bytes, messages] = line.split(' ').list() else return none
-  Baseline { counted: Usage { bytes: try parse_size(bytes), messages: try parse_size(messages) } }
+  ["counted", bytes, messages, id] = line.split(' ').list() else return none
+  Baseline {
+    counted: Usage { bytes: try parse_size(bytes), messages: try parse_size(messages) },
+    id,
+  }
 }
 
 fn parse_entry(line: Str) -> Entry? {

@@ -1,7 +1,7 @@
 import ./tally { Action, Entry }
 import ./usage { Usage }
 
-const baseline = Baseline { counted: Usage { bytes: 100, messages: 2 } }
+const baseline = Baseline { counted: Usage { bytes: 100, messages: 2 }, id: "1f" }
 
 // Returns the file that these entries make, leaving out those that the tally refuses.
 fn file_of(entries: [Entry]) -> (Journal, Text) {

@@ -1,8 +1,9 @@
 // A Maildir and the quota files that we keep in it:
 //
-//     quota/limits   the byte and message limits
-//     quota/tally    see journal.stet
-//     quota/recount  locked by the one process that's recounting
+//     quota/limits     the byte and message limits
+//     quota/tally      see journal.stet
+//     quota/inventory  see inventory.stet
+//     quota/recount    locked by the one process that's recounting
 //
 // The limits have a file of their own, so that a tally can always be rebuilt from nothing.
 import io

@@ -7,6 +7,7 @@ import ./deletion { NoSuchMessage }
 import ./delivery
 import ./mailbox
 import ./recount
+import ./status
 import ./usage { Usage }
 
 // Keeps a Maildir within its quota.
@@ -79,21 +80,15 @@ fn delete(path: Path, message: Str, patience: Duration) -> u8 {
 }
 
 fn print_status(path: Path, patience: Duration) {
-  turn = mailbox.open(path, patience).take_turn()
-  tally = match turn.reading {
-    :sound(journal) => "stored: {journal.tally.stored}"
-    :damaged(line_number, _) => "the tally is damaged at line {line_number}, and needs a recount"
-    :missing => "there's no tally until the first recount"
-  }
-
-  text = "limit: {turn.limits}\n{tally}"
-  _ = take turn  // A slow reader mustn't hold up deliveries.
+  box = mailbox.open(path, patience)
+  text = status.describe(box, box.take_turn())
   Console.print(text)
 }
 
 fn print_recount(path: Path, patience: Duration) {
   box = mailbox.open(path, patience)
-  Console.print("counted: {recount.run(box, box.lock_recount(patience)).finish()}")
+  report = recount.run(box, box.lock_recount(patience)).finish(box)
+  Console.print(report.text())
 }
 
 fn run(options: Options) -> u8 {

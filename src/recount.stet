@@ -3,22 +3,34 @@
 // The long scan runs beside other processes. A recount takes its turn at the tally only to catch up
 // with the last few changes, and since messages are placed and deleted only during a turn, none of
 // those can then be half done.
+import codec
 import io
-import ./census
+import ./census { FileId, Message }
 import ./chores { tidy }
 import ./draft
-import ./journal { Baseline }
+import ./drift { Drift }
+import ./inventory
+import ./journal { Baseline, Reading }
 import ./mailbox { Mailbox, Problem, RecountLock, Turn }
 import ./scan { Scan, Upset }
 import ./tally { Entry }
 import ./usage { Usage }
+
+const inventory_path = "quota/inventory"
 
 // A scan starts again if a folder is made, renamed or removed under it.
 const max_attempts = 5
 
 // A recount that has replaced the tally, and still has its turn. Until `finish`, the tally is
 // exact.
-pub type Recount { pub turn: Turn, counted: Usage, scan: Scan }
+pub type Recount {
+  pub turn: Turn,
+  baseline: Baseline,
+  found: Map<FileId, Message>,
+  replaced: Reading,
+  abandoned: List<Entry>,
+  scan: Scan,  // Closing this is slow, so it's kept until the turn has ended.
+}
 
 pub fn run(mailbox: Mailbox, lock: RecountLock) -> Recount {
   tidy(() => draft.sweep(mailbox))
@@ -38,18 +50,56 @@ fn attempt(mailbox: Mailbox, lock: RecountLock) -> Recount {
 
   var turn = mailbox.take_turn()
   counting.catch_up()
-  counted = census.total(counting.census.messages()) else fail Problem.too_large
-  reserved = turn.reading.readable()?.tally.reserved else Map()
-  reservations = reserved.map((name, size) => Entry { action: :reserve, name, size })
+  found = counting.census.messages()
+  counted = census.total(found) else fail Problem.too_large
+  baseline = Baseline { counted, id: codec.hex(Random.bytes(8)) }
 
   // A dead delivery's message is either in the count or will never come, so its entry is dropped.
-  under_way = reservations.filter(entry => draft.is_under_way(mailbox, entry.name))
-  turn.replace_tally(Baseline { counted }, under_way)
-  Recount { turn, counted, scan: counting }
+  replaced = copy turn.reading
+  var under_way = List<Entry>(), abandoned = List<Entry>()
+  for name, size in replaced.readable()?.tally.reserved else Map() {
+    entry = Entry { action: :reserve, name, size }
+    if draft.is_under_way(mailbox, name) { under_way.push(entry) } else { abandoned.push(entry) }
+  }
+
+  turn.replace_tally(baseline, under_way)
+  Recount { turn, baseline, found, replaced, abandoned, scan: counting }
 }
 
-// Ends the turn, and returns what the folders held. The scan is closed after that, since it's slow.
-pub fn Recount.finish(take self) -> Usage {
+// `drift` is none if there was no tally to compare with.
+pub data Report { counted: Usage, damaged_line: Int?, drift: Drift? }
+
+// Ends the turn, and then works out what had drifted.
+pub fn Recount.finish(take self, mailbox: Mailbox) -> Report {
   _ = take @turn
-  @counted
+  found = @found.values()
+  explanation = @replaced.readable().map(journal => {
+    drift.explain(journal, @abandoned, read_inventory(mailbox, journal.baseline), found)
+  })
+
+  tidy(() => mailbox.top.save(inventory_path, inventory.text(@baseline, found), durable: false))
+  damaged_line = if @replaced is :damaged(line_number, _) { line_number } else { none }
+  Report { counted: @baseline.counted, damaged_line, drift: explanation }
+}
+
+// The recount has already worked, so a list that can't be read only makes the report less exact.
+fn read_inventory(mailbox: Mailbox, baseline: Baseline) -> List<Message>? {
+  inventory.parse(baseline, mailbox.top.read(inventory_path) catch _ { return none })
+}
+
+pub fn Report.text(self) -> Text {
+  var lines: List<Text> = ["counted: {@counted}"]
+  if @damaged_line is some(line_number) {
+    lines.push("the tally was damaged from line {line_number} on")
+  }
+
+  lines += @drift?.lines() else ["there was no tally to compare with"]
+  lines.join("\n")
+}
+
+// For a recount that nobody asked for, which is only worth a mention if it found something.
+pub fn Report.log(self) {
+  if @damaged_line is not none or @drift?.is_none() == false {
+    io.print_error("mailquota: {@text()}")
+  }
 }

@@ -1,6 +1,6 @@
 import file_details
-import server/scenarios { run_command }
-import ./scenes { as_other_program, interrupted, plant, with_mailbox }
+import server/scenarios { read_file, remove_file, run_command, write_file }
+import ./scenes { as_other_program, interrupted, plant, send, start_delivery, with_mailbox }
 
 test "a recount counts the messages of every folder, and nothing else" with scenarios {
   with_mailbox(() => {
@@ -50,5 +50,56 @@ test "so is one that's moved to a new folder, or is halfway through a move by a 
     }))
 
     expect result.stdout.starts_with("counted: 17 bytes in 2 messages\n")
+  })
+}
+
+test "a recount explains what other programs and dead deliveries did" with scenarios {
+  with_mailbox(() => {
+    for name in ["gone", "grown", "moved"] { plant("new/{name}", 10) }
+    expect run_command("recount box").stdout
+      == "counted: 30 bytes in 3 messages\nthere was no tally to compare with\n"
+    expect run_command("recount box").stdout == "counted: 30 bytes in 3 messages\ndrift: none\n"
+
+    start_delivery(20).signal(:kill)
+    status = run_command("status box").stdout
+    dead = status.lines()[2].strip_prefix("doubtful: 20 bytes for ") else panic("{status}")
+    remove_file("box/new/gone")
+    plant("new/grown", 11)
+    plant("cur/stray\n:2,", 5)
+    as_other_program(box => box.rename("new/moved", "cur/moved:2,S"))
+    expect run_command("recount box").stdout.lines() == [
+      "counted: 26 bytes in 3 messages",
+      "drift: -24 bytes, -1 message",
+      "  -20 bytes, -1 message: {dead} was reserved by a delivery that died, and isn't there",
+      "  -10 bytes, -1 message: gone was removed with no credit, by another program or by a deletion that was cut short",
+      "  +1 byte, +0 messages: grown has changed size",
+      "  +5 bytes, +1 message: stray%0A was added by another program",
+    ]
+  })
+}
+
+test "a lost, cut or outdated inventory is never used to explain a drift" with scenarios {
+  with_mailbox(() => {
+    plant("new/a", 10)
+    expect run_command("recount box").exit_code == 0
+    outdated = read_file("box/quota/inventory") else panic("no inventory")
+    expect run_command("recount box").exit_code == 0
+    current = read_file("box/quota/inventory") else panic("no inventory")
+    write_file("box/quota/inventory", each("", outdated, "{current.lines()[0]}\n"))
+    plant("new/b", 5)
+    expect run_command("recount box").stdout.lines()[1..] == [
+      "drift: +5 bytes, +1 message",
+      "  +5 bytes, +1 message: can't be traced, since the last recount's list of messages was lost",
+    ]
+  })
+}
+
+test "a delivery that recounts logs what it found" with scenarios {
+  with_mailbox(() => {
+    expect send(10).stderr == ""
+    tally = read_file("box/quota/tally") else panic("no tally")
+    write_file("box/quota/tally", "{tally}0123")
+    expect send(10).stderr
+      == "mailquota: counted: 10 bytes in 1 message\nthe tally was damaged from line 4 on\ndrift: none\n"
   })
 }

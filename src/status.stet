@@ -1,0 +1,23 @@
+import ./checked_lines { escape }
+import ./draft
+import ./mailbox { Mailbox, Turn }
+import ./usage { amount }
+
+// This ends the turn, so that a slow reader of the text can't hold up deliveries.
+pub fn describe(mailbox: Mailbox, take turn: Turn) -> Text {
+  var lines: List<Text> = ["limit: {turn.limits}"]
+  match turn.reading {
+    :sound(journal) => {
+      lines.push("stored: {journal.tally.stored}")
+      for name, size in journal.tally.reserved {
+        state = if draft.is_under_way(mailbox, name) { "reserved" } else { "doubtful" }
+        lines.push("{state}: {amount(size, "byte")} for {escape(name)}")
+      }
+    }
+    :damaged(line_number, _) =>
+      lines.push("the tally is damaged at line {line_number}, and needs a recount")
+    :missing => lines.push("there's no tally until the first recount")
+  }
+
+  lines.join("\n")
+}
