@@ -5,9 +5,11 @@
 import ./admission { Decision, Standing }
 import ./chores { tidy }
 import ./draft { Draft }
+import ./journal { Journal }
 import ./mailbox { Mailbox, Turn }
+import ./maildir
 import ./recount
-import ./tally { Entry, Tally }
+import ./tally { Entry }
 
 // Every failure also means try later.
 pub type Answer = accept(path: Text) | over_quota
@@ -73,19 +75,29 @@ fn reserve_without_recount(mailbox: Mailbox, name: Str, size: Size) -> Decision 
 
 fn reserve_in_turn(mailbox: Mailbox, edit turn: Turn, name: Str, size: Size) -> Decision {
   :sound(journal) = turn.reading else return :recount
-  standing = standing_of(mailbox, turn, journal.tally)
-  decision = admission.decide(journal.tally, standing, turn.limits, size)
+
+  // Most messages fit even if we assume the worst, and then there's no need to look any further.
+  var decision = admission.decide(journal.tally, :doubtful, turn.limits, size)
+  if decision is not :accept {
+    decision =
+      admission.decide(journal.tally, standing_of(mailbox, turn, journal), turn.limits, size)
+  }
+
   if decision is :accept { turn.record(Entry { action: :reserve, name, size }) }
   decision
 }
 
-fn standing_of(mailbox: Mailbox, turn: Turn, tally: Tally) -> Standing {
+fn standing_of(mailbox: Mailbox, turn: Turn, journal: Journal) -> Standing {
   if turn.has_recounted { return :verified }
-  if tally.reserved.all((name, _) => draft.is_under_way(mailbox, name)) {
-    :unverified
-  } else {
-    :doubtful
+  for name, _ in journal.tally.reserved {
+    if not draft.is_under_way(mailbox, name) { return :doubtful }
   }
+
+  // This spares a full mailbox a scan for each message that it bounces.
+  is_unchanged = journal.tally.stored == journal.baseline.counted
+    and journal.baseline.fingerprint is some(recorded)
+    and maildir.fingerprint(mailbox.top) == recorded
+  if is_unchanged { :verified } else { :unverified }
 }
 
 fn place_and_confirm(mailbox: Mailbox, edit message: Draft) {

@@ -1,7 +1,10 @@
 import server/scenarios {
-  CommandResult, read_file, remove_file, run_command, start_command, write_file,
+  CommandResult, read_file, remove_file, run_command, start_command, wait, write_file,
 }
-import ./scenes { finish_delivery, messages, plant, send, sizes_in, start_delivery, with_mailbox }
+import ./scenes {
+  as_other_program, finish_delivery, last_recount, messages, plant, send, sizes_in, start_delivery,
+  with_mailbox,
+}
 
 const bounced = CommandResult { exit_code: 77, stdout: "over quota\n" }
 
@@ -103,5 +106,46 @@ test "the exit code is still the answer if nobody reads the output" with scenari
     process = start_command("deliver box")
     process.close_output()
     expect finish_delivery(process, 5) == 0 and messages() == [5]
+  })
+}
+
+test "neither a message that fits nor a second bounce takes a recount" with scenarios {
+  with_mailbox(() => {
+    expect send(10).exit_code == 0
+    first = last_recount()
+    expect send(80).exit_code == 0 and last_recount() == first
+
+    wait(1m)
+    expect send(11) == bounced
+    second = last_recount()
+    expect second != first
+    expect send(11) == bounced and last_recount() == second
+  })
+}
+
+test "any change to the folders ends a verification" with scenarios {
+  with_mailbox(() => {
+    plant(".Old/cur/a", 90)
+    wait(1m)
+    expect send(11) == bounced
+    change = each(0..3)
+    as_other_program(box => match change {
+      0 => box.remove(".Old/cur/a")
+      1 => box.remove_tree(".Old")
+      else => {
+        box.save("tmp/smaller", "x")
+        box.rename("tmp/smaller", ".Old/cur/a")
+      }
+    })
+
+    wait(each(0s, 1m))
+    expect send(11).exit_code == 0
+  })
+}
+
+test "a recount of folders that have only just changed verifies nothing for later" with scenarios {
+  with_mailbox(() => {
+    plant("cur/a", 90)
+    expect send(11) == bounced and last_recount().ends_with(" -")
   })
 }

@@ -1,14 +1,15 @@
 // The tally as it's written in its file: one line from the last recount, and then one for each
 // entry. Each line also has a checksum in front.
 //
-//     counted BYTES MESSAGES RECOUNT-ID
+//     counted BYTES MESSAGES RECOUNT-ID FINGERPRINT|-
 //     reserve|confirm|release|credit SIZE NAME
 import ./checked_lines { Chain, escape, parse_size, unescape }
 import ./tally { Action, Entry, Tally }
 import ./usage { Usage }
 
-// What the last recount found. `id` ties it to that recount's inventory.
-pub data Baseline { counted: Usage, id: Text }
+// What the last recount found. `id` ties it to that recount's inventory. For as long as the
+// folders still have this `fingerprint`, they hold exactly what was counted.
+pub data Baseline { counted: Usage, id: Text, fingerprint: Text? = none }
 
 pub type Journal {
   pub readonly baseline: Baseline,
@@ -33,8 +34,9 @@ pub fn Reading.readable(self) -> read Journal? {
 // Returns a journal with no entries, and the contents of its file.
 pub fn start(baseline: Baseline) -> (Journal, Text) {
   var chain = Chain.new()
-  line = chain.line("counted {baseline.counted.bytes} {baseline.counted.messages} {baseline.id}")
-  (Journal { baseline, entries: [], tally: Tally.new(baseline.counted), chain }, line)
+  Baseline { counted, id, fingerprint } = baseline
+  line = chain.line("counted {counted.bytes} {counted.messages} {id} {fingerprint else "-"}")
+  (Journal { baseline, entries: [], tally: Tally.new(counted), chain }, line)
 }
 
 // Returns the line to append to the file, or none if the entry can't follow the earlier ones.
@@ -63,10 +65,11 @@ pub fn parse(contents: [u8]) -> Reading {
 }
 
 fn parse_baseline(line: Str) -> Baseline? {
-  ["counted", bytes, messages, id] = line.split(' ').list() else return none
+  ["counted", bytes, messages, id, fingerprint] = line.split(' ').list() else return none
   Baseline {
     counted: Usage { bytes: try parse_size(bytes), messages: try parse_size(messages) },
     id,
+    fingerprint: if fingerprint == "-" { none } else { fingerprint },
   }
 }
 

@@ -1,7 +1,11 @@
 import ./tally { Action, Entry }
 import ./usage { Usage }
 
-const baseline = Baseline { counted: Usage { bytes: 100, messages: 2 }, id: "1f" }
+const baseline = Baseline {
+  counted: Usage { bytes: 100, messages: 2 },
+  id: "1f",
+  fingerprint: "2e",
+}
 
 // Returns the file that these entries make, leaving out those that the tally refuses.
 fn file_of(entries: [Entry]) -> (Journal, Text) {

@@ -1,6 +1,9 @@
 // The layout of a Maildir++. The inbox is the top folder, and each other mail folder is a folder in
 // it whose name begins with a dot. Each keeps its messages in its own cur and new.
+import codec
+import file_details
 import io
+import sha256
 
 const message_folder_names: List<Text> = ["cur", "new"]
 
@@ -41,4 +44,22 @@ pub fn message_folders(top: io.Folder, subfolders: [Text]) -> List<Text> {
   }
 
   paths.filter(path => top.stat(path)?.kind == :folder)
+}
+
+// Two changes within one tick of the disk's clock leave the same time on a folder. The coarsest
+// clock on a Linux file system that can hold a Maildir ticks once a second.
+const settling_time = 2s
+
+// Returns a text that will be different once any message is added, moved or removed. Returns none
+// if a folder changed so lately that its next change might not show. It lists no messages.
+pub fn fingerprint(top: io.Folder) -> Text? {
+  settled_before = Clock.now() - settling_time
+  var hash = sha256.Sha256.new()
+  for path in message_folders(top, subfolders(top)) {
+    folder = try file_details.metadata_in(top, path)
+    if folder.changed.moment() >= settled_before { return none }
+    hash.add("{path}\0{folder.inode} {folder.changed}\0")
+  }
+
+  codec.hex(hash.digest()[..16])
 }

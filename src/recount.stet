@@ -12,6 +12,7 @@ import ./drift { Drift }
 import ./inventory
 import ./journal { Baseline, Reading }
 import ./mailbox { Mailbox, Problem, RecountLock, Turn }
+import ./maildir
 import ./scan { Scan, Upset }
 import ./tally { Entry }
 import ./usage { Usage }
@@ -48,11 +49,14 @@ fn attempt(mailbox: Mailbox, lock: RecountLock) -> Recount {
   var counting = scan.start(mailbox, lock)
   counting.catch_up()  // This leaves little to do while the others wait.
 
+  // This comes before the count's last step, so a change that the count misses will spoil it.
+  fingerprint = maildir.fingerprint(mailbox.top)
+
   var turn = mailbox.take_turn()
   counting.catch_up()
   found = counting.census.messages()
   counted = census.total(found) else fail Problem.too_large
-  baseline = Baseline { counted, id: codec.hex(Random.bytes(8)) }
+  baseline = Baseline { counted, id: codec.hex(Random.bytes(8)), fingerprint }
 
   // A dead delivery's message is either in the count or will never come, so its entry is dropped.
   replaced = copy turn.reading

@@ -2,7 +2,7 @@
 import io
 import sim
 import server/scenarios {
-  CommandResult, HostProcess, main_host, run_command, start_command, wait, write_file,
+  CommandResult, HostProcess, main_host, read_file, run_command, start_command, wait, write_file,
 }
 import ./main
 
@@ -67,4 +67,10 @@ pub fn messages() -> List<Int> { (sizes_in("/new/") + sizes_in("/cur/")).sorted(
 pub fn stored() -> Text {
   status = run_command("status box").stdout
   status.lines()[1].strip_prefix("stored: ") else panic("no tally: {status}")
+}
+
+// Returns the tally's first line, which is different after every recount.
+pub fn last_recount() -> Text {
+  tally = read_file("box/quota/tally") else panic("no tally")
+  tally.lines()[0]
 }
