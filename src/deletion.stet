@@ -9,6 +9,7 @@ import unix { FileControl }
 import ./chores { tidy }
 import ./mailbox { Mailbox, Turn }
 import ./maildir
+import ./recount
 import ./tally { Entry }
 
 pub data NoSuchMessage {}
@@ -33,6 +34,10 @@ pub fn delete(mailbox: Mailbox, path: Str) {
       credit(edit turn, maildir.unique_name(file_name), Size(removed.size))
     }
   })
+
+  is_long = turn.reading.is_long()
+  _ = take turn
+  if is_long { recount.compact(mailbox) }
 }
 
 fn fail_to_find(e: io.Error) -> never {

@@ -52,8 +52,16 @@ fn offer(mailbox: Mailbox, edit message: Draft, declared_size: Size?) -> Answer 
 }
 
 fn reserve(mailbox: Mailbox, name: Str, size: Size) -> Decision {
-  at_first = reserve_without_recount(mailbox, name, size)
-  if at_first is not :recount { return at_first }
+  var turn = mailbox.take_turn()
+  at_first = reserve_in_turn(mailbox, edit turn, name, size)
+  is_long = turn.reading.is_long()
+  _ = take turn
+  if at_first is not :recount {
+    // This comes before the message is placed. After that, a delivery that's stopped for taking
+    // too long would be sent again.
+    if is_long { recount.compact(mailbox) }
+    return at_first
+  }
 
   // Whoever held this lock may have just made the recount that we need.
   lock = mailbox.lock_recount(mailbox.patience)

@@ -46,6 +46,14 @@ pub fn Journal.add(edit self, entry: Entry) -> Text? {
   @chain.line("{entry.action.name} {entry.size} {escape(entry.name)}")
 }
 
+// Every command reads the whole tally, so it's compacted once it has this many finished entries.
+pub const max_finished_entries = 1000
+
+pub fn Reading.is_long(self) -> Bool {
+  self is :sound(journal)
+    and journal.entries.size - journal.tally.reserved.size >= max_finished_entries
+}
+
 pub fn parse(contents: [u8]) -> Reading {
   if contents.is_empty() { return :missing }
 

@@ -70,6 +70,18 @@ fn attempt(mailbox: Mailbox, lock: RecountLock) -> Recount {
   Recount { turn, baseline, found, replaced, abandoned, scan: counting }
 }
 
+// Recounts if the tally is long, unless another process is already doing so.
+pub fn compact(mailbox: Mailbox) {
+  tidy(() => {
+    lock = mailbox.lock_recount(0s) catch Problem(_) { return }
+    is_still_long = mailbox.take_turn().reading.is_long()
+    if not is_still_long { return }
+    report = run(mailbox, lock).finish(mailbox)
+    _ = take lock
+    report.log()
+  })
+}
+
 // `drift` is none if there was no tally to compare with.
 pub data Report { counted: Usage, damaged_line: Int?, drift: Drift? }
 

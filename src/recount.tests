@@ -1,6 +1,7 @@
 import file_details
 import server/scenarios { read_file, remove_file, run_command, write_file }
-import ./scenes { as_other_program, interrupted, plant, send, start_delivery, with_mailbox }
+import ./scenes { as_other_program, interrupted, plant, send, start_delivery, stored, with_mailbox }
+import ./tally { Action }
 
 test "a recount counts the messages of every folder, and nothing else" with scenarios {
   with_mailbox(() => {
@@ -101,5 +102,27 @@ test "a delivery that recounts logs what it found" with scenarios {
     write_file("box/quota/tally", "{tally}0123")
     expect send(10).stderr
       == "mailquota: counted: 10 bytes in 1 message\nthe tally was damaged from line 4 on\ndrift: none\n"
+  })
+}
+
+test "a delivery or a deletion compacts a long tally" with scenarios {
+  with_mailbox(() => {
+    plant("cur/a", 10)
+    var (long, contents) =
+      journal.start(Baseline { counted: Usage { bytes: 10, messages: 1 }, id: "1f" })
+    for _ in 0..journal.max_finished_entries / 2 {
+      for action in [Action.reserve, :release] {
+        contents += long.add(Entry { action, name: "b", size: 1 }) else panic("a fair entry")
+      }
+    }
+
+    write_file("box/quota/tally", contents)
+    (command, after, lines) = each(
+      ("deliver box", "15 bytes in 2 messages", 3),
+      ("delete box cur/a", "0 bytes in 0 messages", 1),
+    )
+    result = run_command(command, input: "hello")
+    expect result.exit_code == 0 and result.stderr == "" and stored() == after
+    expect read_file("box/quota/tally") is some(tally) and tally.lines().size == lines
   })
 }
