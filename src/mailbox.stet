@@ -84,15 +84,14 @@ pub fn Mailbox.take_turn(self) -> Turn {
   Turn { limits: read_limits(quota), reading: journal.parse(contents), quota, lock }
 }
 
-// Appends an entry to a sound tally. Only a reservation is synced, since losing any other entry can
-// only leave the tally too high.
+// Appends an entry to a sound tally, durably.
 pub fn Turn.record(edit self, entry: Entry) {
   :sound(before) = @reading else panic("entries are only added to a sound tally")
   var after = copy before
   line = after.add(entry) else panic("an entry is checked against the tally before it's recorded")
   var file = @quota.open_appender("tally", wait: 0s)
   file.add(line)
-  if entry.action is :reserve { file.sync() }
+  file.sync()
   @reading = :sound(after)
 }
 

@@ -22,8 +22,13 @@ pub fn as_other_program(act: fn(io.Folder) fails io.Error) {
   main_host().run_function(() => act(io.Folder.open_to_edit("box")) catch e { panic("{e}") })
 }
 
-// Runs the command once for each of its file operations, with `meanwhile` just before that one.
-pub fn interrupted(command: Str, input: Str = "", meanwhile: concurrent fn()) -> CommandResult {
+// Runs the command once for each of its file operations, with `meanwhile` just before that one, and
+// once with it after the end.
+pub fn interrupted_by<T>(
+  command: Str,
+  input: Str,
+  meanwhile: concurrent fn() -> T,
+) -> (CommandResult, T) {
   last_operation = 200
   operation = each(1..=last_operation)
   (result, interruption) = sim.pause_at_file_operation(
@@ -32,9 +37,16 @@ pub fn interrupted(command: Str, input: Str = "", meanwhile: concurrent fn()) ->
     () => run_command(command, input: input),
     _ => meanwhile(),
   )
+
   if operation == last_operation { expect interruption is none }  // So none was left out.
-  if interruption is none { meanwhile() }
-  result
+  (result, interruption else meanwhile())
+}
+
+pub fn interrupted(command: Str, meanwhile: concurrent fn()) -> CommandResult {
+  interrupted_by(command, "", () => {
+    meanwhile()
+    true
+  }).0
 }
 
 pub fn send(size: Size) -> CommandResult { run_command("deliver box", input: "x".repeat(size)) }

@@ -1,0 +1,132 @@
+// Runs several commands at once, and kills them or fails the disk under them.
+import sim
+import tasks
+import server/scenarios { CommandResult, power_loss, run_command }
+import ./scenes {
+  as_other_program, interrupted_by, messages, plant, send, sizes_in, stored, with_mailbox,
+}
+import ./usage { Usage }
+
+fn real_usage() -> Usage {
+  sizes = messages()
+  Usage { bytes: Size(sizes.sum()), messages: sizes.size }
+}
+
+// After any trouble, the mailbox must take a message that fills it exactly, and nothing larger. The
+// larger one goes first, so that it meets the tally as the trouble left it.
+fn expect_exact_room() {
+  used = real_usage()
+  expect used.bytes <= 100 and used.messages <= 4
+  expect send(Size(101 - used.bytes)).exit_code == 77
+  expect send(Size(100 - used.bytes)).exit_code == if used.messages < 4 { 0 } else { 77 }
+  expect stored() == "{real_usage()}" and sizes_in("/tmp/").is_empty()
+}
+
+fn expect_no_drift() {
+  expect run_command("recount box").stdout == "counted: {real_usage()}\ndrift: none\n"
+}
+
+fn plant_and_count() {
+  plant(".Old/cur/a", 30)
+  plant("new/b", 10)
+  expect run_command("recount box").exit_code == 0
+}
+
+table Job | command: Str            | input: Str {
+  deliver | "deliver box"           | "0123456789012345678901234567890123456789"
+  sized   | "deliver box --size 25" | "0123456789012345678901234"
+  delete  | "delete box new/b"      | ""
+  recount | "recount box"           | ""
+}
+
+test "a command that runs in the middle of another leaves the tally exact" with scenarios {
+  set_time_limit(120s)
+  with_mailbox(() => {
+    plant_and_count()
+    (first, second) = (each(Job.all), each(Job.all))
+    (result, other) = interrupted_by(first.command, first.input, () => {
+      run_command("--wait 1s {second.command}", input: second.input)
+    })
+
+    // Only the second can be made to wait in vain, unless they want the same room or message.
+    codes = (result.exit_code, other.exit_code)
+    is_rivalry = first.input.size + second.input.size > 60
+    if is_rivalry {
+      expect codes is (0, 75 | 77) | (75 | 77, 0)
+    } else if first is :delete and second is :delete {
+      expect codes is (0, 66 | 75) | (66, 0)
+    } else {
+      expect codes is (0, 0 | 75)
+    }
+
+    expect real_usage().bytes <= 100 and stored() == "{real_usage()}"
+    expect_no_drift()
+  })
+}
+
+test "deliveries at once never jointly exceed a limit, and none is bounced that fits"
+    with scenarios {
+  with_mailbox(() => {
+    plant_and_count()
+    sizes: [Size; 3] = each([35, 29, 32], [1, 2, 3])
+    codes = simulate(only: [], () => tasks.map_index(4, i => {
+      if i < 3 { send(sizes[i]).exit_code } else { run_command("recount box").exit_code }
+    }))
+
+    used = real_usage()
+    for i, size in sizes {
+      expect codes[i] is 0 | 75 | 77
+        and messages().count(each => each == size) == (if codes[i] == 0 { 1 } else { 0 })
+      if codes[i] == 77 { expect used.bytes + size > 100 or used.messages == 4 }
+    }
+
+    expect_no_drift()
+    expect_exact_room()
+  })
+}
+
+test "a delivery, a deletion, a move and a recount at once leave no drift" with scenarios {
+  with_mailbox(() => {
+    plant_and_count()
+    simulate(only: [], () => sim.each_index(4, i => match i {
+      0 => expect send(20).exit_code is 0 | 75
+      1 => expect run_command("delete box new/b").exit_code is 0 | 75
+      2 => as_other_program(box => box.rename(".Old/cur/a", "cur/a:2,S"))
+      else => {
+        result = run_command("recount box")
+        expect result.exit_code == 75 or result.stdout.ends_with("drift: none\n")
+      }
+    }))
+
+    expect_no_drift()
+  })
+}
+
+test "whatever fails in a delivery, it's never bounced, and what's accepted stays" with scenarios {
+  with_mailbox(() => {
+    if each(false, true) { plant_and_count() }
+    job = each(Job.deliver, Job.sized)
+    result = simulate(() => run_command(job.command, input: job.input))
+    if each(false, true) { power_loss() }
+    expect result.exit_code is 0 | 75 | 137 | 143  // The last two are SIGKILL and SIGTERM.
+    delivered = messages().filter(size => size != 10 and size != 30)
+    expect delivered == [job.input.size] or (delivered.is_empty() and result.exit_code != 0)
+    expect_exact_room()
+  })
+}
+
+test "whatever fails in a deletion and the recount after it, no room is lost or gained"
+    with scenarios {
+  with_mailbox(() => {
+    plant_and_count()
+    result = simulate(() => {
+      deleted = run_command("delete box new/b")
+      _ = run_command("recount box")
+      deleted
+    })
+
+    if each(false, true) { power_loss() }
+    if result.exit_code == 0 { expect messages() == [30] }
+    expect_exact_room()
+  })
+}
