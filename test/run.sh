@@ -24,3 +24,39 @@ expect_text out usage
 expect_exit 0 limit box --bytes 100 --messages 4
 expect_exit 0 status box
 expect_text out 'limit: 100 bytes in 4 messages'
+
+head -c 60 /dev/urandom > message
+expect_exit 0 deliver box < message
+placed=$(sed 's/^accept //' out)
+cmp message "box/$placed"
+expect_exit 77 deliver box --size 60 < message
+expect_text out 'over quota'
+
+# While the tally is locked, the answer is try later.
+code=0
+flock box/quota "$PROGRAM" --wait 100ms deliver box < /dev/null > out 2> err || code=$?
+[ "$code" = 75 ]
+expect_text out 'try later'
+
+expect_exit 0 delete box "$placed"
+expect_exit 66 delete box "$placed"
+
+# A name needn't be UTF-8, and a link or a pipe isn't a message.
+odd=$(printf 'cur/caf\351 1:2,S')
+printf 12345 > "box/$odd"
+ln -s ../../message box/cur/link
+mkfifo box/cur/pipe
+expect_exit 0 recount box
+expect_text out 'counted: 5 bytes in 1 message'
+expect_text out 'was added by another program'
+expect_exit 66 delete box cur/link
+expect_exit 66 delete box cur/pipe
+expect_exit 0 delete box "$odd"
+expect_exit 0 recount box
+expect_text out 'drift: none'
+
+# A delivery that fits lists no folder.
+if strace -o trace true 2> /dev/null; then
+  strace -f -y -o trace -e trace=getdents64 "$PROGRAM" deliver box < message > out
+  if grep /box trace; then exit 1; fi
+fi

@@ -1,0 +1,128 @@
+#!/usr/bin/env python3
+"""Runs the built program against itself, and against other processes that move messages."""
+import collections
+import concurrent.futures
+import multiprocessing
+import os
+import random
+import subprocess
+import time
+
+PROGRAM = os.environ["PROGRAM"]
+FOLDERS = ["cur", "new", ".A/cur", ".M/cur", ".Z/new"]
+
+
+def run(*args, message=b""):
+    command = [PROGRAM, "--wait", "60s", *args]
+    return subprocess.run(command, input=message, capture_output=True, timeout=200)
+
+
+def make_mailbox(box, max_bytes, max_messages):
+    result = run("limit", box, "--bytes", str(max_bytes), "--messages", str(max_messages))
+    assert result.returncode == 0, result
+    for folder in FOLDERS:
+        os.makedirs(f"{box}/{folder}", exist_ok=True)
+
+
+def sizes(box):
+    return [entry.stat().st_size for folder in FOLDERS for entry in os.scandir(f"{box}/{folder}")]
+
+
+def recount(box):
+    result = run("recount", box)
+    assert result.returncode == 0, result
+    return result.stdout.decode().splitlines()
+
+
+def in_parallel(job, count):
+    with concurrent.futures.ThreadPoolExecutor(16) as pool:
+        return list(pool.map(job, range(count)))
+
+
+def test_a_rush_fills_the_mailbox_exactly(box, max_bytes, max_messages):
+    make_mailbox(box, max_bytes, max_messages)
+    results = in_parallel(lambda _: run("deliver", box, message=b"x" * 100), 120)
+    codes = collections.Counter(result.returncode for result in results)
+    assert codes[0] == 50 and set(codes) <= {0, 75, 77}, codes
+    assert sizes(box) == [100] * 50 and not os.listdir(f"{box}/tmp")
+    assert recount(box) == ["counted: 5000 bytes in 50 messages", "drift: none"]
+
+
+def keep_moving(box, names, stop):
+    folder_of = dict.fromkeys(names, "cur")
+    deadline = time.monotonic() + 120
+    while not stop.is_set() and time.monotonic() < deadline:
+        name = random.choice(names)
+        to = random.choice([folder for folder in FOLDERS if folder != folder_of[name]])
+        old, new = f"{box}/{folder_of[name]}/{name}", f"{box}/{to}/{name}"
+        if random.random() < 0.1:
+            os.link(old, new)
+            os.unlink(old)
+        else:
+            os.rename(old, new)
+        folder_of[name] = to
+        time.sleep(0.0001)
+
+
+def test_moved_messages_are_counted_once(box):
+    make_mailbox(box, 10**9, 10**6)
+    names = [f"m{size}" for size in range(3000)]
+    for size, name in enumerate(names):
+        with open(f"{box}/cur/{name}", "wb") as file:
+            file.truncate(size)
+    counted = f"counted: {sum(range(3000))} bytes in 3000 messages"
+    assert recount(box)[0] == counted
+
+    def deliver_and_delete(index):
+        if index % 3 == 0:
+            assert recount(box)[1:] == ["drift: none"]
+            return
+        result = run("deliver", box, message=b"x" * index)
+        assert result.returncode == 0 and not result.stderr, result
+        result = run("delete", box, result.stdout.split()[1].decode())
+        assert result.returncode == 0 and not result.stderr, result
+
+    stop = multiprocessing.Event()
+    movers = [
+        multiprocessing.Process(target=keep_moving, args=(box, names[i::2], stop)) for i in range(2)
+    ]
+    for mover in movers:
+        mover.start()
+    try:
+        for _ in range(40):
+            assert recount(box) == [counted, "drift: none"]
+        in_parallel(deliver_and_delete, 90)
+        assert recount(box) == [counted, "drift: none"]
+    finally:
+        stop.set()
+        for mover in movers:
+            mover.join()
+    assert all(mover.exitcode == 0 for mover in movers)
+
+
+def test_killed_processes_cost_no_room(box):
+    make_mailbox(box, 6000, 1000)
+    with open("message", "wb") as file:
+        file.write(b"x" * 100)
+
+    def start_and_kill(index):
+        command = [PROGRAM, "recount" if index % 10 == 0 else "deliver", box]
+        with open("message", "rb") as message:
+            quiet = subprocess.DEVNULL
+            process = subprocess.Popen(command, stdin=message, stdout=quiet, stderr=quiet)
+        time.sleep(random.random() * 0.03)
+        process.kill()
+        process.wait()
+
+    in_parallel(start_and_kill, 300)
+    assert sum(sizes(box)) <= 6000
+    while (code := run("deliver", box, message=b"x" * 100).returncode) == 0:
+        pass
+    assert code == 77 and sizes(box) == [100] * 60
+
+
+if __name__ == "__main__":
+    test_a_rush_fills_the_mailbox_exactly("bytes", 5099, 1000)
+    test_a_rush_fills_the_mailbox_exactly("messages", 10**6, 50)
+    test_moved_messages_are_counted_once("moved")
+    test_killed_processes_cost_no_room("killed")
