@@ -33,7 +33,7 @@ fn Event.place(self) -> read Place {
 // A file that has left a folder, and hasn't yet been seen to arrive.
 data Departure { folder: Size, file: File? }
 
-// `unknown` has the names that exist, and still have to be looked up.
+// `unknown` has the names that events have brought, and that still have to be looked up.
 pub type Census {
   known: Map<Place, File> = Map(),
   pub readonly unknown: Set<Place> = Set(),
@@ -41,11 +41,6 @@ pub type Census {
 }
 
 pub fn Census.new() -> Census { Census {} }
-
-// Notes a name from a listing that was made since the last call of `advance`.
-pub fn Census.add_name(edit self, place: Place) {
-  if not @known.has(place) { @unknown.add(place) }
-}
 
 // Returns the folders that a file has left for somewhere that isn't known yet. Any rename that's
 // under way in these has to finish before the events for the next `advance` are collected.
@@ -93,7 +88,8 @@ fn Census.forget(edit self, place: Place) {
   _ = @unknown.swap_remove(place)
 }
 
-// If this is true once every folder has been listed, the census is exact as of the last event.
+// If this is true once every folder's names have been looked up, the census is exact as of the last
+// event.
 pub fn Census.is_settled(self) -> Bool { @unknown.is_empty() and @departures.is_empty() }
 
 pub data Message { name: Text, size: Size }

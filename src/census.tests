@@ -44,7 +44,7 @@ fn World.step(edit self, step: Step) {
       @queue.push(:left(from.place(), @next_id))
     }
     :list(folder) => for place in @disk.keys() {
-      if place.folder == folder { @census.add_name(place) }
+      if place.folder == folder { @look_up(place) }
     }
     :look_up(at) => @look_up(at.place())
     :collect(splits_a_rename) => {
@@ -129,7 +129,7 @@ test "a message that moves between any two listings is counted once" {
 test "a message that never stops moving doesn't keep a census from settling" {
   (here, there) = (Spot { folder: 0, is_second: false }, Spot { folder: 1, is_second: false })
   var world = world_with([here])
-  for step in [Step.list(0), :list(1), :look_up(here), :collect(false)] { world.step(step) }
+  for step in [Step.list(0), :list(1), :collect(false)] { world.step(step) }
   for step in [Step.move(here, there), :move(there, here), :collect(false)] { world.step(step) }
   expect world.census.is_settled()
   world.expect_exact()

@@ -7,10 +7,8 @@ pub type Chain { checksum: u32 = 0 }
 
 pub fn Chain.new() -> Chain { Chain {} }
 
-// Returns `content` as the file's next line.
+// Returns `content`, which has no line break, as the file's next line.
 pub fn Chain.line(edit self, content: Str) -> Text {
-  require not content.has('\n')
-
   @checksum = crc.crc32(@checksum, content)
   "{@checksum.hex(8)} {content}\n"
 }

@@ -1,5 +1,6 @@
 // Takes a census of a mailbox on disk, with inotify to report what changes meanwhile. It holds
 // nobody up, and the programs that move messages needn't know about it.
+import io
 import system
 import tasks
 import unix { Change, FileInfo, Watch, Watcher }
@@ -14,7 +15,7 @@ pub Upset is Shown {
   fn text(self) -> LogLine { "the folders changed too fast for a recount" }
 }
 
-// Events are collected after this many lookups, so that the kernel's queue doesn't overflow.
+// Events are collected at least once for this many lookups.
 const batch_size = 1000
 
 // Each round looks up only what the last one left unknown, so a few are usually enough.
@@ -73,30 +74,42 @@ fn Scan.watch(edit self, below: Str, watched: Watched) {
   }
 }
 
+// This reads a piece at a time, and collects the events after each, so that the kernel's queue
+// doesn't overflow. A name that's gone before its lookup is dropped: its event is queued by the
+// time that the next piece has been read.
 fn Scan.list(edit self, folder: Size) {
   opened = @mailbox.top.subfolder(@folders[folder])
   opened.sync()  // Or else a power cut could bring back a message that we didn't count.
-  names = opened.list_names().filter(name => maildir.is_message_name(name))
-  for name in names { @census.add_name(Place { folder, name }) }
-  @look_up(folder, names)
+  var entries = read_names(opened, from_start: true)
+  while not entries.is_empty() {
+    names = entries.map(entry => entry.text()).filter(name => maildir.is_message_name(name))
+    @advance(look_up(opened, folder, names))
+    entries = read_names(opened, from_start: false)
+  }
 }
 
-fn Scan.look_up(edit self, folder: Size, names: [Text]) {
-  opened = @mailbox.top.subfolder(@folders[folder])
-  for batch in names.chunks(batch_size) {
-    var sightings = List<Sighting>()
-    for name in batch {
-      stat = opened.stat(name) else continue
-      size = Size.of(stat.size) else fail opened.error(name, :too_large)
-      file = File { id: FileId { device: stat.device, inode: stat.inode }, size }
-      sightings.push(Sighting {
-        place: Place { folder, name },
-        file: if stat.kind is :file { file } else { none },
-      })
-    }
-
-    @advance(sightings)
+// Linux holds a folder's lock until it has queued both events of a rename, and this takes that
+// lock. So it also waits out any rename that's under way there.
+fn read_names(opened: io.Folder, from_start: Bool) -> List<unix.Entry> {
+  match FileInfo.read_names(opened.handle, from_start) {
+    :ok(entries) => entries
+    :failed(reason) => fail opened.error("", reason)
   }
+}
+
+fn look_up(opened: io.Folder, folder: Size, names: [Text]) -> List<Sighting> {
+  var sightings = List<Sighting>()
+  for name in names {
+    stat = opened.stat(name) else continue
+    size = Size.of(stat.size) else fail opened.error(name, :too_large)
+    file = File { id: FileId { device: stat.device, inode: stat.inode }, size }
+    sightings.push(Sighting {
+      place: Place { folder, name },
+      file: if stat.kind is :file { file } else { none },
+    })
+  }
+
+  sightings
 }
 
 // Makes the census exact as of some instant during this call.
@@ -106,7 +119,10 @@ pub fn Scan.catch_up(edit self) {
   for _ in 0..max_rounds {
     @advance([])
     for folder, places in @census.unknown.keys().group_by(place => place.folder) {
-      @look_up(folder, places.map(place => copy place.name))
+      opened = @mailbox.top.subfolder(@folders[folder])
+      for batch in places.chunks(batch_size) {
+        @advance(look_up(opened, folder, batch.map(place => copy place.name)))
+      }
     }
 
     if @census.is_settled() {
@@ -119,11 +135,9 @@ pub fn Scan.catch_up(edit self) {
 }
 
 fn Scan.advance(edit self, sightings: [Sighting]) {
-  // Linux holds a folder's lock until it has queued both events of a rename, and reading the folder
-  // takes that lock. So this waits out a rename whose first half we've seen.
+  // Wait for the second event of each rename whose first we've seen.
   for folder in @census.folders_with_departures() {
-    opened = @mailbox.top.subfolder(@folders[folder])
-    if FileInfo.read_names(opened.handle, true) is :failed(reason) { fail opened.error("", reason) }
+    _ = read_names(@mailbox.top.subfolder(@folders[folder]), from_start: true)
   }
 
   events = @collect_events()
