@@ -38,5 +38,11 @@ pub fn decide(tally: Tally, standing: Standing, limits: Usage, size: Size) -> De
 // A reservation isn't enough by itself. Since it was made, the limits may have been lowered, or a
 // recount may have found mail that the tally didn't have.
 pub fn may_place(tally: Tally, limits: Usage, name: Str, size: Size) -> Bool {
+  // Even if every other reserved message is in the folders or gets there, this one fits too.
+  claim result
+    == (tally.reserved.get(name) == size
+      and tally.stored.bytes + tally.reserved.values().sum() <= limits.bytes
+      and tally.stored.messages + tally.reserved.size <= limits.messages)
+
   tally.reserved.get(name) == size and tally.charged.is_within(limits)
 }

@@ -96,6 +96,8 @@ pub data Message { name: Text, size: Size }
 
 // A file with two names is one message, since some programs move one by linking and then unlinking.
 pub fn Census.messages(self) -> Map<FileId, Message> {
+  claim every _, file in @known { result.has(file.id) }
+
   var messages = Map<FileId, Message>()
   for place, file in @known {
     messages[file.id] = Message { name: maildir.unique_name(place.name), size: file.size }
@@ -106,6 +108,11 @@ pub fn Census.messages(self) -> Map<FileId, Message> {
 
 // Returns none if the total is too large to be a Size, as only sparse files can make it.
 pub fn total(messages: Map<FileId, Message>) -> Usage? {
+  claim if result is some(usage) {
+    usage.messages == messages.size
+      and usage.bytes == messages.values().sum(message => message.size)
+  }
+
   var usage = Usage {}
   for _, message in messages { usage = try usage.plus(message.size) }
   usage

@@ -16,6 +16,11 @@ pub data NoSuchMessage {}
 
 // `path` is relative to the mailbox, as in .Trash/cur/NAME.
 pub fn delete(mailbox: Mailbox, path: Str) {
+  // Nothing is credited until the message has been removed, and its folder has been synced.
+  claim before credit(_, _, _) { FileControl.remove_in returned :done }
+  claim before credit(_, _, _) { io.Folder.sync returned _ }
+  claim before io.Folder.sync(_, _) { FileControl.remove_in returned :done }
+
   (folder_path, file_name) = maildir.split_message_path(path) else fail NoSuchMessage {}
   var turn = mailbox.take_turn()
   folder = mailbox.top.subfolder(folder_path) catch e { fail_to_find(e) }

@@ -26,6 +26,17 @@ pub Delay is Shown {
 // Reads the message from standard input. With `declared_size`, it answers before reading anything
 // that doesn't fit.
 pub fn deliver(mailbox: Mailbox, declared_size: Size?) -> Answer {
+  // A message is accepted only once it has been synced and placed, and it isn't removed again.
+  claim before Draft.place(_, _, _) { Draft.sync returned _ }
+  claim if succeeds and result is :accept(_) {
+    Draft.place returned _ and Draft.discard never called
+  }
+
+  // It's bounced only by the latest decision, which was made on a verified tally, and isn't placed.
+  claim if succeeds and result is :over_quota {
+    last admission.decide(standing: :verified) returned :over_quota and Draft.place never called
+  }
+
   var message = draft.create(mailbox)
   answer = offer(mailbox, edit message, declared_size) catch e {
     give_up(mailbox, message)
@@ -96,6 +107,13 @@ fn reserve_in_turn(mailbox: Mailbox, edit turn: Turn, name: Str, size: Size) -> 
 }
 
 fn standing_of(mailbox: Mailbox, turn: Turn, journal: Journal) -> Standing {
+  // A tally is verified only by a recount in this turn, or by folders that look as they did at one.
+  claim if succeeds and result is :verified and not turn.has_recounted {
+    journal.baseline.fingerprint is some(recorded)
+      and last maildir.fingerprint returned now
+      and now == recorded
+  }
+
   if turn.has_recounted { return :verified }
   for name, _ in journal.tally.reserved {
     if not draft.is_under_way(mailbox, name) { return :doubtful }
@@ -115,7 +133,7 @@ fn place_and_confirm(mailbox: Mailbox, edit message: Draft) {
     fail Delay.lost_room
   }
 
-  message.place(mailbox)
+  message.place(mailbox, turn)
 
   // The message has been delivered, so to fail now would have it sent twice.
   tidy(() => turn.record(Entry { action: :confirm, name: message.name, size: message.size }))

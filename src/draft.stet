@@ -5,7 +5,7 @@
 import codec
 import file_details
 import io
-import ./mailbox { Mailbox }
+import ./mailbox { Mailbox, Turn }
 
 // Other programs' files in tmp are none of our business, so ours are marked.
 const suffix = ".mailquota"
@@ -47,10 +47,23 @@ pub fn Draft.fill(edit self, declared_size: Size?) {
   if declared_size is some(declared) and @size != declared { fail WrongSize { declared } }
 }
 
-pub fn Draft.sync(self) { @file.sync() }
+pub fn Draft.sync(self) {
+  claim if succeeds { io.File.sync returned _ }
+
+  @file.sync()
+}
 
 // Moves the message to new, durably. Sync it first.
-pub fn Draft.place(edit self, mailbox: Mailbox) {
+pub fn Draft.place(edit self, mailbox: Mailbox, turn: Turn) {
+  // A message is placed only during a turn, and only into room that the tally holds for it.
+  proved require turn.reading is :sound(journal)
+    and journal.tally.reserved.get(@name) == @size
+    and journal.tally.charged.bytes <= turn.limits.bytes
+    and journal.tally.charged.messages <= turn.limits.messages
+
+  claim if succeeds { io.Folder.rename returned _ and io.Folder.sync returned _ }
+  claim before io.Folder.sync(_, _) { io.Folder.rename returned _ }
+
   @may_be_placed = true
   mailbox.top.rename("tmp/{@name}", @path(), durable: false)
   mailbox.top.sync("new")

@@ -86,6 +86,16 @@ pub fn Mailbox.take_turn(self) -> Turn {
 
 // Appends an entry to a sound tally, durably.
 pub fn Turn.record(edit self, entry: Entry) {
+  // No reservation is ever written that takes the tally over a limit.
+  proved require if entry.action is :reserve {
+    @reading is :sound(now)
+      and now.tally.charged.bytes + entry.size <= @limits.bytes
+      and now.tally.charged.messages + 1 <= @limits.messages
+  }
+
+  // What's recorded is on the disk.
+  claim if succeeds { io.Appender.sync returned _ }
+
   :sound(before) = @reading else panic("entries are only added to a sound tally")
   var after = copy before
   line = after.add(entry) else panic("an entry is checked against the tally before it's recorded")

@@ -55,6 +55,11 @@ const over_quota: u8 = 77
 const no_such_message: u8 = 66
 
 fn deliver(path: Path, declared_size: Size?, patience: Duration) -> u8 {
+  // No failure is ever reported as an acceptance or a bounce.
+  claim result == try_later
+    or (result == 0 and delivery.deliver returned :accept(_))
+    or (result == over_quota and delivery.deliver returned :over_quota)
+
   answer = delivery.deliver(mailbox.open(path, patience), declared_size) catch e {
     return answer_with(try_later, "try later: {e}")
   }
