@@ -3,6 +3,7 @@ import cli
 import io
 import settings
 import system
+import tasks
 import ./deletion { NoSuchMessage }
 import ./delivery
 import ./mailbox
@@ -60,7 +61,10 @@ fn deliver(path: Path, declared_size: Size?, patience: Duration) -> u8 {
     or (result == 0 and delivery.deliver returned :accept(_))
     or (result == over_quota and delivery.deliver returned :over_quota)
 
-  answer = delivery.deliver(mailbox.open(path, patience), declared_size) catch e {
+  // This turns a panic into a failure. A mail server would bounce the message for its exit code.
+  answer = tasks.isolated(
+    () => delivery.deliver(mailbox.open(path, patience), declared_size)
+  ) catch e {
     return answer_with(try_later, "try later: {e}")
   }
 
