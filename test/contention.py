@@ -2,6 +2,7 @@
 """Runs the built program against itself, and against other processes that move messages."""
 import collections
 import concurrent.futures
+import fcntl
 import multiprocessing
 import os
 import random
@@ -100,6 +101,28 @@ def test_moved_messages_are_counted_once(box):
     assert all(mover.exitcode == 0 for mover in movers)
 
 
+def test_a_large_recount_survives_lost_events(box):
+    make_mailbox(box, 10**9, 10**6)
+    count = 100_000
+    for index in range(count):
+        with open(f"{box}/cur/m{index}", "wb") as file:
+            file.truncate(7)
+
+    # Keep the recount waiting for its turn, and meanwhile overflow the kernel's queue of events.
+    quota = os.open(f"{box}/quota", os.O_RDONLY)
+    fcntl.flock(quota, fcntl.LOCK_EX)
+    process = subprocess.Popen([PROGRAM, "--wait", "60s", "recount", box], stdout=subprocess.PIPE)
+    try:
+        time.sleep(2)
+        for index in range(20_000):
+            os.rename(f"{box}/cur/m{index}", f"{box}/.A/cur/m{index}")
+        os.remove(f"{box}/cur/m{count - 1}")
+    finally:
+        os.close(quota)
+        output = process.communicate(timeout=200)[0].decode()
+    assert output.startswith(f"counted: {7 * (count - 1)} bytes in {count - 1} messages\n"), output
+
+
 def test_killed_processes_cost_no_room(box):
     make_mailbox(box, 6000, 1000)
     with open("message", "wb") as file:
@@ -125,4 +148,5 @@ if __name__ == "__main__":
     test_a_rush_fills_the_mailbox_exactly("bytes", 5099, 1000)
     test_a_rush_fills_the_mailbox_exactly("messages", 10**6, 50)
     test_moved_messages_are_counted_once("moved")
+    test_a_large_recount_survives_lost_events("large")
     test_killed_processes_cost_no_room("killed")
