@@ -1,5 +1,5 @@
 import file_details
-import server/scenarios { CommandResult, run_command, set_disk_fault }
+import server/scenarios { CommandResult, read_file, run_command, set_disk_fault, write_file }
 import ./scenes { as_other_program, interrupted, messages, plant, send, stored, with_mailbox }
 
 fn plant_and_count() {
@@ -79,5 +79,20 @@ test "a message can be deleted from a full disk, and its room isn't lost" with s
     expect run_command("delete box new/b").exit_code == 0
     set_disk_fault(:ok)
     expect send(40).exit_code == 0
+  })
+}
+
+test "a message whose delivery died before confirming it is settled by its deletion"
+    with scenarios {
+  with_mailbox(() => {
+    plant_and_count()
+    accepted = send(10).stdout
+    path = accepted.trim().strip_prefix("accept ") else panic("{accepted}")
+    tally = read_file("box/quota/tally") else panic("no tally")
+    write_file("box/quota/tally", "{tally.lines()[..2].join("\n")}\n")
+    expect run_command("status box").stdout.contains("doubtful: 10 bytes")
+
+    expect run_command("delete box {path}") == CommandResult {}
+    expect run_command("recount box").stdout == "counted: 90 bytes in 2 messages\ndrift: none\n"
   })
 }

@@ -37,6 +37,9 @@ pub fn deliver(mailbox: Mailbox, declared_size: Size?) -> Answer {
     last admission.decide(standing: :verified) returned :over_quota and Draft.place never called
   }
 
+  // Room is never released for a message that may have reached a folder.
+  claim before release(_, _) { Draft.place never called }
+
   var message = draft.create(mailbox)
   answer = offer(mailbox, edit message, declared_size) catch e {
     give_up(mailbox, message)
