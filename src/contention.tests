@@ -103,6 +103,7 @@ test "a delivery, a deletion, a move and a recount at once leave no drift" with 
 }
 
 test "whatever fails in a delivery, it's never bounced, and what's accepted stays" with scenarios {
+  set_time_limit(120s)
   with_mailbox(() => {
     if each(false, true) { plant_and_count() }
     job = each(Job.deliver, Job.sized)

@@ -45,7 +45,10 @@ pub fn Tally.apply(edit self, entry: Entry) -> Bool {
         and not @reserved.has(entry.name)
         and @stored.bytes == old @stored.bytes + entry.size
         and @stored.messages == old @stored.messages + 1
-      :release => @stored == old @stored and not @reserved.has(entry.name)
+      :release => @stored == old @stored
+        and not @reserved.has(entry.name)
+        and @charged.bytes == old @charged.bytes - entry.size
+        and @charged.messages == old @charged.messages - 1
       :credit => identical(@reserved, old @reserved)
         and @stored.bytes == old @stored.bytes - entry.size
         and @stored.messages == old @stored.messages - 1
