@@ -4,10 +4,15 @@
 
 - **Do other programs add mail too?** A tally can't see that without the scan that the spec rules
   out. We assume that mail arrives through `deliver`. Mail that another program adds is charged at
-  the next recount, and until then deliveries can take the mailbox over its limit by that much.
+  the next recount, and until then deliveries can take the mailbox over its limit by that much,
+  even if it has since been removed with `delete`.
 - **Does "doubt means try later" hold up a message that fits anyway?** We decided not. A doubtful
   entry is charged in full, so a message that fits beside it is accepted.
-- **What is a mailbox?** We chose a Maildir++ on a local disk.
+- **What is a mailbox?** We chose a Maildir++ on a local disk. On NFS, a recount wouldn't see the
+  moves that other machines make.
+- **What is a move?** We took it to be a rename, or a link and then an unlink, from one `cur` or
+  `new` to another. A copy is a second message until the first is removed, a file that's parked in
+  `tmp` isn't counted, and an atomic swap of two messages during a recount isn't followed.
 
 ## Rules that must always hold
 
@@ -21,4 +26,27 @@
 5. A recount loses no delivery or deletion that runs beside it, and gives back the room that crashed
    ones held.
 6. The reasons that a recount gives add up to the drift that it found.
-7. An ordinary delivery doesn't list my folders.
+7. A message that fits a sound, short tally is delivered without listing my folders.
+
+## Other rules
+
+- A message is a regular file in `cur` or `new`, of the inbox or of a folder whose name begins with a
+  dot. Trash counts. Hidden files and symbolic links don't, and nor does a linked folder.
+- A message's size is its file's size, whatever its name says. A limit of 0 allows nothing, and `K`,
+  `M` and `G` are powers of 1,024.
+- Hard links to one file are one message. Deleting one gives a credit only if it was the last link.
+- Messages are taken never to change. One that's edited in place is noticed by the next recount, but
+  doesn't end a verification.
+- A recount verifies the tally for later bounces only if the folders had been still for 2 s.
+- A message that fits only if running deliveries fail gets try later. A delivery holds its room for
+  as long as it lives, even if its sender stalls.
+- A delivery whose room is lost to lowered limits or a rebuilt tally gets try later.
+- A delivery that's killed after placing its message leaves it there, so a retry makes a second copy.
+- The tally is compacted after 1,000 finished entries, by the command that finds it so.
+- One recount runs at a time. It starts again if a folder is made, renamed or removed, or if the
+  kernel drops events. It fails with try later after five starts, or if inotify has no room for it.
+- A recount that a delivery or a deletion starts writes any drift to standard error. Names in a
+  report are percent-encoded.
+- A recount removes dead deliveries' files from `tmp`, and no other program's.
+- A deletion works on a full disk or with a damaged tally. A later recount finds its room.
+- New files and folders are private to their owner.
