@@ -82,17 +82,71 @@ test "a message can be deleted from a full disk, and its room isn't lost" with s
   })
 }
 
+// Leaves a message of 10 bytes as if its delivery had died before confirming it. Returns its name.
+fn deliver_unconfirmed() -> Text {
+  accepted = send(10).stdout
+  tally = read_file("box/quota/tally") else panic("no tally")
+  write_file("box/quota/tally", "{tally.lines()[..2].join("\n")}\n")
+  expect run_command("status box").stdout.contains("doubtful: 10 bytes")
+  accepted.trim().strip_prefix("accept new/") else panic("{accepted}")
+}
+
 test "a message whose delivery died before confirming it is settled by its deletion"
     with scenarios {
   with_mailbox(() => {
     plant_and_count()
-    accepted = send(10).stdout
-    path = accepted.trim().strip_prefix("accept ") else panic("{accepted}")
-    tally = read_file("box/quota/tally") else panic("no tally")
-    write_file("box/quota/tally", "{tally.lines()[..2].join("\n")}\n")
-    expect run_command("status box").stdout.contains("doubtful: 10 bytes")
-
-    expect run_command("delete box {path}") == CommandResult {}
+    name = deliver_unconfirmed()
+    expect run_command("delete box new/{name}") == CommandResult {}
     expect run_command("recount box").stdout == "counted: 90 bytes in 2 messages\ndrift: none\n"
+  })
+}
+
+test "deleting a copy of an unconfirmed message leaves its room charged" with scenarios {
+  with_mailbox(() => {
+    plant_and_count()
+    name = deliver_unconfirmed()
+    plant(".Trash/cur/{name}", 10)
+    expect run_command("delete box .Trash/cur/{name}") == CommandResult {}
+    expect send(1).exit_code == 77
+  })
+}
+
+test "deleting a draft that was never counted makes no room" with scenarios {
+  with_mailbox(() => {
+    expect send(90).exit_code == 0
+    plant(".Drafts/cur/draft:2,DS", 80)
+    expect run_command("delete box .Drafts/cur/draft:2,DS") == CommandResult {}
+    expect messages() == [90] and stored() == "90 bytes in 1 message"
+    expect send(90) == CommandResult { exit_code: 77, stdout: "over quota\n" }
+  })
+}
+
+test "of a draft, a copy and a counted message, only the last is credited" with scenarios {
+  with_mailbox(() => {
+    plant("cur/kept:2,S", 90)
+    plant("cur/small:2,S", 5)
+    expect run_command("limit box --bytes 100 --messages 10") == CommandResult {}
+    expect run_command("recount box").stdout
+      == "counted: 95 bytes in 2 messages\nthere was no tally to compare with\n"
+
+    plant(".Drafts/cur/draft:2,DS", 80)
+    expect run_command("delete box .Drafts/cur/draft:2,DS") == CommandResult {}
+    plant(".Trash/cur/kept:2,S", 90)
+    expect run_command("delete box .Trash/cur/kept:2,S") == CommandResult {}
+    expect run_command("delete box cur/small:2,S") == CommandResult {}
+
+    expect run_command("status box").stdout
+      == "limit: 100 bytes in 10 messages\nstored: 90 bytes in 1 message\n"
+    expect send(11) == CommandResult { exit_code: 77, stdout: "over quota\n" }
+    expect run_command("recount box").stdout == "counted: 90 bytes in 1 message\ndrift: none\n"
+  })
+}
+
+test "a message that has grown doesn't give back another's room" with scenarios {
+  with_mailbox(() => {
+    plant_and_count()
+    as_other_program(box => box.open_to_write("new/b").write_at(30, "x".repeat(50)))
+    expect run_command("delete box new/b") == CommandResult {}
+    expect send(41).exit_code == 77 and send(40).exit_code == 0
   })
 }
