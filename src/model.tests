@@ -1,0 +1,163 @@
+// Runs drawn histories of a mailbox, beside a model that knows which file each charge was for.
+import file_details
+import server/scenarios { CommandResult, run_command }
+import ./drift { Difference }
+import ./scenes { as_other_program, messages, plant, send, stored, with_mailbox }
+import ./usage { Usage }
+
+table Bulk | size: Size {
+  small    | 10
+  medium   | 30
+  large    | 60
+}
+
+// Where a message goes when another program moves, links or copies it.
+type Target = flagged | trash | renamed
+
+fn Target.path_for(self, path: Str) -> Text {
+  name = path.cut_last('/').1 else panic("a message is in a folder")
+  match self {
+    :flagged => "cur/{name.cut(':').0}:2,S"
+    :trash => ".Trash/cur/{name}"
+    :renamed => "cur/other"
+  }
+}
+
+// What happens to a message that's there. All but the first are another program's doing.
+type Fate = delete | remove | grow | move(Target) | link(Target) | duplicate(Target)
+
+// `pick` chooses among the messages that are there.
+type Step = deliver(Bulk) | save_draft(Bulk) | recount | befall(pick: u8, Fate)
+
+// `charge` is what the tally has for this file, if anything.
+data File { size: Size, charge: Size? = none, was_edited: Bool = false }
+
+// `files` has every file that there has ever been, and `paths` has positions in it.
+type Model { files: List<File> = [], paths: Map<Text, Size> = Map() }
+
+fn usage_of(sizes: [Size]) -> Usage { Usage { bytes: Size(sizes.sum()), messages: sizes.size } }
+
+fn fits(used: Usage, size: Size) -> Bool { used.bytes + size <= 100 and used.messages < 4 }
+
+fn Model.is_there(self, file: Size) -> Bool { @paths.values().has(file) }
+
+fn Model.charged(self) -> Usage { usage_of(@files.filter_map(file => file.charge)) }
+
+// The mail that's there, apart from what other programs have added since it was counted.
+fn Model.counted_and_there(self) -> Usage {
+  usage_of(Set.of(@paths.values()).filter_map(file => @files[file].charge))
+}
+
+fn Model.add(edit self, path: Str, file: File) {
+  @paths[path] = @files.size
+  @files.push(file)
+}
+
+fn Model.recount(edit self) {
+  for file in 0..@files.size {
+    size = @files[file].size
+    @files[file] = File { size, charge: if @is_there(file) { size } else { none } }
+  }
+}
+
+fn Model.deliver(edit self, size: Size) {
+  if not fits(@charged(), size) { @recount() }
+  result = send(size)
+  if result.stdout.trim().strip_prefix("accept ") is some(path) {
+    expect result.exit_code == 0 and fits(@counted_and_there(), size)
+    @add(path, File { size, charge: size })
+  } else {
+    expect result.exit_code == 77 and not fits(usage_of(messages().map(each => Size(each))), size)
+  }
+}
+
+fn Model.befall(edit self, path: Str, fate: Fate) {
+  file = @paths.get(path) else panic("a path that was picked is there")
+  to = if fate is :move(target) | :link(target) | :duplicate(target) {
+    target.path_for(path)
+  } else {
+    ""
+  }
+
+  if @paths.has(to) { return }
+  match fate {
+    :delete => {
+      expect run_command("delete box {path}") == CommandResult {}
+      _ = @paths.swap_remove(path)
+
+      // The simulated disk keeps no birth times, so an edited file can't be told from a new one.
+      if not @is_there(file) and not @files[file].was_edited { @files[file].charge = none }
+    }
+    :remove => {
+      as_other_program(box => box.remove(path))
+      _ = @paths.swap_remove(path)
+    }
+    :grow => {
+      size = @files[file].size
+      as_other_program(box => box.open_to_write(path).write_at(size, "12345"))
+      @files[file] = File { ..@files[file], size: size + 5, was_edited: true }
+    }
+    :move(_) => {
+      as_other_program(box => box.rename(path, to))
+      _ = @paths.swap_remove(path)
+      @paths[to] = file
+    }
+    :link(_) => {
+      as_other_program(box => file_details.make_hard_link_in(box, path, to))
+      @paths[to] = file
+    }
+    :duplicate(_) => {
+      as_other_program(box => {
+        box.copy_file(path, to)
+        file_details.set_metadata(box, to, modified: box.stat(path)?.modified)
+      })
+
+      @add(to, File { size: @files[file].size })
+    }
+  }
+}
+
+fn Model.step(edit self, step: Step) {
+  match step {
+    :deliver(bulk) => @deliver(bulk.size)
+    :save_draft(bulk) => {
+      path = ".Drafts/cur/draft{@files.size}:2,DS"
+      plant(path, bulk.size)
+      @add(path, File { size: bulk.size })
+    }
+    :recount => {
+      before = @charged()
+      @recount()
+      after = @charged()
+      drift = Difference {
+        bytes: after.bytes - before.bytes,
+        messages: after.messages - before.messages,
+      }
+
+      report = run_command("recount box").stdout
+      expect report.starts_with("counted: {after}\ndrift: {drift}\n")
+        or (after == before and report == "counted: {after}\ndrift: none\n")
+    }
+    :befall(pick, fate) => if not @paths.is_empty() {
+      @befall(@paths.keys()[Int(pick) % @paths.size], fate)
+    }
+  }
+
+  expect stored() == "{@charged()}"
+}
+
+test "whatever becomes of the mail, a deletion gives back just what was charged for it" (
+  steps: [Step; 12],
+  deleted_last: [u8; 4],
+) with scenarios {
+  set_time_limit(120s)
+  with_mailbox(() => {
+    var model = Model {}
+    as_other_program(box => box.make_folders(".Trash/cur"))
+    expect run_command("recount box").exit_code == 0
+    for step in steps { model.step(step) }
+    for pick in deleted_last { model.step(:befall(pick, :delete)) }
+    model.step(:deliver(:large))
+    model.step(:recount)
+  })
+}
