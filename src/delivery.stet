@@ -52,7 +52,7 @@ pub fn deliver(mailbox: Mailbox, declared_size: Size?) -> Answer {
 
 fn offer(mailbox: Mailbox, edit message: Draft, declared_size: Size?) -> Answer {
   if declared_size is none { message.fill(none) }
-  match reserve(mailbox, message.name, declared_size else message.size) {
+  match reserve(mailbox, message, declared_size else message.size) {
     :accept => {}
     :over_quota => return :over_quota
     :wait_for_others => fail Delay.room_is_held
@@ -65,9 +65,9 @@ fn offer(mailbox: Mailbox, edit message: Draft, declared_size: Size?) -> Answer 
   :accept(message.path())
 }
 
-fn reserve(mailbox: Mailbox, name: Str, size: Size) -> Decision {
+fn reserve(mailbox: Mailbox, message: Draft, size: Size) -> Decision {
   var turn = mailbox.take_turn()
-  at_first = reserve_in_turn(mailbox, edit turn, name, size)
+  at_first = reserve_in_turn(mailbox, edit turn, message, size)
   is_long = turn.reading.is_long()
   _ = take turn
   if at_first is not :recount {
@@ -79,23 +79,23 @@ fn reserve(mailbox: Mailbox, name: Str, size: Size) -> Decision {
 
   // Whoever held this lock may have just made the recount that we need.
   lock = mailbox.lock_recount(mailbox.patience)
-  after_waiting = reserve_without_recount(mailbox, name, size)
+  after_waiting = reserve_without_recount(mailbox, message, size)
   if after_waiting is not :recount { return after_waiting }
 
   var counted = recount.run(mailbox, lock)
-  decision = reserve_in_turn(mailbox, edit counted.turn, name, size)
+  decision = reserve_in_turn(mailbox, edit counted.turn, message, size)
   report = counted.finish(mailbox)
   _ = take lock
   report.log()
   decision
 }
 
-fn reserve_without_recount(mailbox: Mailbox, name: Str, size: Size) -> Decision {
+fn reserve_without_recount(mailbox: Mailbox, message: Draft, size: Size) -> Decision {
   var turn = mailbox.take_turn()
-  reserve_in_turn(mailbox, edit turn, name, size)
+  reserve_in_turn(mailbox, edit turn, message, size)
 }
 
-fn reserve_in_turn(mailbox: Mailbox, edit turn: Turn, name: Str, size: Size) -> Decision {
+fn reserve_in_turn(mailbox: Mailbox, edit turn: Turn, message: Draft, size: Size) -> Decision {
   :sound(journal) = turn.reading else return :recount
 
   // Most messages fit even if we assume the worst, and then there's no need to look any further.
@@ -105,7 +105,10 @@ fn reserve_in_turn(mailbox: Mailbox, edit turn: Turn, name: Str, size: Size) -> 
       admission.decide(journal.tally, standing_of(mailbox, turn, journal), turn.limits, size)
   }
 
-  if decision is :accept { turn.record(Entry { action: :reserve, name, size }) }
+  if decision is :accept {
+    turn.record(Entry { action: :reserve, name: message.name, size, stamp: message.stamp })
+  }
+
   decision
 }
 
@@ -139,7 +142,8 @@ fn place_and_confirm(mailbox: Mailbox, edit message: Draft) {
   message.place(mailbox, turn)
 
   // The message has been delivered, so to fail now would have it sent twice.
-  tidy(() => turn.record(Entry { action: :confirm, name: message.name, size: message.size }))
+  entry = Entry { action: :confirm, name: message.name, size: message.size, stamp: message.stamp }
+  tidy(() => turn.record(entry))
 }
 
 fn give_up(mailbox: Mailbox, message: Draft) {

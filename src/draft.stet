@@ -6,6 +6,7 @@ import codec
 import file_details
 import io
 import ./mailbox { Mailbox, Turn }
+import ./stamp { Stamp }
 
 // Other programs' files in tmp are none of our business, so ours are marked.
 const suffix = ".mailquota"
@@ -14,6 +15,7 @@ const suffix = ".mailquota"
 pub type Draft {
   pub readonly name: Text,
   pub readonly size: Size = 0,
+  pub readonly stamp: Stamp,
   pub readonly may_be_placed: Bool = false,
   file: io.File,
 }
@@ -31,7 +33,9 @@ pub fn create(mailbox: Mailbox) -> Draft {
     file.lock(mailbox.patience)
 
     // A recount may have swept it away just before we locked it.
-    if file_details.metadata_of(file).links > 0 { return Draft { name, file } }
+    if file_details.metadata_of(file).links > 0 {
+      return Draft { name, stamp: stamp.of_file(file), file }
+    }
   }
 }
 
@@ -45,6 +49,7 @@ pub fn Draft.fill(edit self, declared_size: Size?) {
   }
 
   if declared_size is some(declared) and @size != declared { fail WrongSize { declared } }
+  @stamp = stamp.of_file(@file)
 }
 
 pub fn Draft.sync(self) {

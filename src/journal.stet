@@ -2,8 +2,9 @@
 // entry. Each line also has a checksum in front.
 //
 //     counted BYTES MESSAGES RECOUNT-ID FINGERPRINT|-
-//     reserve|confirm|release|credit SIZE NAME
+//     reserve|confirm|release|credit SIZE NAME [DEVICE INODE SIZE MODIFIED CHANGED]
 import ./checked_lines { Chain, escape, parse_size, unescape }
+import ./stamp { Stamp }
 import ./tally { Action, Entry, Tally }
 import ./usage { Usage }
 
@@ -43,7 +44,20 @@ pub fn start(baseline: Baseline) -> (Journal, Text) {
 pub fn Journal.add(edit self, entry: Entry) -> Text? {
   if not @tally.apply(entry) { return none }
   @entries.push(entry)
-  @chain.line("{entry.action.name} {entry.size} {escape(entry.name)}")
+  var line = "{entry.action.name} {entry.size} {escape(entry.name)}"
+  if entry.stamp is some(stamp) {
+    for number in stamp.numbers() { line.add(" {number}") }
+  }
+
+  @chain.line(line)
+}
+
+// Returns the entries that made the reservations that are still open.
+pub fn Journal.reservations(self) -> List<Entry> {
+  @tally.reserved.map((name, _) => {
+    entry = @entries.last_where(each => each.action is :reserve and each.name == name)
+    copy (entry else panic("every reservation was made by an entry"))
+  })
 }
 
 // Every command reads the whole tally, so it's compacted once it has this many finished entries.
@@ -82,10 +96,18 @@ fn parse_baseline(line: Str) -> Baseline? {
 }
 
 fn parse_entry(line: Str) -> Entry? {
-  [action, size, name] = line.split(' ').list() else return none
+  words = line.split(' ').list()
+  [action, size, name, ..] = words else return none
   Entry {
     action: try Action.from_name(action),
     name: try unescape(name),
     size: try parse_size(size),
+    stamp: if words.size == 3 { none } else { try parse_stamp(words[3..]) },
   }
+}
+
+fn parse_stamp(words: [Str]) -> Stamp? {
+  var numbers = List<Int>()
+  for word in words { numbers.push(try word.to_int()) }
+  Stamp.from_numbers(numbers)
 }

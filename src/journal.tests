@@ -1,3 +1,4 @@
+import ./stamp { Stamp }
 import ./tally { Action, Entry }
 import ./usage { Usage }
 
@@ -31,12 +32,25 @@ table Name | text: Str {
   awkward  | "x y\n%é"
 }
 
-test "what's written reads back the same" (steps: List<(Action, Name, Bool)>) {
-  (written, contents) = file_of(steps.map(((action, name, is_large)) => {
-    Entry { action, name: name.text, size: if is_large { 60 } else { 0 } }
+test "what's written reads back the same" (steps: List<(Action, Name, Bool, Stamp?)>) {
+  (written, contents) = file_of(steps.map(((action, name, is_large, stamp)) => {
+    Entry { action, name: name.text, size: if is_large { 60 } else { 0 }, stamp }
   }))
 
   expect parse(contents) == :sound(written)
+}
+
+test "an open reservation keeps the stamp that it was made with" (first: Stamp, second: Stamp) {
+  again = Entry { action: :reserve, name: "a", size: 30, stamp: second }
+  (journal, _) = file_of([
+    Entry { action: :reserve, name: "a", size: 30, stamp: first },
+    Entry { action: :release, name: "a", size: 30 },
+    again,
+    Entry { action: :reserve, name: "b", size: 7, stamp: first },
+    Entry { action: :confirm, name: "b", size: 7, stamp: first },
+  ])
+
+  expect journal.reservations() == [again]
 }
 
 test "a change to any byte is noticed" {

@@ -61,9 +61,12 @@ fn attempt(mailbox: Mailbox, lock: RecountLock) -> Recount {
   // A dead delivery's message is either in the count or will never come, so its entry is dropped.
   replaced = copy turn.reading
   var under_way = List<Entry>(), abandoned = List<Entry>()
-  for name, size in replaced.readable()?.tally.reserved else Map() {
-    entry = Entry { action: :reserve, name, size }
-    if draft.is_under_way(mailbox, name) { under_way.push(entry) } else { abandoned.push(entry) }
+  for entry in replaced.readable()?.reservations() else [] {
+    if draft.is_under_way(mailbox, entry.name) {
+      under_way.push(entry)
+    } else {
+      abandoned.push(entry)
+    }
   }
 
   turn.replace_tally(baseline, under_way)

@@ -1,4 +1,5 @@
 // The running count of a mailbox: what the last recount found, and the entries made since.
+import ./stamp { Stamp }
 import ./usage { Usage }
 
 pub type Action =
@@ -7,7 +8,8 @@ pub type Action =
   | release  // It gave up, and placed nothing.
   | credit   // A message has been deleted.
 
-pub data Entry { action: Action, name: Text, size: Size }
+// `stamp` says which file it's about. A release has none, nor do the entries of earlier versions.
+pub data Entry { action: Action, name: Text, size: Size, stamp: Stamp? = none }
 
 // `stored` is what's known to be in the folders. `charged` also has every open reservation, whose
 // message may or may not be there, so it's the most that the folders can come to hold.

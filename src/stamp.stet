@@ -1,0 +1,39 @@
+// What a message's file looked like when it was charged, so that it can be known again. Its name
+// won't do, since a move can change that and a copy can share it.
+import file_details
+import io
+import unix { Metadata }
+
+// This stays the same when a file is renamed or linked. Once it's gone, a new file can get its ID.
+pub data FileId { device: Int, inode: Int }
+
+pub data Stamp { id: FileId, size: Size, modified: Moment, changed: Moment }
+
+// Returns none if the file is too large to have a Size, as only a sparse one can be.
+pub fn Stamp.of(file: Metadata) -> Stamp? {
+  Stamp {
+    id: FileId { device: file.device, inode: file.inode },
+    size: try Size.of(file.size),
+    modified: file.modified.moment(),
+    changed: file.changed.moment(),
+  }
+}
+
+pub fn of_file(file: io.File) -> Stamp {
+  Stamp.of(file_details.metadata_of(file)) else fail file.error(:too_large)
+}
+
+// A stamp is saved as these numbers.
+pub fn Stamp.numbers(self) -> [Int; 5] {
+  [@id.device, @id.inode, @size, @modified.micros(), @changed.micros()]
+}
+
+pub fn Stamp.from_numbers(numbers: [Int]) -> Stamp? {
+  [device, inode, size, modified, changed] = numbers else return none
+  Stamp {
+    id: FileId { device, inode },
+    size: try Size.of(size),
+    modified: try Moment.checked_from_micros(modified),
+    changed: try Moment.checked_from_micros(changed),
+  }
+}
