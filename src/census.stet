@@ -4,18 +4,15 @@
 // A listing alone would miss a message that moves to a folder that has already been listed, and see
 // one twice that moves the other way.
 import ./maildir
+import ./stamp { FileId, Stamp }
 import ./usage { Usage }
 
 // A name in one of the mailbox's folders, which are numbered.
 pub data Place { folder: Size, name: Text }
 
-// This stays the same when a file is renamed or linked.
-pub data FileId { device: Int, inode: Int }
-pub data File { id: FileId, size: Size }
-
 // What a lookup found. `file` is none if that's no regular file. A lookup that finds nothing isn't
 // a sighting: an event will say where the file went.
-pub data Sighting { place: Place, file: File? }
+pub data Sighting { place: Place, file: Stamp? }
 
 // A rename is two events with the same `move_id`. One into or out of the mailbox has only one.
 pub type Event =
@@ -31,11 +28,11 @@ fn Event.place(self) -> read Place {
 }
 
 // A file that has left a folder, and hasn't yet been seen to arrive.
-data Departure { folder: Size, file: File? }
+data Departure { folder: Size, file: Stamp? }
 
 // `unknown` has the names that events have brought, and that still have to be looked up.
 pub type Census {
-  known: Map<Place, File> = Map(),
+  known: Map<Place, Stamp> = Map(),
   pub readonly unknown: Set<Place> = Set(),
   departures: Map<Int, Departure> = Map(),
 }
@@ -78,7 +75,7 @@ fn Census.follow(edit self, event: Event) {
   }
 }
 
-fn Census.put(edit self, place: Place, file: File?) {
+fn Census.put(edit self, place: Place, file: Stamp?) {
   @forget(place)
   if file is some(seen) { @known[place] = seen } else { @unknown.add(place) }
 }
@@ -92,9 +89,18 @@ fn Census.forget(edit self, place: Place) {
 // event.
 pub fn Census.is_settled(self) -> Bool { @unknown.is_empty() and @departures.is_empty() }
 
+// A file with two names is one message, since some programs move one by linking and then unlinking.
+pub fn Census.files(self) -> Map<FileId, Stamp> {
+  claim every _, file in @known { result.has(file.id) }
+
+  var files = Map<FileId, Stamp>()
+  for _, file in @known { files[file.id] = file }
+  files
+}
+
 pub data Message { name: Text, size: Size }
 
-// A file with two names is one message, since some programs move one by linking and then unlinking.
+// Returns the same files by name, for explaining a drift.
 pub fn Census.messages(self) -> Map<FileId, Message> {
   claim every _, file in @known { result.has(file.id) }
 
@@ -107,13 +113,12 @@ pub fn Census.messages(self) -> Map<FileId, Message> {
 }
 
 // Returns none if the total is too large to be a Size, as only sparse files can make it.
-pub fn total(messages: Map<FileId, Message>) -> Usage? {
+pub fn total(files: Map<FileId, Stamp>) -> Usage? {
   claim if result is some(usage) {
-    usage.messages == messages.size
-      and usage.bytes == messages.values().sum(message => message.size)
+    usage.messages == files.size and usage.bytes == files.values().sum(file => file.size)
   }
 
   var usage = Usage {}
-  for _, message in messages { usage = try usage.plus(message.size) }
+  for _, file in files { usage = try usage.plus(file.size) }
   usage
 }

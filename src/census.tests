@@ -20,7 +20,7 @@ type Step =
 
 // A model of the disk and the kernel's queue, beside the census that follows them.
 type World {
-  disk: Map<Place, File> = Map(),
+  disk: Map<Place, Stamp> = Map(),
   queue: List<Event> = [],
   next_id: Size = 1,
   census: Census = Census.new(),
@@ -30,7 +30,10 @@ type World {
 fn World.step(edit self, step: Step) {
   @next_id += 1
   match step {
-    :create(at) => @add(at, File { id: FileId { device: 1, inode: @next_id }, size: @next_id })
+    :create(at) => {
+      (id, time) = (FileId { device: 1, inode: @next_id }, Moment.epoch())
+      @add(at, Stamp { id, size: @next_id, modified: time, changed: time })
+    }
     :link(from, to) => if @disk.get(from.place()) is some(file) { @add(to, file) }
     :remove(at) => if @disk.swap_remove(at.place()) is not none {
       @queue.push(:removed(at.place()))
@@ -57,7 +60,7 @@ fn World.step(edit self, step: Step) {
   }
 }
 
-fn World.add(edit self, at: Spot, file: File) {
+fn World.add(edit self, at: Spot, file: Stamp) {
   if @disk.has(at.place()) { return }
   @disk[at.place()] = file
   @queue.push(:written(at.place()))
@@ -73,7 +76,7 @@ fn World.look_up_unknown(edit self) {
 
 fn World.expect_exact(self) {
   files = Set.of(@disk.values())
-  expect total(@census.messages())
+  expect total(@census.files())
     == Usage { bytes: files.keys().sum(file => file.size), messages: files.size }
 }
 

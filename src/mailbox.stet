@@ -2,6 +2,7 @@
 //
 //     quota/limits     the byte and message limits
 //     quota/tally      see journal.stet
+//     quota/index      see index.stet
 //     quota/inventory  see inventory.stet
 //     quota/recount    locked by the one process that's recounting
 //

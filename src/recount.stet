@@ -5,15 +5,17 @@
 // those can then be half done.
 import codec
 import io
-import ./census { FileId, Message }
+import ./census { Message }
 import ./chores { tidy }
 import ./draft
 import ./drift { Drift }
+import ./index
 import ./inventory
 import ./journal { Baseline, Reading }
 import ./mailbox { Mailbox, Problem, RecountLock, Turn }
 import ./maildir
 import ./scan { Scan, Upset }
+import ./stamp { FileId, Stamp }
 import ./tally { Entry }
 import ./usage { Usage }
 
@@ -27,7 +29,8 @@ const max_attempts = 5
 pub type Recount {
   pub turn: Turn,
   baseline: Baseline,
-  found: Map<FileId, Message>,
+  files: Map<FileId, Stamp>,
+  index_writer: index.Writer?,
   replaced: Reading,
   abandoned: List<Entry>,
   scan: Scan,  // Closing this is slow, so it's kept until the turn has ended.
@@ -54,8 +57,8 @@ fn attempt(mailbox: Mailbox, lock: RecountLock) -> Recount {
 
   var turn = mailbox.take_turn()
   counting.catch_up()
-  found = counting.census.messages()
-  counted = census.total(found) else fail Problem.too_large
+  files = counting.census.files()
+  counted = census.total(files) else fail Problem.too_large
   baseline = Baseline { counted, id: codec.hex(Random.bytes(8)), fingerprint }
 
   // A dead delivery's message is either in the count or will never come, so its entry is dropped.
@@ -69,8 +72,10 @@ fn attempt(mailbox: Mailbox, lock: RecountLock) -> Recount {
     }
   }
 
+  var index_writer: index.Writer? = none
+  tidy(() => { index_writer = index.start(mailbox) })
   turn.replace_tally(baseline, under_way)
-  Recount { turn, baseline, found, replaced, abandoned, scan: counting }
+  Recount { turn, baseline, files, index_writer, replaced, abandoned, scan: counting }
 }
 
 // Recounts if the tally is long, unless another process is already doing so.
@@ -88,10 +93,13 @@ pub fn compact(mailbox: Mailbox) {
 // `drift` is none if there was no tally to compare with.
 pub data Report { counted: Usage, damaged_line: Int?, drift: Drift? }
 
-// Ends the turn, and then works out what had drifted.
+// Ends the turn, and then writes the index and works out what had drifted.
 pub fn Recount.finish(take self, mailbox: Mailbox) -> Report {
   _ = take @turn
-  found = @found.values()
+  if take @index_writer is some(writer) { tidy(() => writer.finish(@baseline, @files.values())) }
+  _ = take @files  // This makes room for the lists of names.
+
+  found = @scan.census.messages().values()
   explanation = @replaced.readable().map(journal => {
     drift.explain(journal, @abandoned, read_inventory(mailbox, journal.baseline), found)
   })

@@ -1,12 +1,14 @@
 // Takes a census of a mailbox on disk, with inotify to report what changes meanwhile. It holds
 // nobody up, and the programs that move messages needn't know about it.
+import file_details
 import io
 import system
 import tasks
 import unix { Change, FileInfo, Watch, Watcher }
-import ./census { Census, Event, File, FileId, Place, Sighting }
+import ./census { Census, Event, Place, Sighting }
 import ./mailbox { Mailbox, RecountLock }
 import ./maildir
+import ./stamp { Stamp }
 
 // The scan has lost track of the mailbox, and has to start again.
 pub data Upset {}
@@ -100,12 +102,11 @@ fn read_names(opened: io.Folder, from_start: Bool) -> List<unix.Entry> {
 fn look_up(opened: io.Folder, folder: Size, names: [Text]) -> List<Sighting> {
   var sightings = List<Sighting>()
   for name in names {
-    stat = opened.stat(name) else continue
-    size = Size.of(stat.size) else fail opened.error(name, :too_large)
-    file = File { id: FileId { device: stat.device, inode: stat.inode }, size }
+    metadata = file_details.metadata_in(opened, name) else continue
+    file = Stamp.of(metadata) else fail opened.error(name, :too_large)
     sightings.push(Sighting {
       place: Place { folder, name },
-      file: if stat.kind is :file { file } else { none },
+      file: if metadata.kind is :file { file } else { none },
     })
   }
 
