@@ -1,4 +1,6 @@
 // Runs a step whose failure changes no answer, since a later recount makes up for it.
 pub fn tidy<E: Shown>(step: fn() fails E) {
-  step() catch e { Log.line("mailquota: left for a later recount: {e}") }
+  step() catch e { leave_for_recount(e) }
 }
+
+pub fn leave_for_recount<E: Shown>(e: E) { Log.line("mailquota: left for a later recount: {e}") }

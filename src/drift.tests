@@ -15,6 +15,7 @@ type Fate =
   | died_after_placing
   | added_outside
   | added_outside_and_deleted
+  | added_outside_and_credited  // Only an earlier version's tally has such a credit.
   | removed_outside
   | delivered_and_removed_outside
   | grown
@@ -29,7 +30,8 @@ table history(fate: Fate) -> (Bool, List<Action>, Bool) {
   :still_under_way or :died_before_placing => (false, [:reserve], false)
   :died_after_placing                      => (false, [:reserve], true)
   :added_outside                           => (false, [], true)
-  :added_outside_and_deleted               => (false, [:credit], false)
+  :added_outside_and_deleted               => (false, [], false)
+  :added_outside_and_credited              => (false, [:credit], false)
   :removed_outside                         => (true, [], false)
   :delivered_and_removed_outside           => (false, [:reserve, :confirm], false)
 }
@@ -40,7 +42,8 @@ fn expected_finding(fate: Fate, name: Str, size: Size) -> Finding? {
       return none
     :died_before_placing => (Cause.never_placed, -size, -1)
     :died_after_placing => (Cause.never_confirmed, 0, 0)
-    :added_outside | :added_outside_and_deleted => (Cause.appeared, size, 1)
+    :added_outside_and_deleted => return none
+    :added_outside | :added_outside_and_credited => (Cause.appeared, size, 1)
     :removed_outside | :delivered_and_removed_outside => (Cause.vanished, -size, -1)
     :grown => (Cause.resized, 1, 0)
   }

@@ -108,8 +108,9 @@ test "a delivery that recounts logs what it found" with scenarios {
 test "a delivery or a deletion compacts a long tally" with scenarios {
   with_mailbox(() => {
     plant("cur/a", 10)
-    var (long, contents) =
-      journal.start(Baseline { counted: Usage { bytes: 10, messages: 1 }, id: "1f" })
+    expect run_command("recount box").exit_code == 0
+    :sound(short) = journal.parse(read_file("box/quota/tally") else "") else panic("no tally")
+    var (long, contents) = journal.start(short.baseline)
     for _ in 0..journal.max_finished_entries / 2 {
       for action in [Action.reserve, :release] {
         contents += long.add(Entry { action, name: "b", size: 1 }) else panic("a fair entry")

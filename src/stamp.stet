@@ -2,7 +2,8 @@
 // won't do, since a move can change that and a copy can share it.
 import file_details
 import io
-import unix { Metadata }
+import system { FileTime }
+import unix { FileInfo, Metadata }
 
 // This stays the same when a file is renamed or linked. Once it's gone, a new file can get its ID.
 pub data FileId { device: Int, inode: Int }
@@ -21,6 +22,29 @@ pub fn Stamp.of(file: Metadata) -> Stamp? {
 
 pub fn of_file(file: io.File) -> Stamp {
   Stamp.of(file_details.metadata_of(file)) else fail file.error(:too_large)
+}
+
+// Returns when the file was made, or none if its disk doesn't keep that.
+pub fn birth_of(file: io.File) -> Moment? {
+  match FileInfo.id_of(file.handle) {
+    :ok(identity) => FileTime.from_nanos(try identity.created).moment()
+    :unsupported => none
+    :failed(reason) => fail file.error(reason)
+  }
+}
+
+// Returns true if this was taken of the file whose stamp is now `file`.
+//
+// Two files can't have one ID at once, so a file that already existed when the stamp was taken is
+// the same one. With no birth time, it has to look untouched. If either test is fooled by a new
+// file, the one that was stamped is gone, so its room really is free.
+pub fn Stamp.is_of(self, file: Stamp, born: Moment?) -> Bool {
+  if @id != file.id { return false }
+  if born is some(birth) {
+    birth <= @changed
+  } else {
+    @size == file.size and @modified == file.modified
+  }
 }
 
 // A stamp is saved as these numbers.
