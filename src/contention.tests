@@ -64,6 +64,20 @@ test "a command that runs in the middle of another leaves the tally exact" with 
   })
 }
 
+test "a copy that's deleted beside a recount is credited just if that recount counted it"
+    with scenarios {
+  with_mailbox(() => {
+    plant_and_count()
+    plant(".Old/cur/b", 10)
+    (first, second) =
+      each(("recount box", "delete box .Old/cur/b"), ("delete box .Old/cur/b", "recount box"))
+    (result, other) = interrupted_by(first, "", () => run_command("--wait 1s {second}"))
+    expect (result.exit_code, other.exit_code) is (0, 0 | 75)
+    expect stored() == "{real_usage()}"
+    expect_no_drift()
+  })
+}
+
 test "deliveries at once never jointly exceed a limit, and none is bounced that fits"
     with scenarios {
   with_mailbox(() => {

@@ -1,5 +1,9 @@
 import file_details
-import server/scenarios { CommandResult, read_file, run_command, set_disk_fault, write_file }
+import server/scenarios {
+  CommandResult, power_loss, read_file, read_file_bytes, remove_file, run_command, set_disk_fault,
+  wait, write_file,
+}
+import ./checked_lines { Chain }
 import ./scenes { as_other_program, interrupted, messages, plant, send, stored, with_mailbox }
 
 fn plant_and_count() {
@@ -148,5 +152,55 @@ test "a message that has grown doesn't give back another's room" with scenarios 
     as_other_program(box => box.open_to_write("new/b").write_at(30, "x".repeat(50)))
     expect run_command("delete box new/b") == CommandResult {}
     expect send(41).exit_code == 77 and send(40).exit_code == 0
+  })
+}
+
+test "a deletion that can't be told gets no credit, and bounces nothing that fits" with scenarios {
+  with_mailbox(() => {
+    plant_and_count()
+    outdated = read_file_bytes("box/quota/index") else panic("no index")
+    wait(1m)
+    expect send(11).exit_code == 77  // This leaves the tally verified.
+    match each(0..4) {
+      0 => remove_file("box/quota/index")
+      1 => write_file("box/quota/index", outdated)
+      2 => write_file("box/quota/index", "x".repeat(outdated.size))
+      else => {
+        remove_file("box/quota/index")
+        plant("quota/index/unreadable", 0)
+      }
+    }
+
+    expect run_command("delete box new/b").exit_code == 0
+    expect messages() == [60] and stored() == "90 bytes in 2 messages"
+    wait(each(0s, 1m))
+    expect send(40).exit_code == 0 and stored() == "100 bytes in 2 messages"
+  })
+}
+
+test "a message that was counted before a power cut is still credited" with scenarios {
+  with_mailbox(() => {
+    plant_and_count()
+    power_loss()
+    expect run_command("delete box new/b") == CommandResult {}
+    expect stored() == "60 bytes in 1 message"
+  })
+}
+
+test "an earlier version's tally opens, and its messages are credited after a recount"
+    with scenarios {
+  with_mailbox(() => {
+    for name in ["a", "b", "c"] { plant("new/{name}", 20) }
+    var chain = Chain.new(), tally = ""
+    for line in ["counted 45 3 1f -", "credit 5 d", "reserve 20 c", "confirm 20 c"] {
+      tally += chain.line(line)
+    }
+
+    write_file("box/quota/tally", tally)
+    expect run_command("delete box new/c") == CommandResult {}
+    expect stored() == "60 bytes in 3 messages"
+    expect run_command("recount box").stdout.starts_with("counted: 40 bytes in 2 messages\n")
+    expect run_command("delete box new/b") == CommandResult {}
+    expect stored() == "20 bytes in 1 message"
   })
 }
