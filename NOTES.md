@@ -2,22 +2,13 @@
 
 ## Open questions about the spec
 
-- **Do other programs add mail too?** A tally can't see that without the scan that the spec rules
-  out. We assume that mail arrives through `deliver`. Mail that another program adds is charged at
-  the next recount, and until then deliveries can take the mailbox over its limit by that much,
-  even if it has since been removed with `delete`.
-- **Does "doubt means try later" hold up a message that fits anyway?** We decided not. A doubtful
-  entry is charged in full, so a message that fits beside it is accepted.
-- **What is a mailbox?** We chose a Maildir++ on a local disk. On NFS, a recount wouldn't see the
-  moves that other machines make.
-- **What is a move?** We took it to be a rename, or a link and then an unlink, from one `cur` or
-  `new` to another. A copy is a second message until the first is removed, a file that's parked in
-  `tmp` isn't counted, and an atomic swap of two messages during a recount isn't followed.
+None.
 
 ## Rules that must always hold
 
 1. Deliveries never take my mailbox over its byte or message limit, however many run at once and
-   whichever of them crash.
+   whichever of them crash. Mail that another program adds may be uncharged until the next recount,
+   and the limit is exceeded only by as much of that mail as is still there.
 2. My mail is bounced only if it really doesn't fit beside what's in my folders. Any doubt or
    failure means try later.
 3. A message that was accepted is in my mailbox, whole, even after a power cut. One that was bounced
@@ -27,9 +18,16 @@
    ones held.
 6. The reasons that a recount gives add up to the drift that it found.
 7. A message that fits a sound, short tally is delivered without listing my folders.
+8. Deleting one message never frees the room that another one takes up.
+9. A deletion that's given no credit never gets mail bounced that fits.
 
 ## Other rules
 
+- A mailbox is a Maildir++ on a local disk. On NFS, a recount wouldn't see other machines' moves.
+- A move is a rename, or a link and then an unlink, from one `cur` or `new` to another. A copy is a
+  second message until the first is removed, a file that's parked in `tmp` isn't counted, and an
+  atomic swap of two messages during a recount isn't followed.
+- A doubtful entry is charged in full, and a message that fits beside it is accepted.
 - A message is a regular file in `cur` or `new`, of the inbox or of a folder whose name begins with a
   dot. Trash counts. Hidden files and symbolic links don't, and nor does a linked folder.
 - A message's size is its file's size, whatever its name says. A limit of 0 allows nothing, and `K`,
@@ -49,4 +47,11 @@
   report are percent-encoded.
 - A recount removes dead deliveries' files from `tmp`, and no other program's.
 - A deletion works on a full disk or with a damaged tally. A later recount finds its room.
+- A counted message that's deleted with no credit shows in the next recount's drift as removed by
+  another program or by a deletion that was cut short.
+- A deletion waits for a recount that's writing its index, and deliveries wait behind it. If that
+  takes longer than `--wait`, it removes nothing and answers try later.
+- A new file can be taken for a counted one that another program removed, if it has that one's inode
+  and was born within a clock tick of its last change. On a disk with no birth times, it needs the
+  inode, size and modification time. Deleting it gives back the removed one's room, once.
 - New files and folders are private to their owner.
