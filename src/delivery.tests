@@ -57,6 +57,19 @@ test "room that a dead delivery held is given back, and its draft is removed" wi
   })
 }
 
+test "a delivery that dies before reserving holds no room, and a recount removes its draft"
+    with scenarios {
+  with_mailbox(() => {
+    wait(1m)
+    expect run_command("recount box").exit_code == 0
+    dying = start_command("deliver box")
+    wait(1s)
+    dying.signal(:kill)
+    expect send(101) == bounced and send(100).exit_code == 0 and sizes_in("/tmp/") == [0]
+    expect run_command("recount box").exit_code == 0 and sizes_in("/tmp/").is_empty()
+  })
+}
+
 test "a message that isn't the declared size is never placed, and its room is released"
     with scenarios {
   with_mailbox(() => {
