@@ -88,7 +88,8 @@ A deletion there took 5 ms, or up to about 0.2 s more while a recount wrote its 
   it has tried to place the message, it doesn't release the room. Any failure gives try later.
 - A credit comes only after the message was removed and its folder synced.
 - A deletion records only the charge that it found. That's the size in a reservation, a confirmation
-  or the index's answer, for the same device and inode, and from no earlier than any known birth time.
+  or the index's answer, for the same device and inode. If the file's birth time is known, the charge
+  isn't for a file that was last seen to change before then.
 - No charge is found for a file whose latest entry is a credit. One is always found if that entry is
   a confirmation, or if it has no entry and the index gave it, provided that it's taken for the same
   file.

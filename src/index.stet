@@ -15,8 +15,7 @@ const record_bytes = stamp_bytes + 4
 const records_per_write = 10_000
 
 // Lookups wait until this is finished or dropped. A recount starts it during its turn, so that no
-// deletion meets the new tally without its index, and finishes it after, so as to hold up no
-// others.
+// deletion meets the new tally without its index, and finishes it after, to keep the turn short.
 pub type Writer { file: io.File }
 
 pub fn start(mailbox: Mailbox) -> Writer {
