@@ -91,7 +91,11 @@ pub fn Census.is_settled(self) -> Bool { @unknown.is_empty() and @departures.is_
 
 // A file with two names is one message, since some programs move one by linking and then unlinking.
 pub fn Census.files(self) -> Map<FileId, Stamp> {
+  // It has every file that's known at some place, under its own ID, and no other.
   claim every _, file in @known { result.has(file.id) }
+  claim every id, file in result {
+    file.id == id and any _, seen in @known { seen == file }
+  }
 
   var files = Map<FileId, Stamp>()
   for _, file in @known { files[file.id] = file }
@@ -103,6 +107,13 @@ pub data Message { name: Text, size: Size }
 // Returns the same files by name, for explaining a drift.
 pub fn Census.messages(self) -> Map<FileId, Message> {
   claim every _, file in @known { result.has(file.id) }
+  claim every id, message in result {
+    any place, file in @known {
+      file.id == id
+        and file.size == message.size
+        and message.name == maildir.unique_name(place.name)
+    }
+  }
 
   var messages = Map<FileId, Message>()
   for place, file in @known {
@@ -117,6 +128,8 @@ pub fn total(files: Map<FileId, Stamp>) -> Usage? {
   claim if result is some(usage) {
     usage.messages == files.size and usage.bytes == files.values().sum(file => file.size)
   }
+
+  claim if files.values().sum(file => file.size) <= 1 << 56 { result is not none }
 
   var usage = Usage {}
   for _, file in files { usage = try usage.plus(file.size) }
