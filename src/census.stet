@@ -3,6 +3,7 @@
 //
 // A listing alone would miss a message that moves to a folder that has already been listed, and see
 // one twice that moves the other way.
+import ./folders { Folders, arrives, happened, is_history, leads_to, looked_at, mail_of, touches }
 import ./maildir
 import ./stamp { FileId, Stamp }
 import ./usage { Usage }
@@ -21,7 +22,7 @@ pub type Event =
   | left(Place, move_id: Int)
   | arrived(Place, move_id: Int)
 
-fn Event.place(self) -> read Place {
+pub fn Event.place(self) -> read Place {
   match self {
     :written(place) | :removed(place) | :left(place, _) | :arrived(place, _) => place
   }
@@ -37,30 +38,150 @@ pub type Census {
   departures: Map<Int, Departure> = Map(),
 }
 
-pub fn Census.new() -> Census { Census {} }
+// Whatever it takes to be at a place, or on its way between two, really is.
+pub spec fn Census.is_true_of(self, real: Folders) -> Bool {
+  (every place, file in @known { real.files.get(place) == mail_of(file) })
+    and every move_id, departure in @departures {
+      departure.file is none or real.moving.get(move_id) == some(mail_of(departure.file))
+    }
+}
+
+// If there's a file at this place, it knows that, or else that it has to look.
+pub spec fn Census.covers(self, real: Folders, place: Place) -> Bool {
+  if real.files.has(place) { @known.has(place) or @unknown.has(place) }
+}
+
+pub fn Census.new() -> Census {
+  claim every real: Folders { result.is_true_of(real) }
+
+  Census {}
+}
 
 // Returns the folders that a file has left for somewhere that isn't known yet. Any rename that's
 // under way in these has to finish before the events for the next `advance` are collected.
 pub fn Census.folders_with_departures(self) -> Set<Size> {
+  claim every _, departure in @departures { result.has(departure.folder) }
+
   Set.of(@departures.map((_, departure) => departure.folder))
 }
 
 // Takes in the lookups that were made since the last call, and then all the events up to now.
 pub fn Census.advance(edit self, sightings: [Sighting], events: [Event]) {
+  // However files move between the lookups, none is taken to be where it isn't. None is missed at a
+  // place that was covered before, that was looked up, or that an event is about.
+  claim every history: List<Folders> {
+    if happened(history, sightings, events) and (old self).is_true_of(history[0]) {
+      @is_true_of(history[events.size]) and every place: Place {
+        if (old self).covers(history[0], place)
+            or looked_at(sightings, place)
+            or touches(events, place) {
+          @covers(history[events.size], place)
+        }
+      }
+    }
+  }
+
+  // It isn't settled while a file that has just left one folder may yet arrive in another.
+  claim every at, event in events {
+    if event is :left(_, id) and not (old @departures).has(id) and not arrives(events[at..], id) {
+      not @is_settled()
+    }
+  }
+
   // A lookup may have come before or after an event at the same place, so it can't be used.
   touched = Set.of(events.map(event => copy event.place()))
-  for sighting in sightings {
+  prove every place: Place { touched.has(place) == touches(events, place) }
+  for done, sighting in sightings {
+    invariant every history: List<Folders> {
+      if happened(history, sightings, events) and (old self).is_true_of(history[0]) {
+        @is_true_of(history[0]) and every place: Place {
+          if (old self).covers(history[0], place) or looked_at(sightings[..done], place) {
+            @covers(history[0], place) or touches(events, place)
+          }
+        }
+      }
+    }
+
     if touched.has(sighting.place) { continue }
+    prove every history: List<Folders> {
+      if happened(history, sightings, events) {
+        history[0].files.get(sighting.place) == mail_of(sighting.file)
+      }
+    } by {
+      folders.stays_without_event(history, events, sighting.place)
+    }
+
     @forget(sighting.place)
     if sighting.file is some(file) { @known[sighting.place] = file }
   }
 
   overdue = @departures.keys()
-  for event in events { @follow(event) }
-  for move_id in overdue { _ = @departures.swap_remove(move_id) }  // These have left the mailbox.
+  @follow_all(events)
+  spec followed = @departures
+  for move_id in overdue {
+    invariant every id, _ in followed { overdue.has(id) or @departures.has(id) }
+
+    _ = @departures.swap_remove(move_id)  // This one has left the mailbox.
+  }
+}
+
+fn Census.follow_all(edit self, events: [Event]) {
+  claim every history: List<Folders> {
+    if is_history(history, events) and (old self).is_true_of(history[0]) {
+      @is_true_of(history[events.size]) and every place: Place {
+        if (old self).covers(history[0], place) or touches(events, place) {
+          @covers(history[events.size], place)
+        }
+      }
+    }
+  }
+
+  claim every at, event in events {
+    if event is :left(_, move_id) and not arrives(events[at..], move_id) {
+      @departures.has(move_id)
+    }
+  }
+
+  for done, event in events {
+    invariant every history: List<Folders> {
+      if is_history(history, events) and (old self).is_true_of(history[0]) {
+        @is_true_of(history[done]) and every place: Place {
+          if (old self).covers(history[0], place) or touches(events[..done], place) {
+            @covers(history[done], place)
+          }
+        }
+      }
+    }
+
+    invariant every at in 0..done {
+      if events[at] is :left(_, move_id) and not arrives(events[at..], move_id) {
+        @departures.has(move_id)
+      }
+    }
+
+    @follow(event)
+  }
 }
 
 fn Census.follow(edit self, event: Event) {
+  claim every was: Folders, now: Folders {
+    if leads_to(was, event, now) and (old self).is_true_of(was) {
+      @is_true_of(now) and every place: Place {
+        if place == event.place() or (old self).covers(was, place) { @covers(now, place) }
+      }
+    }
+  }
+
+  // A known file goes with its rename, so one that keeps moving needn't be caught by a lookup.
+  claim if event is :left(place, move_id) {
+    @departures.get(move_id) == Departure { folder: place.folder, file: (old @known).get(place) }
+  }
+
+  claim if event is :arrived(place, move_id)
+      and (old @departures).get(move_id)?.file is some(file) {
+    @known.get(place) == file and not @unknown.has(place) and not @departures.has(move_id)
+  }
+
   match event {
     :written(place) => @put(place, none)
     :removed(place) => @forget(place)
@@ -95,6 +216,15 @@ pub fn Census.files(self) -> Map<FileId, Stamp> {
   claim every _, file in @known { result.has(file.id) }
   claim every id, file in result {
     file.id == id and any _, seen in @known { seen == file }
+  }
+
+  // So once the census has settled, it has each message that's really there, once and at its size.
+  claim every real: Folders {
+    if @is_settled() and @is_true_of(real) and every place: Place { @covers(real, place) } {
+      (every _, mail in real.files { result.has(mail.id) }) and every id, file in result {
+        any _, mail in real.files { mail.id == id and mail.size == file.size }
+      }
+    }
   }
 
   var files = Map<FileId, Stamp>()

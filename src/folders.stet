@@ -1,0 +1,77 @@
+// What really happens in the folders during a scan, as the census's claims take it to be. Only
+// proofs use this. It's all that they assume of the kernel, so keep it apart from the census.
+import ./census { Event, Place, Sighting }
+import ./stamp { FileId, Stamp }
+
+// What a move leaves as it was. It does change a file's times.
+pub data Mail { id: FileId, size: Size }
+
+pub spec fn mail_of(file: Stamp?) -> Mail? {
+  if file is some(stamp) { Mail { id: stamp.id, size: stamp.size } } else { none }
+}
+
+// The mailbox at one instant. `moving` has what each rename has taken from a folder, and not yet
+// put in one.
+pub data Folders { files: Map<Place, Mail>, moving: Map<Int, Mail?> }
+
+// `history` has the mailbox before the first event, and after each one.
+pub spec fn is_history(history: [Folders], events: [Event]) -> Bool {
+  history.size == events.size + 1
+    and every at, event in events { leads_to(history[at], event, history[at + 1]) }
+}
+
+// Anything at all may be written, or arrive from outside the mailbox.
+pub spec fn leads_to(was: Folders, event: Event, now: Folders) -> Bool {
+  match event {
+    :written(place) => differs_only_at(was, now, place) and identical(now.moving, was.moving)
+    :removed(place) => differs_only_at(was, now, place)
+      and not now.files.has(place)
+      and identical(now.moving, was.moving)
+    :left(place, move_id) => differs_only_at(was, now, place)
+      and not now.files.has(place)
+      and keeps_other_moves(was, now, move_id)
+      and now.moving.get(move_id) == some(was.files.get(place))
+    :arrived(place, move_id) => differs_only_at(was, now, place)
+      and (if was.moving.get(move_id) is some(moved) { now.files.get(place) == moved })
+      and keeps_other_moves(was, now, move_id)
+      and not now.moving.has(move_id)
+  }
+}
+
+spec fn differs_only_at(was: Folders, now: Folders, place: Place) -> Bool {
+  every other: Place {
+    other == place or now.files.get(other) == was.files.get(other)
+  }
+}
+
+spec fn keeps_other_moves(was: Folders, now: Folders, move_id: Int) -> Bool {
+  every other: Int {
+    other == move_id or now.moving.get(other) == was.moving.get(other)
+  }
+}
+
+// Also, each lookup found what was there at some instant of that history, though nobody knows
+// which.
+pub spec fn happened(history: [Folders], sightings: [Sighting], events: [Event]) -> Bool {
+  is_history(history, events) and every sighting in sightings {
+    any instant in history { instant.files.get(sighting.place) == mail_of(sighting.file) }
+  }
+}
+
+pub spec fn touches(events: [Event], place: Place) -> Bool {
+  any event in events { event.place() == place }
+}
+
+pub spec fn arrives(events: [Event], move_id: Int) -> Bool {
+  any event in events { event is :arrived(_, id) and id == move_id }
+}
+
+pub spec fn looked_at(sightings: [Sighting], place: Place) -> Bool {
+  any sighting in sightings { sighting.place == place }
+}
+
+// A lookup at a place with no event holds for the whole history.
+pub proof fn stays_without_event(history: [Folders], events: [Event], place: Place) {
+  require is_history(history, events), not touches(events, place)
+  claim every at in 0..history.size { history[at].files.get(place) == history[0].files.get(place) }
+}
