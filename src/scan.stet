@@ -41,6 +41,9 @@ pub type Scan {
 
 // Lists every folder. The census is exact only after `catch_up`.
 pub fn start(mailbox: Mailbox, lock: RecountLock) -> Scan {
+  // No folder is listed until they're all being watched.
+  claim before Scan.list(_, _) { Scan.watch_folders returned _ }
+
   watcher = match Watch.open() {
     :ok(opened) => opened
     :failed(reason) => fail mailbox.top.error("(inotify)", reason)
@@ -115,7 +118,7 @@ fn look_up(opened: io.Folder, folder: Size, names: [Text]) -> List<Sighting> {
 
 // Makes the census exact as of some instant during this call.
 pub fn Scan.catch_up(edit self) {
-  claim if succeeds { @census.is_settled() }
+  claim if succeeds { @census.is_settled() and Scan.advance returned _ }
 
   for _ in 0..max_rounds {
     @advance([])
@@ -136,6 +139,13 @@ pub fn Scan.catch_up(edit self) {
 }
 
 fn Scan.advance(edit self, sightings: [Sighting]) {
+  // The census is given these lookups, with just the events that were collected after them.
+  claim Scan.collect_events.calls.size <= 1
+  claim if succeeds { Census.advance returned _ }
+  claim before Census.advance(_, lookups, events) {
+    lookups == sightings and last Scan.collect_events returned collected and events == collected
+  }
+
   // Wait for the second event of each rename whose first we've seen.
   for folder in @census.folders_with_departures() {
     _ = read_names(@mailbox.top.subfolder(@folders[folder]), from_start: true)
@@ -152,6 +162,23 @@ fn Scan.advance(edit self, sightings: [Sighting]) {
 // Returns every event up to now. To know when it has them all, it makes one of its own, and reads
 // as far as that.
 fn Scan.collect_events(self) -> List<Event> {
+  // It reads only after making its own event, and never carries on once the kernel has dropped any.
+  claim before Scan.read_changes(_) { io.File.write_at returned _ }
+  claim if succeeds {
+    every Scan.read_changes(_) returned changes {
+      every change in changes { change.kind is not :events_lost | :watch_ended }
+    }
+  }
+
+  // It has read as far as a write to the marker.
+  claim if succeeds {
+    any Scan.read_changes(_) returned changes {
+      any change in changes {
+        change.kind is :written and @watched.get(change.id) == :marker
+      }
+    }
+  }
+
   @lock.file.write_at(0, "\n")
   var events = List<Event>(), has_seen_marker = false
   while not has_seen_marker {
