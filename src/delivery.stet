@@ -3,13 +3,16 @@
 // The reservation is on the disk before the message can be, and stays charged until it's confirmed
 // or a recount has looked. So whenever a delivery dies, the tally can only be too high.
 import ./admission { Decision, Standing }
+import ./census
 import ./chores { tidy }
 import ./draft { Draft }
 import ./journal { Journal }
 import ./mailbox { Mailbox, Turn }
 import ./maildir
 import ./recount
+import ./scan { Scan }
 import ./tally { Entry }
+import ./usage { Usage }
 
 // Every failure also means try later.
 pub type Answer = accept(path: Text) | over_quota
@@ -66,6 +69,14 @@ fn offer(mailbox: Mailbox, edit message: Draft, declared_size: Size?) -> Answer 
 }
 
 fn reserve(mailbox: Mailbox, message: Draft, size: Size) -> Decision {
+  // A tally is taken as verified only if it stores just what a count of the folders found. Either
+  // that count was brought up to date in the current turn, or the folders look as they did at it.
+  claim before admission.decide(tally, standing, _, _) {
+    if standing is :verified {
+      was_counted_in_turn(tally.stored) or is_as_counted(tally.stored)
+    }
+  }
+
   var turn = mailbox.take_turn()
   at_first = reserve_in_turn(mailbox, edit turn, message, size)
   is_long = turn.reading.is_long()
@@ -88,6 +99,23 @@ fn reserve(mailbox: Mailbox, message: Draft, size: Size) -> Decision {
   _ = take lock
   report.log()
   decision
+}
+
+spec fn was_counted_in_turn(stored: Usage) -> Bool {
+  last census.total returned some(counted)
+    and stored == counted
+    and after Mailbox.take_turn(_) returned _ {
+      Scan.catch_up returned _ and census.total returned _
+    }
+}
+
+spec fn is_as_counted(stored: Usage) -> Bool {
+  last journal.parse returned :sound(latest)
+    and stored == latest.baseline.counted
+    and latest.baseline.fingerprint is some(recorded)
+    and last maildir.fingerprint returned now
+    and now == recorded
+    and after Mailbox.take_turn(_) returned _ { maildir.fingerprint returned _ }
 }
 
 fn reserve_without_recount(mailbox: Mailbox, message: Draft, size: Size) -> Decision {

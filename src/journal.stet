@@ -42,6 +42,14 @@ pub fn start(baseline: Baseline) -> (Journal, Text) {
 
 // Returns the line to append to the file, or none if the entry can't follow the earlier ones.
 pub fn Journal.add(edit self, entry: Entry) -> Text? {
+  claim @baseline == old @baseline
+  claim @entries == if result is none { old @entries } else { old @entries + [entry] }
+  claim if result is not none and entry.action is :reserve {
+    @tally.stored == old @tally.stored
+      and @tally.reserved.get(entry.name) == entry.size
+      and every name, size in old @tally.reserved { @tally.reserved.get(name) == size }
+  }
+
   if not @tally.apply(entry) { return none }
   @entries.push(entry)
   var line = "{entry.action.name} {entry.size} {escape(entry.name)}"
@@ -54,6 +62,9 @@ pub fn Journal.add(edit self, entry: Entry) -> Text? {
 
 // Returns the entries that made the reservations that are still open.
 pub fn Journal.reservations(self) -> List<Entry> {
+  claim every entry in result { entry.action is :reserve }
+  claim result.map(entry => entry.name) == @tally.reserved.keys()
+
   @tally.reserved.map((name, _) => {
     entry = @entries.last_where(each => each.action is :reserve and each.name == name)
     copy (entry else panic("every reservation was made by an entry"))

@@ -77,8 +77,15 @@ pub type Turn {
   quota: io.Folder,
   lock: io.Lock,
 }
+  // Nothing but a recount's tally marks a turn as having recounted.
+  claim every method except [replace_tally] { @has_recounted == old @has_recounted }
 
 pub fn Mailbox.take_turn(self) -> Turn {
+  claim if succeeds { lock_tally returned _ and not result.has_recounted }
+
+  // The tally and the limits are read only under the lock.
+  claim before io.Folder.read(_, _, _) { lock_tally returned _ }
+
   quota = @top.subfolder("quota")
   lock = lock_tally(quota, @patience)
   contents = quota.read("tally") catch io.Error { reason: :missing, .. } { [] }
@@ -108,8 +115,27 @@ pub fn Turn.record(edit self, entry: Entry) {
 
 // Replaces the tally with a recount's, and the reservations that are still open.
 pub fn Turn.replace_tally(edit self, baseline: Baseline, reservations: [Entry]) {
+  proved require every entry in reservations { entry.action is :reserve }
+
+  // It stores just what was counted, and loses none of the reservations.
+  claim if succeeds {
+    @reading is :sound(now)
+      and now.tally.stored == baseline.counted
+      and every entry in reservations { now.tally.reserved.get(entry.name) == entry.size }
+  }
+
+  claim if fails { @has_recounted == old @has_recounted }
+
   var (fresh, contents) = journal.start(baseline)
-  for entry in reservations { contents += fresh.add(entry) else fail Problem.too_large }
+  for done, entry in reservations {
+    invariant fresh.tally.stored == baseline.counted
+    invariant every kept in reservations[..done] {
+      fresh.tally.reserved.get(kept.name) == kept.size
+    }
+
+    contents += fresh.add(entry) else fail Problem.too_large
+  }
+
   @quota.save("tally", contents)
   @reading = :sound(fresh)
   @has_recounted = true

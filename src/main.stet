@@ -11,6 +11,9 @@ import ./recount
 import ./status
 import ./usage { Usage }
 
+// Only a count of the folders can replace the tally.
+claim never uses mailbox.Turn.replace_tally except [recount.attempt]
+
 // Keeps a Maildir within its quota.
 data Options {
   wait: Duration = 10s,  // how long to wait for each lock

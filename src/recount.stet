@@ -5,7 +5,7 @@
 // those can then be half done.
 import codec
 import io
-import ./census { Message }
+import ./census { Census, Message }
 import ./chores { tidy }
 import ./draft
 import ./drift { Drift }
@@ -49,10 +49,40 @@ pub fn run(mailbox: Mailbox, lock: RecountLock) -> Recount {
 }
 
 fn attempt(mailbox: Mailbox, lock: RecountLock) -> Recount {
+  // The tally is replaced by the total of a census that was brought up to date in this same turn.
+  claim Mailbox.take_turn.calls.size <= 1
+  claim before Census.files(taken) {
+    Mailbox.take_turn returned _
+      and after Mailbox.take_turn(_) returned _ { Scan.catch_up returned _ }
+      and taken.is_settled()
+  }
+
+  claim before census.total(files) { last Census.files returned found and identical(files, found) }
+  claim before Turn.replace_tally(_, baseline, _) {
+    last census.total returned some(counted) and baseline.counted == counted
+  }
+
+  // The fingerprint is older than that count, so any change that the count misses will spoil it.
+  claim before maildir.fingerprint(_) { Mailbox.take_turn never called }
+  claim before Turn.replace_tally(_, baseline, _) {
+    last maildir.fingerprint returned taken and baseline.fingerprint == taken
+  }
+
+  // A reservation is dropped only if its delivery was seen to have ended, and kept only if it
+  // wasn't.
+  claim before Turn.replace_tally(turn, _, kept) {
+    (every entry in kept { draft.is_under_way(name: entry.name) returned true })
+      and if turn.reading is :sound(journal) {
+        every name, _ in journal.tally.reserved {
+          (any entry in kept { entry.name == name })
+            or draft.is_under_way(name: name) returned false
+        }
+      }
+  }
+
   var counting = scan.start(mailbox, lock)
   counting.catch_up()  // This leaves little to do while the others wait.
 
-  // This comes before the count's last step, so a change that the count misses will spoil it.
   fingerprint = maildir.fingerprint(mailbox.top)
 
   var turn = mailbox.take_turn()
