@@ -40,6 +40,9 @@ pub fn deliver(mailbox: Mailbox, declared_size: Size?) -> Answer {
     last admission.decide(standing: :verified) returned :over_quota and Draft.place never called
   }
 
+  // The file is written once, from its start.
+  claim before Draft.fill(filled, _) { filled.size == 0 and Draft.fill never called }
+
   // Room is never released for a message that may have reached a folder.
   claim before release(_, _) { Draft.place never called }
 
@@ -54,6 +57,18 @@ pub fn deliver(mailbox: Mailbox, declared_size: Size?) -> Answer {
 }
 
 fn offer(mailbox: Mailbox, edit message: Draft, declared_size: Size?) -> Answer {
+  // The size that's judged is the one that was declared, or else that of what was written.
+  claim before reserve(_, draft, size) {
+    if declared_size is some(declared) {
+      size == declared
+    } else {
+      size == draft.size and Draft.fill returned _
+    }
+  }
+
+  // All of the message is written before it's synced.
+  claim before Draft.sync(_) { Draft.fill returned _ }
+
   if declared_size is none { message.fill(none) }
   match reserve(mailbox, message, declared_size else message.size) {
     :accept => {}
@@ -77,6 +92,16 @@ fn reserve(mailbox: Mailbox, message: Draft, size: Size) -> Decision {
     }
   }
 
+  // Each decision is about this size, and the limits that were read in the current turn.
+  claim before admission.decide(_, _, limits, asked) { asked == size and are_current(limits) }
+
+  // That size is reserved, under the message's name, whenever it's accepted.
+  claim before Turn.record(_, entry) {
+    entry.action is :reserve and entry.name == message.name and entry.size == size
+  }
+
+  claim if succeeds and result is :accept { Turn.record returned _ }
+
   var turn = mailbox.take_turn()
   at_first = reserve_in_turn(mailbox, edit turn, message, size)
   is_long = turn.reading.is_long()
@@ -99,6 +124,10 @@ fn reserve(mailbox: Mailbox, message: Draft, size: Size) -> Decision {
   _ = take lock
   report.log()
   decision
+}
+
+spec fn are_current(limits: Usage) -> Bool {
+  last mailbox.read_limits returned latest and limits == latest
 }
 
 spec fn was_counted_in_turn(stored: Usage) -> Bool {
@@ -161,6 +190,16 @@ fn standing_of(mailbox: Mailbox, turn: Turn, journal: Journal) -> Standing {
 }
 
 fn place_and_confirm(mailbox: Mailbox, edit message: Draft) {
+  // Only a message that has been placed is confirmed, at the size of what was written.
+  claim before Turn.record(_, entry) {
+    Draft.place returned _
+      and entry.action is :confirm
+      and entry.name == old message.name
+      and entry.size == old message.size
+  }
+
+  claim if succeeds { Turn.record called }
+
   var turn = mailbox.take_turn()
   :sound(journal) = turn.reading else fail Delay.lost_room
   if not admission.may_place(journal.tally, turn.limits, message.name, message.size) {

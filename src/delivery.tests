@@ -1,9 +1,10 @@
 import server/scenarios {
-  CommandResult, read_file, remove_file, run_command, start_command, wait, write_file,
+  CommandResult, read_file, read_file_bytes, remove_file, run_command, start_command, wait,
+  write_file,
 }
 import ./scenes {
   as_other_program, finish_delivery, last_recount, messages, plant, send, sizes_in, start_delivery,
-  with_mailbox,
+  stored, with_mailbox,
 }
 
 const bounced = CommandResult { exit_code: 77, stdout: "over quota\n" }
@@ -21,6 +22,20 @@ test "a message is accepted whole, until a limit is reached exactly" with scenar
     expect send(0).exit_code == 0 and send(0).exit_code == 0
     expect send(0) == bounced
     expect messages() == [0, 0, 15, 85] and sizes_in("/tmp/").is_empty()
+  })
+}
+
+test "a message that's read in several pieces is charged for them all" with scenarios {
+  with_mailbox(() => {
+    message = List.filled_by(150_000, at => u8(at % 251))
+    command = each("deliver box", "deliver box --size {message.size}")
+    expect run_command("limit box --bytes {message.size - 1} --messages 4").exit_code == 0
+    expect run_command(command, input: message) == bounced
+
+    expect run_command("limit box --bytes {message.size} --messages 4").exit_code == 0
+    expect run_command(command, input: message).stdout.strip_prefix("accept ") is some(path)
+      and read_file_bytes("box/{path.trim()}") == message
+    expect stored() == "150000 bytes in 1 message"
   })
 }
 

@@ -19,6 +19,7 @@ pub type Draft {
   pub readonly may_be_placed: Bool = false,
   file: io.File,
 }
+  claim every method except [fill] { @size == old @size }
 
 pub data WrongSize { declared: Size }
 
@@ -27,6 +28,10 @@ pub WrongSize is Shown {
 }
 
 pub fn create(mailbox: Mailbox) -> Draft {
+  // It starts as a new and empty file.
+  claim if succeeds { result.size == 0 and io.Folder.create_new returned _ }
+  claim io.File.write_at never called
+
   loop {
     name = "{Clock.now().seconds()}.R{codec.hex(Random.bytes(12))}{suffix}"
     file = mailbox.top.create_new("tmp/{name}", replacing: none)
@@ -41,6 +46,25 @@ pub fn create(mailbox: Mailbox) -> Draft {
 
 // Copies the message from standard input. It never writes more than was declared.
 pub fn Draft.fill(edit self, declared_size: Size?) {
+  // Each piece of the input is written once, as it was read, just after the one before it.
+  claim before io.File.write_at(file, at, piece) {
+    file.name == old @file.name
+      and last io.read_stdin_chunk returned some(chunk)
+      and piece == chunk
+      and io.File.write_at.calls.size + 1 == io.read_stdin_chunk.calls.size
+      and ends_at(old @size, at)
+      and if declared_size is some(declared) { at + piece.size <= declared }
+  }
+
+  // The size is where the last piece ends, and no piece is left out.
+  claim if succeeds {
+    ends_at(old @size, @size)
+      and last io.read_stdin_chunk returned none
+      and io.File.write_at.calls.size + 1 == io.read_stdin_chunk.calls.size
+      and io.File.write_at never failed
+      and if declared_size is some(declared) { @size == declared }
+  }
+
   while io.read_stdin_chunk() is some(chunk) {
     size = Size.of(@size + chunk.size) else fail @file.error(:too_large)
     if declared_size is some(declared) and size > declared { fail WrongSize { declared } }
@@ -50,6 +74,15 @@ pub fn Draft.fill(edit self, declared_size: Size?) {
 
   if declared_size is some(declared) and @size != declared { fail WrongSize { declared } }
   @stamp = stamp.of_file(@file)
+}
+
+// Returns true if the latest write ended at `end`, or there has been none since `start`.
+spec fn ends_at(start: Int, end: Int) -> Bool {
+  if io.File.write_at called {
+    last io.File.write_at(_, at, piece) returned _ and at + piece.size == end
+  } else {
+    start == end
+  }
 }
 
 pub fn Draft.sync(self) {
