@@ -31,6 +31,33 @@ pub fn delete(mailbox: Mailbox, path: Str) {
       and entry.stamp == found.stamp
   }
 
+  // It doesn't change while the file has another name.
+  claim before Turn.record(_, _) { last is_unlinked returned true }
+  claim before is_unlinked(_) { FileControl.remove_in returned :done }
+
+  // The file that's looked up, and whose names are counted, was opened by the name that's removed.
+  claim before charge_for(_, _, file) {
+    was_opened(path, file) and FileControl.remove_in never called
+  }
+
+  claim before is_unlinked(file) {
+    was_opened(path, file)
+      and any FileControl.remove_in(_, removed) returned :done {
+        maildir.split_message_path(path) is some((_, name))
+          and removed == system.raw_name_bytes(name)
+      }
+  }
+
+  // A charge that was found is always credited, unless the file has another name or a step fails.
+  claim if succeeds {
+    not charge_for returned some(_)
+      or credit called
+      or is_unlinked failed _
+      or is_unlinked returned false
+  }
+
+  claim credit.calls.size <= 1
+
   (folder_path, file_name) = maildir.split_message_path(path) else fail NoSuchMessage {}
   var turn = mailbox.take_turn()
   folder = mailbox.top.subfolder(folder_path) catch e { fail_to_find(e) }
@@ -47,8 +74,7 @@ pub fn delete(mailbox: Mailbox, path: Str) {
 
   folder.sync()
   tidy(() => {
-    // A file that still has a name may be in another folder, where it still counts.
-    if charged is some(found) and file_details.metadata_of(file).links == 0 {
+    if charged is some(found) and is_unlinked(file) {
       credit(edit turn, maildir.unique_name(file_name), found)
     }
   })
@@ -58,12 +84,53 @@ pub fn delete(mailbox: Mailbox, path: Str) {
   if is_long { recount.compact(mailbox) }
 }
 
+spec fn was_opened(path: Str, file: io.File) -> Bool {
+  maildir.split_message_path(path) is some((_, file_name))
+    and any io.Folder.open(_, name) returned opened {
+      name == file_name and opened.name == file.name
+    }
+}
+
+// A file that still has a name may be in another folder, where it still counts.
+fn is_unlinked(file: io.File) -> Bool {
+  claim if succeeds {
+    last file_details.metadata_of returned now and result == (now.links == 0)
+  }
+
+  file_details.metadata_of(file).links == 0
+}
+
 fn fail_to_find(e: io.Error) -> never {
   if e.reason is :missing | :not_folder | :is_folder | :not_file | :link { fail NoSuchMessage {} }
   fail e
 }
 
 fn charge_for(mailbox: Mailbox, turn: Turn, file: io.File) -> Charge? {
+  // It asks about this file, in this turn's tally and the index that goes with that.
+  claim before stamp.of_file(asked) { asked.name == file.name }
+  claim before stamp.birth_of(asked) { asked.name == file.name }
+  claim before index.look_up(_, baseline, id) {
+    turn.reading is :sound(current)
+      and baseline == current.baseline
+      and last stamp.of_file returned now
+      and id == now.id
+  }
+
+  claim before charge.find(journal, counted, now, born) {
+    turn.reading is :sound(current)
+      and identical(journal, current)
+      and last index.look_up returned indexed
+      and counted == indexed
+      and last stamp.of_file returned stamped
+      and now == stamped
+      and last stamp.birth_of returned birth
+      and born == birth
+  }
+
+  claim if succeeds and turn.reading is :sound(_) {
+    last charge.find returned found and result == found
+  }
+
   :sound(journal) = turn.reading else return none
   now = stamp.of_file(file)
   counted = index.look_up(mailbox, journal.baseline, now.id)
@@ -71,6 +138,19 @@ fn charge_for(mailbox: Mailbox, turn: Turn, file: io.File) -> Charge? {
 }
 
 fn credit(edit turn: Turn, name: Str, found: Charge) {
+  // The tally ends up charging just that much less, provided that it had so much.
+  claim if succeeds
+      and (old turn.reading) is :sound(was)
+      and (found.reservation is not none
+        or (was.tally.stored.bytes >= found.size and was.tally.stored.messages >= 1)) {
+    turn.reading is :sound(now)
+      and now.tally.charged.bytes == was.tally.charged.bytes - found.size
+      and now.tally.charged.messages == was.tally.charged.messages - 1
+      and now.entries.last() is some(entry)
+      and entry.action is :credit
+      and entry.stamp == found.stamp
+  }
+
   Charge { size, stamp, reservation } = found
 
   // The message was there, so its delivery placed it, and died before it could say so.

@@ -104,6 +104,12 @@ pub fn Turn.record(edit self, entry: Entry) {
   // What's recorded is on the disk.
   claim if succeeds { io.Appender.sync returned _ }
 
+  claim if succeeds {
+    (old @reading) is :sound(was)
+      and @reading is :sound(now)
+      and now.entries == was.entries + [entry]
+  }
+
   :sound(before) = @reading else panic("entries are only added to a sound tally")
   var after = copy before
   line = after.add(entry) else panic("an entry is checked against the tally before it's recorded")
