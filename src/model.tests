@@ -2,6 +2,7 @@
 import file_details
 import server/scenarios { CommandResult, run_command }
 import ./drift { Difference }
+import ./inodes { InodeTable, Inodes, tick, with_reusing_disk }
 import ./scenes { as_other_program, messages, plant, send, stored, with_mailbox }
 import ./usage { Usage }
 
@@ -33,7 +34,7 @@ type Step = deliver(Bulk) | save_draft(Bulk) | recount | befall(pick: u8, Fate)
 data File { size: Size, charge: Size? = none, was_edited: Bool = false }
 
 // `files` has every file that there has ever been, and `paths` has positions in it.
-type Model { files: List<File> = [], paths: Map<Text, Size> = Map() }
+type Model { keeps_births: Bool = false, files: List<File> = [], paths: Map<Text, Size> = Map() }
 
 fn usage_of(sizes: [Size]) -> Usage { Usage { bytes: Size(sizes.sum()), messages: sizes.size } }
 
@@ -85,8 +86,9 @@ fn Model.befall(edit self, path: Str, fate: Fate) {
       expect run_command("delete box {path}") == CommandResult {}
       _ = @paths.swap_remove(path)
 
-      // The simulated disk keeps no birth times, so an edited file can't be told from a new one.
-      if not @is_there(file) and not @files[file].was_edited { @files[file].charge = none }
+      // With no birth times, an edited file can't be told from a new one.
+      is_known = @keeps_births or not @files[file].was_edited
+      if not @is_there(file) and is_known { @files[file].charge = none }
     }
     :remove => {
       as_other_program(box => box.remove(path))
@@ -146,6 +148,16 @@ fn Model.step(edit self, step: Step) {
   expect stored() == "{@charged()}"
 }
 
+fn Model.play(edit self, steps: [Step], deleted_last: [u8], before_each: fn()) {
+  as_other_program(box => box.make_folders(".Trash/cur"))
+  expect run_command("recount box").exit_code == 0
+  deletions = deleted_last.map(pick => Step.befall(pick, :delete))
+  for step in steps + deletions + [Step.deliver(:large), :recount] {
+    before_each()
+    @step(step)
+  }
+}
+
 test "whatever becomes of the mail, a deletion gives back just what was charged for it" (
   steps: [Step; 12],
   deleted_last: [u8; 4],
@@ -153,11 +165,17 @@ test "whatever becomes of the mail, a deletion gives back just what was charged 
   set_time_limit(120s)
   with_mailbox(() => {
     var model = Model {}
-    as_other_program(box => box.make_folders(".Trash/cur"))
-    expect run_command("recount box").exit_code == 0
-    for step in steps { model.step(step) }
-    for pick in deleted_last { model.step(:befall(pick, :delete)) }
-    model.step(:deliver(:large))
-    model.step(:recount)
+    model.play(steps, deleted_last, () => {})
+  })
+}
+
+test "so it does on a disk that reuses inodes and keeps birth times" (
+  steps: [Step; 12],
+  deleted_last: [u8; 4],
+) with scenarios, Inodes = InodeTable.new(keeps_births: true) {
+  set_time_limit(120s)
+  with_reusing_disk(() => {
+    var model = Model { keeps_births: true }
+    model.play(steps, deleted_last, tick)
   })
 }

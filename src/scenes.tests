@@ -7,8 +7,10 @@ import server/scenarios {
 import ./main
 
 // Runs a test on a machine whose mailbox, `box`, may hold 100 bytes in 4 messages.
-pub fn with_mailbox(scene: fn()) {
-  scenarios.run(main.main, autostart: false, () => {
+pub fn with_mailbox(scene: fn()) { with_program(main.main, scene) }
+
+pub fn with_program(program: concurrent fn() -> u8, scene: fn()) {
+  scenarios.run(program, autostart: false, () => {
     expect run_command("limit box --bytes 100 --messages 4") == CommandResult {}
     scene()
   })
