@@ -28,6 +28,9 @@ pub fn Writer.finish(self, baseline: Baseline, take stamps: List<Stamp>) {
   stamps.sort_by_int(stamp => stamp.id.inode)
   stamps.sort_by_int(stamp => stamp.id.device)
   seed = crc.crc32(0, baseline.id)
+
+  // Writing over the old index wouldn't do. If its sync failed, no later one saves those blocks.
+  @file.resize(0)
   var at = 0
   for batch in stamps.chunks(records_per_write) {
     var records = List<u8>()
@@ -40,7 +43,6 @@ pub fn Writer.finish(self, baseline: Baseline, take stamps: List<Stamp>) {
     at += records.size
   }
 
-  @file.resize(at)
   @file.unlock()
   @file.sync()
 }

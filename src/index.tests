@@ -50,6 +50,21 @@ test "a missing, outdated, cut or damaged index is never believed" {
   expect look_up(box, baseline, id) is none
 }
 
+test "an index that's written after a failed sync survives a power cut" {
+  box = new_mailbox()
+  stamps = List.filled_by(200, i => sample(i))
+  start(box).finish(baseline_of("1f", 0), [])
+  box.top.sync("quota")
+  Disk.failing_syncs = 1
+  expect start(box).finish(baseline_of("2e", 200), stamps) fails io.Error { .. }
+
+  baseline = baseline_of("3d", 200)
+  start(box).finish(baseline, stamps)
+  Disk.restart(0)
+  reopened = mailbox.open("box", 1s)
+  for stamp in stamps { expect look_up(reopened, baseline, stamp.id) == stamp }
+}
+
 test "a lookup waits for an index that's being written" {
   box = new_mailbox()
   baseline = baseline_of("1f", 1)
