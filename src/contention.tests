@@ -1,31 +1,10 @@
 // Runs several commands at once, and kills them or fails the disk under them.
 import sim
 import tasks
-import server/scenarios { CommandResult, power_loss, read_file, run_command }
+import server/scenarios { CommandResult, power_loss, run_command }
 import ./scenes {
-  as_other_program, interrupted_by, last_recount, messages, plant, send, sizes_in, stored,
+  as_other_program, expect_exact_room, interrupted_by, messages, plant, real_usage, send, stored,
   with_mailbox,
-}
-import ./usage { Usage }
-
-fn real_usage() -> Usage {
-  sizes = messages()
-  Usage { bytes: Size(sizes.sum()), messages: sizes.size }
-}
-
-// After any trouble, the mailbox must take a message that fills it exactly, and nothing larger. The
-// larger one goes first, so that it meets the tally as the trouble left it.
-fn expect_exact_room() {
-  used = real_usage()
-  (tally, drafts) = (read_file("box/quota/tally") else "", sizes_in("/tmp/"))
-  expect used.bytes <= 100 and used.messages <= 4
-  expect send(Size(101 - used.bytes)).exit_code == 77
-  expect send(Size(100 - used.bytes)).exit_code == if used.messages < 4 { 0 } else { 77 }
-  expect stored() == "{real_usage()}"
-
-  // Only a recount sweeps a dead delivery's draft, and a verified tally needs none.
-  has_recounted = not tally.starts_with(last_recount())
-  expect sizes_in("/tmp/") == if has_recounted { [] } else { drafts }
 }
 
 fn expect_no_drift() {

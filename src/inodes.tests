@@ -14,7 +14,9 @@ pub data Inode { number: Int, born: FileTime? }
 pub port Inodes {
   // A file that hasn't been seen before is taken to be new, and gets the lowest free number.
   of(file: Metadata) -> Inode
-  free_all_but(files: [Metadata])
+
+  // Takes these to be all the files. `others` get numbers that no message will want.
+  update(mail: [Metadata], others: [Metadata])
 }
 
 // `in_use` is keyed by the simulated disk's own numbers, which it never reuses.
@@ -22,7 +24,7 @@ pub shared type InodeTable { pub keeps_births: Bool, in_use: Map<Int, Inode> = M
 
 pub fn InodeTable.new(keeps_births: Bool) -> InodeTable { InodeTable { keeps_births } }
 
-const first_number = 1_000_000  // This is clear of the numbers that folders have.
+const first_number = 1_000_000  // This is clear of the simulated disk's numbers.
 
 pub InodeTable is Inodes {
   fn of(edit self, file: Metadata) -> Inode {
@@ -34,8 +36,13 @@ pub InodeTable is Inodes {
     inode
   }
 
-  fn free_all_but(edit self, files: [Metadata]) {
-    @in_use.retain((own_number, _) => files.any(file => file.inode == own_number))
+  fn update(edit self, mail: [Metadata], others: [Metadata]) {
+    @in_use.retain((own_number, _) => mail.any(file => file.inode == own_number))
+    for file in others {
+      @in_use[file.inode] = Inode { number: file.inode, born: none }
+    }
+
+    for file in mail { _ = @of(file) }
   }
 }
 
@@ -93,19 +100,23 @@ fn metadata_at(box: io.Folder, path: Str) -> Metadata {
   file_details.metadata_in(box, path) else panic("{path} isn't there")
 }
 
-// Frees the inodes of the messages and drafts that have gone, and gives new ones theirs. A real disk
-// reuses an inode only once its removal can't be undone, so this syncs the folders. It also frees
-// those of the quota files, which would otherwise take them first. No command may be running.
+// Frees the inodes of the files that have gone, and gives new ones theirs. A real disk reuses an
+// inode only once its removal can't be undone, so this syncs the folders. No command may be
+// running.
 pub fn tick() {
   as_other_program(box => {
-    var files = List<Metadata>()
-    for entry in box.walk(enter: path => path != "quota") {
-      if entry.stat.kind is :file { files.push(metadata_at(box, entry.name)) }
-      if entry.stat.kind is :folder and entry.name != "quota" { box.sync(entry.name) }
+    var mail = List<Metadata>(), quota_files = List<Metadata>()
+    for entry in box.walk(enter: _ => true) {
+      if entry.name.starts_with("quota/") {
+        quota_files.push(metadata_at(box, entry.name))
+      } else if entry.stat.kind is :file {
+        mail.push(metadata_at(box, entry.name))
+      } else if entry.name != "quota" {
+        box.sync(entry.name)
+      }
     }
 
-    Inodes.free_all_but(files)
-    for file in files { _ = Inodes.of(file) }
+    Inodes.update(mail, quota_files)
   })
 
   wait(1ms)

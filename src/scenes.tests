@@ -5,6 +5,7 @@ import server/scenarios {
   CommandResult, HostProcess, main_host, read_file, run_command, start_command, wait, write_file,
 }
 import ./main
+import ./usage { Usage }
 
 // Runs a test on a machine whose mailbox, `box`, may hold 100 bytes in 4 messages.
 pub fn with_mailbox(scene: fn()) { with_program(main.main, scene) }
@@ -87,4 +88,24 @@ pub fn stored() -> Text {
 pub fn last_recount() -> Text {
   tally = read_file("box/quota/tally") else panic("no tally")
   tally.lines()[0]
+}
+
+pub fn real_usage() -> Usage {
+  sizes = messages()
+  Usage { bytes: Size(sizes.sum()), messages: sizes.size }
+}
+
+// After any trouble, the mailbox must take a message that fills it exactly, and nothing larger. The
+// larger one goes first, so that it meets the tally as the trouble left it.
+pub fn expect_exact_room() {
+  used = real_usage()
+  (tally, drafts) = (read_file("box/quota/tally") else "", sizes_in("/tmp/"))
+  expect used.bytes <= 100 and used.messages <= 4
+  expect send(Size(101 - used.bytes)).exit_code == 77
+  expect send(Size(100 - used.bytes)).exit_code == if used.messages < 4 { 0 } else { 77 }
+  expect stored() == "{real_usage()}"
+
+  // Only a recount sweeps a dead delivery's draft, and a verified tally needs none.
+  has_recounted = not tally.starts_with(last_recount())
+  expect sizes_in("/tmp/") == if has_recounted { [] } else { drafts }
 }
