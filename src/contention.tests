@@ -1,7 +1,7 @@
 // Runs several commands at once, and kills them or fails the disk under them.
 import sim
 import tasks
-import server/scenarios { CommandResult, power_loss, run_command }
+import server/scenarios { power_loss, run_command }
 import ./scenes {
   as_other_program, expect_exact_room, interrupted_by, messages, plant, real_usage, send, stored,
   with_mailbox,

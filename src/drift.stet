@@ -1,9 +1,9 @@
 // Explains the difference between a tally and what a recount found. No answer depends on this.
 import ./census { Message }
 import ./checked_lines { escape }
-import ./journal { Journal }
+import ./journal { Journal, bytes_stored_by, messages_stored_by }
 import ./tally { Entry }
-import ./usage { amount }
+import ./usage { Usage, amount }
 
 // This is positive where the folders held more than the tally had charged.
 pub data Difference { bytes: Int = 0, messages: Int = 0 }
@@ -44,15 +44,40 @@ pub fn explain(
   earlier: [Message]?,
   found: [Message],
 ) -> Drift {
+  // The drift is what was found, less what the tally had as stored or held for dead deliveries.
+  claim result.total.bytes
+    == found.sum(message => message.size)
+      - journal.tally.stored.bytes
+      - abandoned.sum(entry => entry.size)
+  claim result.total.messages == found.size - journal.tally.stored.messages - abandoned.size
+
+  // The reasons add up to it.
+  claim result.total.bytes == bytes_of(result.findings) + result.unexplained.bytes
+  claim result.total.messages == messages_of(result.findings) + result.unexplained.messages
+
+  // None of it is left unexplained, unless the last recount's list has been lost.
+  claim if earlier is some(messages) and is_list_of(messages, journal.baseline.counted) {
+    result.unexplained == Difference {}
+  }
+
   stored = journal.tally.stored
   var total = Difference { bytes: -stored.bytes, messages: -stored.messages }
   var by_name = Map<Text, Difference>(), findings = List<Finding>()
-  for message in found {
+  for done, message in found {
+    invariant total.bytes == found[..done].sum(each => each.size) - stored.bytes
+    invariant total.bytes == bytes_in(by_name) - stored.bytes
+    invariant total.messages == messages_in(by_name) - stored.messages
+
     total.add(1, message.size)
     by_name.get_or_insert(message.name, Difference {}).add(1, message.size)
   }
 
-  for entry in abandoned {
+  spec before = total.bytes
+  for done, entry in abandoned {
+    invariant total.bytes == before - abandoned[..done].sum(each => each.size)
+    invariant total.bytes == bytes_in(by_name) + bytes_of(findings) - stored.bytes
+    invariant total.messages == messages_in(by_name) + messages_of(findings) - stored.messages
+
     total.add(-1, entry.size)
     if edit by_name.get(entry.name) is some(difference) {
       difference.add(-1, entry.size)
@@ -69,9 +94,7 @@ pub fn explain(
 
   if earlier is some(messages) {
     subtract_expected(edit by_name, messages, journal.entries)
-    for name, difference in by_name {
-      if cause_of(difference) is some(cause) { findings.push(Finding { name, cause, difference }) }
-    }
+    add_findings(edit findings, by_name)
   }
 
   unexplained = Difference {
@@ -82,18 +105,59 @@ pub fn explain(
   Drift { total, findings: findings.sorted_by(finding => finding.name[..]), unexplained }
 }
 
+spec fn bytes_of(findings: [Finding]) -> Int { findings.sum(finding => finding.difference.bytes) }
+
+spec fn messages_of(findings: [Finding]) -> Int {
+  findings.sum(finding => finding.difference.messages)
+}
+
+spec fn bytes_in(by_name: Map<Text, Difference>) -> Int { by_name.values().sum(each => each.bytes) }
+
+spec fn messages_in(by_name: Map<Text, Difference>) -> Int {
+  by_name.values().sum(each => each.messages)
+}
+
+pub spec fn is_list_of(messages: [Message], counted: Usage) -> Bool {
+  messages.size == counted.messages and messages.sum(message => message.size) == counted.bytes
+}
+
 // Takes away each message that the tally had as stored.
 fn subtract_expected(edit by_name: Map<Text, Difference>, earlier: [Message], entries: [Entry]) {
-  for message in earlier {
+  claim bytes_in(by_name)
+    == bytes_in(old by_name)
+      - earlier.sum(message => message.size)
+      - entries.sum(entry => bytes_stored_by(entry))
+  claim messages_in(by_name)
+    == messages_in(old by_name) - earlier.size - entries.sum(entry => messages_stored_by(entry))
+
+  for done, message in earlier {
+    invariant bytes_in(by_name) == bytes_in(old by_name) - earlier[..done].sum(each => each.size)
+    invariant messages_in(by_name) == messages_in(old by_name) - done
+
     by_name.get_or_insert(message.name, Difference {}).add(-1, message.size)
   }
 
-  for entry in entries {
+  spec before = by_name
+  for done, entry in entries {
+    invariant bytes_in(by_name)
+      == bytes_in(before) - entries[..done].sum(each => bytes_stored_by(each))
+    invariant messages_in(by_name)
+      == messages_in(before) - entries[..done].sum(each => messages_stored_by(each))
+
     match entry.action {
       :confirm => by_name.get_or_insert(entry.name, Difference {}).add(-1, entry.size)
       :credit => by_name.get_or_insert(entry.name, Difference {}).add(1, entry.size)
       :reserve | :release => {}
     }
+  }
+}
+
+fn add_findings(edit findings: List<Finding>, by_name: Map<Text, Difference>) {
+  claim bytes_of(findings) == bytes_of(old findings) + bytes_in(by_name)
+  claim messages_of(findings) == messages_of(old findings) + messages_in(by_name)
+
+  for name, difference in by_name {
+    if cause_of(difference) is some(cause) { findings.push(Finding { name, cause, difference }) }
   }
 }
 

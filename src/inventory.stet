@@ -5,6 +5,7 @@
 //     SIZE NAME
 import ./census { Message }
 import ./checked_lines { Chain, escape, parse_size, unescape }
+import ./drift
 import ./journal { Baseline }
 
 pub fn text(baseline: Baseline, messages: [Message]) -> Text {
@@ -19,6 +20,8 @@ pub fn text(baseline: Baseline, messages: [Message]) -> Text {
 
 // Returns none unless this is the whole list from the recount that made `baseline`.
 pub fn parse(baseline: Baseline, contents: [u8]) -> List<Message>? {
+  claim if result is some(listed) { drift.is_list_of(listed, baseline.counted) }
+
   var messages = List<Message>(), has_id = false, chain = Chain.new()
   bad_line = chain.read(contents, line => {
     if not has_id {
@@ -30,11 +33,9 @@ pub fn parse(baseline: Baseline, contents: [u8]) -> List<Message>? {
     true
   })
 
-  if bad_line is none and has_id and messages.size == baseline.counted.messages {
-    messages
-  } else {
-    none
-  }
+  is_whole = messages.size == baseline.counted.messages
+    and messages.sum(message => i128(message.size)) == baseline.counted.bytes
+  if bad_line is none and has_id and is_whole { messages } else { none }
 }
 
 fn parse_message(line: Str) -> Message? {

@@ -18,6 +18,27 @@ pub type Journal {
   pub readonly tally: Tally,
   chain: Chain,
 }
+  // What's stored is what was counted, and the messages that have been confirmed or credited since.
+  claim @tally.stored.bytes
+    == @baseline.counted.bytes + @entries.sum(entry => bytes_stored_by(entry))
+  claim @tally.stored.messages
+    == @baseline.counted.messages + @entries.sum(entry => messages_stored_by(entry))
+
+pub spec fn bytes_stored_by(entry: Entry) -> Int {
+  match entry.action {
+    :confirm => entry.size
+    :credit => -entry.size
+    :reserve | :release => 0
+  }
+}
+
+pub spec fn messages_stored_by(entry: Entry) -> Int {
+  match entry.action {
+    :confirm => 1
+    :credit => -1
+    :reserve | :release => 0
+  }
+}
 
 pub type Reading =
   | sound(Journal)

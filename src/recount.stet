@@ -125,6 +125,11 @@ pub data Report { counted: Usage, damaged_line: Int?, drift: Drift? }
 
 // Ends the turn, and then writes the index and works out what had drifted.
 pub fn Recount.finish(take self, mailbox: Mailbox) -> Report {
+  // Every part of a drift is traced to a message, unless the last recount's list couldn't be read.
+  claim if result.drift is some(explained) and explained.unexplained != drift.Difference {} {
+    read_inventory returned none
+  }
+
   _ = take @turn
   if take @index_writer is some(writer) { tidy(() => writer.finish(@baseline, @files.values())) }
   _ = take @files  // This makes room for the lists of names.

@@ -95,6 +95,13 @@ test "a lost, cut or outdated inventory is never used to explain a drift" with s
   })
 }
 
+test "an inventory whose sizes aren't what was counted is never used" {
+  listed = [Message { name: "a", size: 10 }]
+  baseline = Baseline { counted: Usage { bytes: each(9, 10, 11), messages: 1 }, id: "1f" }
+  expect inventory.parse(baseline, inventory.text(baseline, listed))
+    == if baseline.counted.bytes == 10 { listed } else { none }
+}
+
 test "a delivery that recounts logs what it found" with scenarios {
   with_mailbox(() => {
     expect send(10).stderr == ""
