@@ -34,10 +34,27 @@ fn Chain.verify(edit self, line: [u8]) -> Str? {
   if written == @checksum.hex(8) { content } else { none }
 }
 
+// A reader that has got as far as the writer is given the next line's content, and keeps up with
+// it.
+pub fn line_reads_back(chain: Chain, content: Str) -> Bool {
+  claim if not content.has('\n') { result }
+
+  var writer = chain, reader = chain
+  (line, some(below)) = writer.line(content).cut('\n') else return false
+  reader.verify(line) == content and below.is_empty() and reader == writer
+}
+
 const plain_in_names = ascii_set_where(c => c is '!'..='~' and c != '%')
 
 // Makes a file's name into one word that's safe to put on a line.
-pub fn escape(name: Str) -> Text { name.percent_encode(plain_in_names) }
+pub fn escape(name: Str) -> Text {
+  claim unescape(result) == name
+  claim is_word(result)
+
+  name.percent_encode(plain_in_names)
+}
+
+pub spec fn is_word(text: [u8]) -> Bool { not text.has(' ') and not text.has('\n') }
 
 pub fn unescape(word: Str) -> Text? { word.percent_decode() }
 

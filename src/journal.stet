@@ -3,7 +3,7 @@
 //
 //     counted BYTES MESSAGES RECOUNT-ID FINGERPRINT|-
 //     reserve|confirm|release|credit SIZE NAME [DEVICE INODE SIZE MODIFIED CHANGED]
-import ./checked_lines { Chain, escape, parse_size, unescape }
+import ./checked_lines { Chain, escape, is_word, parse_size, unescape }
 import ./stamp { Stamp }
 import ./tally { Action, Entry, Tally }
 import ./usage { Usage }
@@ -56,9 +56,18 @@ pub fn Reading.readable(self) -> read Journal? {
 // Returns a journal with no entries, and the contents of its file.
 pub fn start(baseline: Baseline) -> (Journal, Text) {
   var chain = Chain.new()
+  line = chain.line(baseline_text(baseline))
+  (Journal { baseline, entries: [], tally: Tally.new(baseline.counted), chain }, line)
+}
+
+fn baseline_text(baseline: Baseline) -> Text {
+  claim if is_word(baseline.id)
+      and (if baseline.fingerprint is some(hash) { is_word(hash) and hash != "-" }) {
+    parse_baseline(result) == baseline and not result.has('\n')
+  }
+
   Baseline { counted, id, fingerprint } = baseline
-  line = chain.line("counted {counted.bytes} {counted.messages} {id} {fingerprint else "-"}")
-  (Journal { baseline, entries: [], tally: Tally.new(counted), chain }, line)
+  "counted {counted.bytes} {counted.messages} {id} {fingerprint else "-"}"
 }
 
 // Returns the line to append to the file, or none if the entry can't follow the earlier ones.
@@ -71,14 +80,39 @@ pub fn Journal.add(edit self, entry: Entry) -> Text? {
       and every name, size in old @tally.reserved { @tally.reserved.get(name) == size }
   }
 
-  if not @tally.apply(entry) { return none }
-  @entries.push(entry)
-  var line = "{entry.action.name} {entry.size} {escape(entry.name)}"
-  if entry.stamp is some(stamp) {
-    for number in stamp.numbers() { line.add(" {number}") }
+  // It returns one line, which holds this entry.
+  claim if result is some(line) {
+    last Chain.line(_, content) returned written
+      and line == written
+      and parse_entry(content) == entry
+      and not content.has('\n')
   }
 
-  @chain.line(line)
+  if not @tally.apply(entry) { return none }
+  @entries.push(entry)
+  @chain.line(entry_text(entry))
+}
+
+fn entry_text(entry: Entry) -> Text {
+  // Any entry reads back as it was written, from one line.
+  claim parse_entry(result) == entry
+  claim not result.has('\n')
+
+  head = "{entry.action.name} {entry.size} {escape(entry.name)}"
+  stamp = entry.stamp else return head
+  [device, inode, size, modified, changed] = stamp.numbers()
+  tail = "{device} {inode} {size} {modified} {changed}"
+  prove head.bytes.parts(' ')
+    == [entry.action.name.bytes, signed_decimal(entry.size), escape(entry.name).bytes]
+  prove tail.bytes.parts(' ') == [
+    signed_decimal(device),
+    signed_decimal(inode),
+    signed_decimal(size),
+    signed_decimal(modified),
+    signed_decimal(changed),
+  ]
+  proof parts_join(head, ' ', tail)
+  "{head} {tail}"
 }
 
 // Returns the entries that made the reservations that are still open.
@@ -139,7 +173,12 @@ fn parse_entry(line: Str) -> Entry? {
 }
 
 fn parse_stamp(words: [Str]) -> Stamp? {
-  var numbers = List<Int>()
-  for word in words { numbers.push(try word.to_int()) }
-  Stamp.from_numbers(numbers)
+  [device, inode, size, modified, changed] = words else return none
+  Stamp.from_numbers([
+    try device.to_int(),
+    try inode.to_int(),
+    try size.to_int(),
+    try modified.to_int(),
+    try changed.to_int(),
+  ])
 }

@@ -9,7 +9,7 @@
 // The limits have a file of their own, so that a tally can always be rebuilt from nothing.
 import io
 import ./checked_lines { Chain, parse_size }
-import ./journal { Baseline, Reading }
+import ./journal { Baseline, Journal, Reading }
 import ./tally { Entry }
 import ./usage { Usage }
 
@@ -101,8 +101,14 @@ pub fn Turn.record(edit self, entry: Entry) {
       and now.tally.charged.messages + 1 <= @limits.messages
   }
 
-  // What's recorded is on the disk.
+  // What's recorded is on the disk, as the journal's line for it.
   claim if succeeds { io.Appender.sync returned _ }
+  claim before io.Appender.sync(_) { io.Appender.add returned _ }
+  claim before io.Appender.add(_, added) {
+    io.Appender.add never called
+      and last Journal.add(_, entry) returned some(line)
+      and added == line
+  }
 
   claim if succeeds {
     (old @reading) is :sound(was)

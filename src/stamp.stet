@@ -49,6 +49,8 @@ pub fn Stamp.is_of(self, file: Stamp, born: Moment?) -> Bool {
 
 // A stamp is saved as these numbers.
 pub fn Stamp.numbers(self) -> [Int; 5] {
+  claim Stamp.from_numbers(result) == self
+
   [@id.device, @id.inode, @size, @modified.micros(), @changed.micros()]
 }
 
