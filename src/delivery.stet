@@ -6,7 +6,7 @@ import ./admission { Decision, Standing }
 import ./census
 import ./chores { tidy }
 import ./draft { Draft }
-import ./journal { Journal }
+import ./journal { Journal, Reading }
 import ./mailbox { Mailbox, Turn }
 import ./maildir
 import ./recount
@@ -43,6 +43,13 @@ pub fn deliver(mailbox: Mailbox, declared_size: Size?) -> Answer {
   // The file is written once, from its start.
   claim before Draft.fill(filled, _) { filled.size == 0 and Draft.fill never called }
 
+  // Folders are listed only to recount or to take a fingerprint.
+  claim never uses Fs.list except [recount.run, maildir.fingerprint]
+
+  // Neither is done for a message that fits a sound, short tally.
+  claim before recount.run(_, _) { has_reason_to_list() }
+  claim before maildir.fingerprint(_) { has_reason_to_list() }
+
   // Room is never released for a message that may have reached a folder.
   claim before release(_, _) { Draft.place never called }
 
@@ -54,6 +61,12 @@ pub fn deliver(mailbox: Mailbox, declared_size: Size?) -> Answer {
 
   if answer is :over_quota { tidy(() => message.discard(mailbox)) }
   answer
+}
+
+spec fn has_reason_to_list() -> Bool {
+  journal.parse returned :missing | :damaged(_, _)
+    or Reading.is_long returned true
+    or admission.decide returned :recount
 }
 
 fn offer(mailbox: Mailbox, edit message: Draft, declared_size: Size?) -> Answer {
