@@ -55,3 +55,5 @@ None.
   and was born within a clock tick of its last change. On a disk with no birth times, it needs the
   inode, size and modification time. Deleting it gives back the removed one's room, once.
 - New files and folders are private to their owner.
+- A message that a power cut brings back, because another program hadn't synced its move, counts as
+  mail that that program added.

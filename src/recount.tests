@@ -1,5 +1,7 @@
 import file_details
-import server/scenarios { read_file, remove_file, run_command, write_file }
+import server/scenarios {
+  HostProcess, power_loss, read_file, remove_file, run_command, start_command, wait, write_file,
+}
 import ./scenes { as_other_program, interrupted, plant, send, start_delivery, stored, with_mailbox }
 import ./tally { Action }
 
@@ -51,6 +53,52 @@ test "so is one that's moved to a new folder, or is halfway through a move by a 
     }))
 
     expect result.stdout.starts_with("counted: 17 bytes in 2 messages\n")
+  })
+}
+
+test "so is one that's moved to a cur that's made during the recount" with scenarios {
+  with_mailbox(() => {
+    plant_two()
+    result = interrupted("recount box", () => as_other_program(box => {
+      box.make_folders(".Z/cur")
+      box.rename("cur/a", ".Z/cur/a")
+    }))
+
+    expect result.stdout.starts_with("counted: 17 bytes in 2 messages\n")
+  })
+}
+
+test "a recount takes in what changed while it waited for its turn" with scenarios {
+  with_mailbox(() => {
+    plant_two()
+    var recounting: HostProcess? = none
+    as_other_program(box => {
+      _turn = box.subfolder("quota").lock()
+      recounting = start_command("recount box")
+      wait(1s)
+      box.open_to_write("cur/a").write_at(10, "12345")
+      box.remove(".Z/new/z")
+      for path in ["new/b", "new/.hidden"] { box.save(path, "xx") }
+    })
+
+    expect recounting is some(process)
+      and process.wait_for_exit(1m) == 0
+      and process.stdout().starts_with("counted: 17 bytes in 2 messages\n")
+  })
+}
+
+test "a power cut brings back no message that a recount left out" with scenarios {
+  with_mailbox(() => {
+    plant_two()
+    gone = each(".Z/new/z", ".Z/new", ".Z")
+    result = interrupted("recount box", () => as_other_program(box => {
+      box.remove_tree(gone, durable: false)
+    }))
+
+    power_loss()
+    expect result.exit_code == 0
+    expect stored() == "17 bytes in 2 messages"
+      or (stored() == "10 bytes in 1 message" and read_file("box/.Z/new/z") is none)
   })
 }
 

@@ -63,7 +63,10 @@ fn Scan.watch_folders(edit self) {
   for name in subfolders { @watch(name, :mail_folder) }
   @folders = maildir.message_folders(@mailbox.top, subfolders)
   for folder in 0..@folders.size { @watch(@folders[folder], :message_folder(folder)) }
+
+  // Or else a power cut could bring back a folder that we didn't count.
   @mailbox.top.sync()
+  for name in subfolders { @mailbox.top.sync(name) }
 }
 
 fn Scan.watch(edit self, below: Str, watched: Watched) {
@@ -146,7 +149,15 @@ fn Scan.advance(edit self, sightings: [Sighting]) {
     lookups == sightings and last Scan.collect_events returned collected and events == collected
   }
 
-  // Wait for the second event of each rename whose first we've seen.
+  // First it waits for the second event of each rename whose first it has seen.
+  claim before Scan.collect_events(_) {
+    last Census.folders_with_departures returned left
+      and read_names.calls.size == left.size
+      and every folder in left {
+        any io.Folder.subfolder(_, path) returned _ { (old @folders).get(folder) == path }
+      }
+  }
+
   for folder in @census.folders_with_departures() {
     _ = read_names(@mailbox.top.subfolder(@folders[folder]), from_start: true)
   }
