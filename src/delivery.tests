@@ -1,6 +1,7 @@
+import file_details
 import server/scenarios {
-  CommandResult, read_file, read_file_bytes, remove_file, run_command, start_command, wait,
-  write_file,
+  CommandResult, read_file, read_file_bytes, remove_file, run_command, set_disk_fault,
+  start_command, wait, write_file,
 }
 import ./scenes {
   as_other_program, finish_delivery, last_recount, messages, plant, send, sizes_in, start_delivery,
@@ -69,6 +70,28 @@ test "room that a dead delivery held is given back, and its draft is removed" wi
     start_delivery(60).signal(:kill)
     expect send(100).exit_code == 0
     expect sizes_in("/tmp/") == [3]
+  })
+}
+
+test "a dead delivery isn't taken for a live one while another command asks about it"
+    with scenarios {
+  with_mailbox(() => {
+    start_delivery(60).signal(:kill)
+    as_other_program(box => {
+      asked_about = box.open("tmp/{box.list_names("tmp")[0]}")
+      asked_about.lock(shared: true)
+      expect send(100).exit_code == 0
+    })
+  })
+}
+
+test "a delivery that answers try later after a failed sync leaves no message" with scenarios {
+  with_mailbox(() => {
+    expect send(10).exit_code == 0
+    good_syncs = each(0..10)
+    set_disk_fault(:error_after(good_syncs), optional: true)
+    expect (send(20).exit_code, messages()) is (0, [10, 20]) | (75, [10])
+    if good_syncs == 9 { expect messages() == [10, 20] }  // So each sync has failed in some run.
   })
 }
 
@@ -156,10 +179,16 @@ test "any change to the folders ends a verification" with scenarios {
     plant(".Old/cur/a", 90)
     wait(1m)
     expect send(11) == bounced
-    change = each(0..3)
+    change = each(0..4)
     as_other_program(box => match change {
       0 => box.remove(".Old/cur/a")
       1 => box.remove_tree(".Old")
+      2 => {
+        // A backup tool may put the folder's time back.
+        modified = box.stat(".Old/cur")?.modified
+        box.remove(".Old/cur/a")
+        file_details.set_metadata(box, ".Old/cur", modified: modified)
+      }
       else => {
         box.save("tmp/smaller", "x")
         box.rename("tmp/smaller", ".Old/cur/a")
@@ -174,6 +203,7 @@ test "any change to the folders ends a verification" with scenarios {
 test "a recount of folders that have only just changed verifies nothing for later" with scenarios {
   with_mailbox(() => {
     plant("cur/a", 90)
+    wait(each(0s, 1.8s))
     expect send(11) == bounced and last_recount().ends_with(" -")
   })
 }

@@ -1,6 +1,6 @@
 // These tests run the real main on a simulated machine.
 import server/scenarios { CommandResult, run_command, write_file }
-import ./scenes { with_mailbox }
+import ./scenes { as_other_program, with_mailbox }
 
 test "limits can be set, changed and shown" with scenarios {
   with_mailbox(() => {
@@ -8,6 +8,17 @@ test "limits can be set, changed and shown" with scenarios {
       == "limit: 100 bytes in 4 messages\nthere's no tally until the first recount\n"
     expect run_command("limit box --bytes 2K --messages 1").exit_code == 0
     expect run_command("status box").stdout.starts_with("limit: 2048 bytes in 1 message\n")
+  })
+}
+
+test "limits don't change during another command's turn" with scenarios {
+  with_mailbox(() => {
+    as_other_program(box => {
+      _turn = box.subfolder("quota").lock()
+      expect run_command("limit box --bytes 1 --messages 1").exit_code == 75
+    })
+
+    expect run_command("status box").stdout.starts_with("limit: 100 bytes in 4 messages\n")
   })
 }
 

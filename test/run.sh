@@ -1,6 +1,7 @@
 #!/bin/sh
 # Tests the output and exit codes of the built program, $PROGRAM. It runs in an empty folder.
 set -eu
+umask 022
 
 # Runs mailquota, saves what it prints in the files out and err, and checks its exit code.
 expect_exit() {
@@ -32,6 +33,9 @@ cmp message "box/$placed"
 expect_exit 77 deliver box --size 60 < message
 expect_text out 'over quota'
 
+# All that it has made is private to its owner.
+if find box -perm /077 | grep .; then exit 1; fi
+
 # While the tally is locked, the answer is try later.
 code=0
 flock box/quota "$PROGRAM" --wait 100ms deliver box < /dev/null > out 2> err || code=$?
@@ -41,16 +45,20 @@ expect_text out 'try later'
 expect_exit 0 delete box "$placed"
 expect_exit 66 delete box "$placed"
 
-# A name needn't be UTF-8, and a link or a pipe isn't a message.
+# A name needn't be UTF-8, and a link, a pipe or a file in a linked folder isn't a message.
 odd=$(printf 'cur/caf\351 1:2,S')
 printf 12345 > "box/$odd"
 ln -s ../../message box/cur/link
 mkfifo box/cur/pipe
+mkdir -p elsewhere/cur
+cp message elsewhere/cur/a
+ln -s ../elsewhere box/.Linked
 expect_exit 0 recount box
 expect_text out 'counted: 5 bytes in 1 message'
 expect_text out 'was added by another program'
 expect_exit 66 delete box cur/link
 expect_exit 66 delete box cur/pipe
+expect_exit 66 delete box .Linked/cur/a
 expect_exit 0 delete box "$odd"
 expect_exit 0 recount box
 expect_text out 'drift: none'
