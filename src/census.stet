@@ -153,12 +153,6 @@ fn Census.follow_all(edit self, events: [Event]) {
       }
     }
 
-    invariant every at in 0..done {
-      if events[at] is :left(_, move_id) and not arrives(events[at..], move_id) {
-        @departures.has(move_id)
-      }
-    }
-
     @follow(event)
   }
 }

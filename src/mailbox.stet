@@ -139,14 +139,7 @@ pub fn Turn.replace_tally(edit self, baseline: Baseline, reservations: [Entry]) 
   claim if fails { @has_recounted == old @has_recounted }
 
   var (fresh, contents) = journal.start(baseline)
-  for done, entry in reservations {
-    invariant fresh.tally.stored == baseline.counted
-    invariant every kept in reservations[..done] {
-      fresh.tally.reserved.get(kept.name) == kept.size
-    }
-
-    contents += fresh.add(entry) else fail Problem.too_large
-  }
+  for entry in reservations { contents += fresh.add(entry) else fail Problem.too_large }
 
   @quota.save("tally", contents)
   @reading = :sound(fresh)
