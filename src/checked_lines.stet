@@ -35,7 +35,7 @@ fn Chain.verify(edit self, line: [u8]) -> Str? {
 }
 
 // A reader that has got as far as the writer is given the next line's content, and keeps up with
-// it.
+// it. This is only here to be proved.
 pub fn line_reads_back(chain: Chain, content: Str) -> Bool {
   claim if not content.has('\n') { result }
 

@@ -55,6 +55,7 @@ fn attempt(mailbox: Mailbox, lock: RecountLock) -> Recount {
     Mailbox.take_turn returned _
       and after Mailbox.take_turn(_) returned _ { Scan.catch_up returned _ }
       and taken.is_settled()
+      and any Scan.catch_up(caught_up) returned _ { identical(caught_up.census, taken) }
   }
 
   claim before census.total(files) { last Census.files returned found and identical(files, found) }
