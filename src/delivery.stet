@@ -40,7 +40,13 @@ pub fn deliver(mailbox: Mailbox, declared_size: Size?) -> Answer {
     last admission.decide(standing: :verified) returned :over_quota and Draft.place never called
   }
 
-  // The file is written once, from its start.
+  // The file is written once, from its start. All else that's written is the quota's own files.
+  claim never uses Disk.write_at except [
+    Draft.fill,
+    Turn.record,
+    recount.run,
+    recount.Recount.finish,
+  ]
   claim before Draft.fill(filled, _) { filled.size == 0 and Draft.fill never called }
 
   // Folders are listed only to recount or to take a fingerprint.
