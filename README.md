@@ -77,36 +77,88 @@ A deletion there took 5 ms, or up to about 0.2 s more while a recount wrote its 
 
 ## What's proved
 
+Each proof is about one process, and the answers that the system gave it. None is about two processes
+at once, or about what a crash leaves on the disk.
+
+**Deliveries**
+
 - A message is given room exactly when it fits beside all that the tally has as stored or reserved.
-  It's placed only while the tally holds that room and is within both limits.
+  It's placed only while the tally holds that room and is within both limits, as they were read under
+  the lock.
+- The size that's judged, reserved and confirmed for a placed message is that of the bytes that were
+  written to its file. Those are all of the input, each piece once and in order.
 - Each entry changes the tally by exactly its own size, and leaves other reservations alone.
 - A delivery answers over quota only if it took the tally as verified, and the message wouldn't fit
   even with no reservations. That message is never placed.
-- A tally is taken as verified only in a turn that's marked as having recounted, or if the folders'
-  fingerprint is the recorded one.
-- A delivery answers accept only after the message was synced, renamed and its folder synced. Once
-  it has tried to place the message, it doesn't release the room. Any failure gives try later.
-- A credit comes only after the message was removed and its folder synced.
-- A deletion records only the charge that it found. That's the size in a reservation, a confirmation
-  or the index's answer, for the same device and inode. If the file's birth time is known, the charge
-  isn't for a file that was last seen to change before then.
+- A tally is taken as verified only if it stores just what a recount found. Either that count was
+  brought up to date in the same turn, or the folders' fingerprint, taken in this turn, is the one that
+  was recorded with it. That the fingerprint changes with the folders is only tested.
+- A delivery answers accept only after the message was written, synced and renamed, and a folder was
+  synced. Once it has tried to place the message, it doesn't release the room. Any failure gives try
+  later.
+- A delivery lists no folder unless it found the tally missing, damaged or long, or the message didn't
+  seem to fit.
+
+**Recounts**
+
+- However messages are moved, added or removed between a scan's lookups, its census takes none to be
+  where it isn't, and misses none at a name that it has looked up or had an event for. Once that's true
+  of every name and the census has settled, it has each file once, at its size, and no other. This
+  assumes that the events are all the changes, in order, as `src/folders.stet` sets out. That the scan
+  gives it every name and every event is only tested.
+- The census doesn't settle on a batch of events that has only the first half of a new rename. The
+  scan reads that folder, to wait for the other half, before it collects more. It goes no further if
+  the kernel says that it dropped any.
+- A recount replaces the tally only with the total of a settled census that was brought up to date in
+  that turn. It drops a sound tally's reservation only if it took that delivery to have ended.
+- A drift is what was found, less what the tally had stored or held for dead deliveries. Its reasons
+  add up to it, and none of it is left untraced unless the last recount's list of messages couldn't be
+  read. Which message and cause each reason names is only tested.
+
+**Deletions**
+
+- A credit comes only after the message was removed and a folder was synced, and only if the file then
+  had no other link.
+- A deletion looks up the file that it opened by the name that it removes, and records only the charge
+  that it found. That's the size in a reservation, a confirmation or the index's answer, for the same
+  device and inode. If the file's birth time is known, the charge isn't for a file that was last seen
+  to change before then.
+- A charge that's found is credited once, and the tally then charges just that much less. The
+  exceptions are a file with another link, a step that fails, and a tally that has less than that.
 - No charge is found for a file whose latest entry is a credit. One is always found if that entry is
   a confirmation, or if it has no entry and the index gave it, provided that it's taken for the same
   file.
 
+**The tally's file**
+
+- Any entry is appended as one line, whose text reads back as that entry. So does the first line, if
+  its ID and fingerprint are single words and the fingerprint isn't `-`. A reader that has got as far as
+  the writer accepts the next line's checksum. Reading a whole file, line after line, is only tested.
+
+## What's checked as it runs
+
+- The checksum of each line of the tally, the limits and the list of messages, and of each record of
+  the index that a lookup reads.
+- That each entry can follow the ones above it.
+- That the last recount's list of messages adds up to what that recount counted. The proof about a
+  drift's reasons rests on this.
+
 ## What's only tested
 
-The proofs are about one process and the tally that it read. These are tested, on a simulated machine
-with kills, power cuts, disk faults and a second command at each file operation, and with real
-processes:
+These are tested on a simulated machine, with kills, power cuts, disk faults and a second command at
+each file operation, and most of them with real processes too:
 
-- That the rule is given the message's real size and the current tally and limits.
-- That the locks keep processes apart, and that the tally never has less than the folders hold.
-- That the index gives just the files that were counted, that a moved or edited file is taken for the
-  same one, and that a deletion looks up the file that it removes and credits the charge it finds.
-- That a deletion with no credit gets no mail bounced that fits.
-- That a recount is exact, and counts a moved message once.
+- That the locks keep processes apart, and tell a dead delivery from a running one.
+- That the right folders are synced, and that the tally never has less than the folders hold.
+- That a scan lists every folder, passes on every event and starts again when the folders change, so
+  that a whole recount is exact. That reading a folder waits out a rename there is assumed of Linux.
 - That the fingerprint changes whenever the folders do.
-- That a tally reads back as it was written, and that damage is noticed.
-- That each drift is traced to the right message and cause.
-- That a delivery that fits lists no folder.
+- That the index gives just the files that were counted.
+- That a moved or edited file is taken for the same one, and a new one with an old one's inode isn't.
+  For this the simulated disk is made to reuse inodes and keep birth times. It reuses them only between
+  commands.
+- That a deletion with no credit gets no mail bounced that fits.
+- That a whole tally reads back as it was written, and that damage is noticed.
+- That each drift is traced to the right message and cause, and printed.
+
+That new files are private, and that symbolic links aren't followed, is tested only on a real disk.

@@ -1,5 +1,5 @@
 #!/usr/bin/env python3
-"""Deletes messages on a real disk, which reuses inodes and keeps birth times as no fake one does."""
+"""Deletes messages on a real disk, with its own reuse of inodes and its own birth times."""
 import concurrent.futures
 import os
 import shutil
