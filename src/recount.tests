@@ -68,6 +68,24 @@ test "so is one that's moved to a cur that's made during the recount" with scena
   })
 }
 
+test "so are two that swap places in one step, and one that's swapped in from tmp" with scenarios {
+  with_mailbox(() => {
+    plant_two()
+    plant("tmp/same-size", 10)
+    (first, second) = each(
+      ("cur/a", ".Z/new/z"),
+      (".Z/new/z", "cur/a"),
+      ("tmp/same-size", "cur/a"),
+      ("cur/a", "tmp/same-size"),
+    )
+    result =
+      interrupted("recount box", () => as_other_program(box => { expect box.swap(first, second) }))
+
+    expect result.stdout.starts_with("counted: 17 bytes in 2 messages\n")
+    expect send(84).exit_code == 77
+  })
+}
+
 test "a recount takes in what changed while it waited for its turn" with scenarios {
   with_mailbox(() => {
     plant_two()
