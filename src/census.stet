@@ -40,7 +40,7 @@ pub type Census {
 
 // Whatever it takes to be at a place, or on its way between two, really is.
 pub spec fn Census.is_true_of(self, real: Folders) -> Bool {
-  (every place, file in @known { real.files.get(place) == mail_of(file) })
+  (every place, file in @known { real.holds(place, file) })
     and every move_id, departure in @departures {
       departure.file is none or real.moving.get(move_id) == some(mail_of(departure.file))
     }
@@ -48,7 +48,7 @@ pub spec fn Census.is_true_of(self, real: Folders) -> Bool {
 
 // If there's a file at this place, it knows that, or else that it has to look.
 pub spec fn Census.covers(self, real: Folders, place: Place) -> Bool {
-  if real.files.has(place) { @known.has(place) or @unknown.has(place) }
+  if not real.is_vacant(place) { @known.has(place) or @unknown.has(place) }
 }
 
 pub fn Census.new() -> Census {
@@ -104,9 +104,7 @@ pub fn Census.advance(edit self, sightings: [Sighting], events: [Event]) {
 
     if touched.has(sighting.place) { continue }
     prove every history: List<Folders> {
-      if happened(history, sightings, events) {
-        history[0].files.get(sighting.place) == mail_of(sighting.file)
-      }
+      if happened(history, sightings, events) { history[0].holds(sighting.place, sighting.file) }
     } by {
       folders.stays_without_event(history, events, sighting.place)
     }

@@ -8,12 +8,17 @@ fn Spot.place(self) -> Place {
   Place { folder: @folder, name: if @is_second { "b" } else { "a" } }
 }
 
+// If this isn't 0, the events are collected during a swap, before so many of them are queued.
+type LateEvents = Int where 0 <= it <= 3
+
 type Step =
   | create(Spot)
   | remove(Spot)
   | link(Spot, Spot)
   | move(Spot, Spot)
   | move_out(Spot)
+  | swap(Spot, Spot, late_events: LateEvents)
+  | swap_in(Spot, late_events: LateEvents)
   | list(Folder)
   | look_up(Spot)
   | collect(splits_a_rename: Bool)
@@ -25,15 +30,13 @@ type World {
   next_id: Size = 1,
   census: Census = Census.new(),
   sightings: List<Sighting> = [],
+  collections: Int = 0,
 }
 
 fn World.step(edit self, step: Step) {
   @next_id += 1
   match step {
-    :create(at) => {
-      (id, time) = (FileId { device: 1, inode: @next_id }, Moment.epoch())
-      @add(at, Stamp { id, size: @next_id, modified: time, changed: time })
-    }
+    :create(at) => @add(at, @new_file())
     :link(from, to) => if @disk.get(from.place()) is some(file) { @add(to, file) }
     :remove(at) => if @disk.swap_remove(at.place()) is not none {
       @queue.push(:removed(at.place()))
@@ -46,18 +49,47 @@ fn World.step(edit self, step: Step) {
     :move_out(from) => if @disk.swap_remove(from.place()) is not none {
       @queue.push(:left(from.place(), @next_id))
     }
+    :swap(from, to, late_events) => if from != to
+        and @disk.get(from.place()) is some(first)
+        and @disk.get(to.place()) is some(second) {
+      @disk[from.place()] = second
+      @disk[to.place()] = first
+      @queue.extend([
+        :left(from.place(), @next_id),
+        :arrived(to.place(), @next_id),
+        :left(to.place(), -@next_id),
+        :arrived(from.place(), -@next_id),
+      ])
+
+      if late_events > 0 { @collect(late_events) }
+    }
+    :swap_in(at, late_events) => if @disk.has(at.place()) {
+      @disk[at.place()] = @new_file()
+      @queue.extend([:arrived(at.place(), @next_id), :left(at.place(), -@next_id)])
+      if late_events > 0 { @collect(1) }
+    }
     :list(folder) => for place in @disk.keys() {
       if place.folder == folder { @look_up(place) }
     }
     :look_up(at) => @look_up(at.place())
     :collect(splits_a_rename) => {
       is_split = splits_a_rename and @queue.size >= 2 and @queue.last() is some(:arrived(_, _))
-      late = @queue.split_off(if is_split { @queue.size - 1 } else { @queue.size })
-      @census.advance(@sightings, @queue)
-      @sightings = []
-      @queue = late
+      @collect(if is_split { 1 } else { 0 })
     }
   }
+}
+
+fn World.collect(edit self, late_events: Int) {
+  late = @queue.split_off(@queue.size - late_events)
+  @census.advance(@sightings, @queue)
+  @collections += 1
+  @sightings = []
+  @queue = late
+}
+
+fn World.new_file(self) -> Stamp {
+  (id, time) = (FileId { device: 1, inode: @next_id }, Moment.epoch())
+  Stamp { id, size: @next_id, modified: time, changed: time }
 }
 
 fn World.add(edit self, at: Spot, file: Stamp) {
@@ -99,8 +131,9 @@ test "whatever happens during a scan, a settled census is exact" (
 
   for step in phases[3] {
     world.look_up_unknown()
+    collections = world.collections
     world.step(step)
-    if step is :collect(_) and world.census.is_settled() { world.expect_exact() }
+    if world.collections > collections and world.census.is_settled() { world.expect_exact() }
   }
 
   for _ in 0..2 {

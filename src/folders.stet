@@ -12,7 +12,10 @@ pub spec fn mail_of(file: Stamp?) -> Mail? {
 
 // The mailbox at one instant. `moving` has what each rename has taken from a folder, and not yet
 // put in one.
-pub data Folders { files: Map<Place, Mail>, moving: Map<Int, Mail?> }
+//
+// A swap is reported as two renames: the first onto a place that has a file, and the second of that
+// file away from there. In between, the place is `swapping`.
+pub data Folders { files: Map<Place, Mail>, moving: Map<Int, Mail?>, swapping: Set<Place> }
 
 // `history` has the mailbox before the first event, and after each one.
 pub spec fn is_history(history: [Folders], events: [Event]) -> Bool {
@@ -25,23 +28,37 @@ pub spec fn leads_to(was: Folders, event: Event, now: Folders) -> Bool {
   match event {
     :written(place) => differs_only_at(was, now, place) and identical(now.moving, was.moving)
     :removed(place) => differs_only_at(was, now, place)
-      and not now.files.has(place)
+      and now.is_vacant(place)
       and identical(now.moving, was.moving)
     :left(place, move_id) => differs_only_at(was, now, place)
-      and not now.files.has(place)
       and keeps_other_moves(was, now, move_id)
-      and now.moving.get(move_id) == some(was.files.get(place))
+      and if not was.swapping.has(place) {
+        now.is_vacant(place) and now.moving.get(move_id) == some(was.files.get(place))
+      }
     :arrived(place, move_id) => differs_only_at(was, now, place)
       and (if was.moving.get(move_id) is some(moved) { now.files.get(place) == moved })
+      and (if was.is_vacant(place) { not now.swapping.has(place) })
       and keeps_other_moves(was, now, move_id)
       and not now.moving.has(move_id)
   }
 }
 
+pub spec fn Folders.is_vacant(self, place: Place) -> Bool {
+  not @files.has(place) and not @swapping.has(place)
+}
+
+// Returns true if this is what's at the place, and no swap there is only half reported.
+pub spec fn Folders.holds(self, place: Place, file: Stamp?) -> Bool {
+  @files.get(place) == mail_of(file) and not @swapping.has(place)
+}
+
+spec fn is_same_at(was: Folders, now: Folders, place: Place) -> Bool {
+  now.files.get(place) == was.files.get(place)
+    and now.swapping.has(place) == was.swapping.has(place)
+}
+
 spec fn differs_only_at(was: Folders, now: Folders, place: Place) -> Bool {
-  every other: Place {
-    other == place or now.files.get(other) == was.files.get(other)
-  }
+  every other: Place { other == place or is_same_at(was, now, other) }
 }
 
 spec fn keeps_other_moves(was: Folders, now: Folders, move_id: Int) -> Bool {
@@ -54,7 +71,7 @@ spec fn keeps_other_moves(was: Folders, now: Folders, move_id: Int) -> Bool {
 // which.
 pub spec fn happened(history: [Folders], sightings: [Sighting], events: [Event]) -> Bool {
   is_history(history, events) and every sighting in sightings {
-    any instant in history { instant.files.get(sighting.place) == mail_of(sighting.file) }
+    any instant in history { instant.holds(sighting.place, sighting.file) }
   }
 }
 
@@ -73,5 +90,5 @@ pub spec fn looked_at(sightings: [Sighting], place: Place) -> Bool {
 // A lookup at a place with no event holds for the whole history.
 pub proof fn stays_without_event(history: [Folders], events: [Event], place: Place) {
   require is_history(history, events), not touches(events, place)
-  claim every at in 0..history.size { history[at].files.get(place) == history[0].files.get(place) }
+  claim every at in 0..history.size { is_same_at(history[0], history[at], place) }
 }
