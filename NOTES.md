@@ -24,9 +24,8 @@ None.
 ## Other rules
 
 - A mailbox is a Maildir++ on a local disk. On NFS, a recount wouldn't see other machines' moves.
-- A move is a rename, or a link and then an unlink, from one `cur` or `new` to another. A copy is a
-  second message until the first is removed, a file that's parked in `tmp` isn't counted, and an
-  atomic swap of two messages during a recount isn't followed.
+- A move is a rename, a swap, or a link and then an unlink, from one `cur` or `new` to another. A
+  copy is a second message until the first is removed, and a file that's parked in `tmp` isn't counted.
 - A doubtful entry is charged in full, and a message that fits beside it is accepted.
 - A message is a regular file in `cur` or `new`, of the inbox or of a folder whose name begins with a
   dot. Trash counts. Hidden files and symbolic links don't, and nor does a linked folder.

@@ -11,11 +11,11 @@ import ./usage { Usage }
 // A name in one of the mailbox's folders, which are numbered.
 pub data Place { folder: Size, name: Text }
 
-// What a lookup found. `file` is none if that's no regular file. A lookup that finds nothing isn't
-// a sighting: an event will say where the file went.
+// What a lookup found. `file` is none if there's nothing there, or no regular file.
 pub data Sighting { place: Place, file: Stamp? }
 
-// A rename is two events with the same `move_id`. One into or out of the mailbox has only one.
+// A rename is two events with the same `move_id`. One into or out of the mailbox has only one. A
+// swap looks just like a rename over a file, and then a rename back.
 pub type Event =
   | written(Place)
   | removed(Place)
@@ -31,16 +31,23 @@ pub fn Event.place(self) -> read Place {
 // A file that has left a folder, and hasn't yet been seen to arrive.
 data Departure { folder: Size, file: Stamp? }
 
-// `unknown` has the names that events have brought, and that still have to be looked up.
+// `unknown` has the names that events have brought, and that still have to be looked up. Until it
+// `follows_renames`, that's all that it takes from an event.
 pub type Census {
   known: Map<Place, Stamp> = Map(),
   pub readonly unknown: Set<Place> = Set(),
   departures: Map<Int, Departure> = Map(),
+  follows_renames: Bool = false,
 }
+  claim @follows_renames or @departures.is_empty()
 
-// Whatever it takes to be at a place, or on its way between two, really is.
+// Whatever it takes to be at a place, or on its way between two, really is. If it follows renames,
+// it's also right about which places are vacant.
 pub spec fn Census.is_true_of(self, real: Folders) -> Bool {
   (every place, file in @known { real.holds(place, file) })
+    and (if @follows_renames {
+      every place: Place { @covers(real, place) }
+    })
     and every move_id, departure in @departures {
       departure.file is none or real.moving.get(move_id) == some(mail_of(departure.file))
     }
@@ -57,6 +64,18 @@ pub fn Census.new() -> Census {
   Census {}
 }
 
+// From now on a known file goes with its rename, so that a census can settle while files keep
+// moving. Look up every folder's names first, or a swap couldn't be told from a move.
+pub fn Census.follow_renames(edit self) {
+  claim every real: Folders {
+    if (old self).is_true_of(real) and every place: Place { (old self).covers(real, place) } {
+      @is_true_of(real)
+    }
+  }
+
+  @follows_renames = true
+}
+
 // Returns the folders that a file has left for somewhere that isn't known yet. Any rename that's
 // under way in these has to finish before the events for the next `advance` are collected.
 pub fn Census.folders_with_departures(self) -> Set<Size> {
@@ -65,7 +84,8 @@ pub fn Census.folders_with_departures(self) -> Set<Size> {
   Set.of(@departures.map((_, departure) => departure.folder))
 }
 
-// Takes in the lookups that were made since the last call, and then all the events up to now.
+// Takes in the lookups that were made since the last call, and then all the events up to now. Those
+// have to include every event of each change that a lookup could have seen.
 pub fn Census.advance(edit self, sightings: [Sighting], events: [Event]) {
   // However files move between the lookups, none is taken to be where it isn't. None is missed at a
   // place that was covered before, that was looked up, or that an event is about.
@@ -136,7 +156,7 @@ fn Census.follow_all(edit self, events: [Event]) {
 
   claim every at, event in events {
     if event is :left(_, move_id) and not arrives(events[at..], move_id) {
-      @departures.has(move_id)
+      if @follows_renames { @departures.has(move_id) } else { not @unknown.is_empty() }
     }
   }
 
@@ -165,27 +185,38 @@ fn Census.follow(edit self, event: Event) {
   }
 
   // A known file goes with its rename, so one that keeps moving needn't be caught by a lookup.
-  claim if event is :left(place, move_id) {
+  claim if @follows_renames and event is :left(place, move_id) {
     @departures.get(move_id) == Departure { folder: place.folder, file: (old @known).get(place) }
   }
 
-  claim if event is :arrived(place, move_id)
+  claim if @follows_renames
+      and event is :arrived(place, move_id)
+      and (old self).is_vacant(place)
       and (old @departures).get(move_id)?.file is some(file) {
     @known.get(place) == file and not @unknown.has(place) and not @departures.has(move_id)
+  }
+
+  if not @follows_renames {
+    @put(event.place(), none)
+    return
   }
 
   match event {
     :written(place) => @put(place, none)
     :removed(place) => @forget(place)
     :left(place, move_id) => {
-      @departures[move_id] = Departure { folder: place.folder, file: @known.get(place) }
-      @forget(place)
+      // An unknown place stays so, since a swap may have left a file there.
+      @departures[move_id] = Departure { folder: place.folder, file: @known.swap_remove(place) }
     }
     :arrived(place, move_id) => {
       departure = @departures.swap_remove(move_id)
-      @put(place, departure?.file)
+      @put(place, if @is_vacant(place) { departure?.file } else { none })
     }
   }
+}
+
+fn Census.is_vacant(self, place: Place) -> Bool {
+  not @known.has(place) and not @unknown.has(place)
 }
 
 fn Census.put(edit self, place: Place, file: Stamp?) {

@@ -99,7 +99,7 @@ fn World.add(edit self, at: Spot, file: Stamp) {
 }
 
 fn World.look_up(edit self, place: Place) {
-  if @disk.get(place) is some(file) { @sightings.push(Sighting { place, file }) }
+  @sightings.push(Sighting { place, file: @disk.get(place) })
 }
 
 fn World.look_up_unknown(edit self) {
@@ -129,6 +129,8 @@ test "whatever happens during a scan, a settled census is exact" (
     world.step(:list(folder))
   }
 
+  world.step(:collect(false))
+  world.census.follow_renames()
   for step in phases[3] {
     world.look_up_unknown()
     collections = world.collections
@@ -166,6 +168,7 @@ test "a message that never stops moving doesn't keep a census from settling" {
   (here, there) = (Spot { folder: 0, is_second: false }, Spot { folder: 1, is_second: false })
   var world = world_with([here])
   for step in [Step.list(0), :list(1), :collect(false)] { world.step(step) }
+  world.census.follow_renames()
   for step in [Step.move(here, there), :move(there, here), :collect(false)] { world.step(step) }
   expect world.census.is_settled()
   world.expect_exact()

@@ -52,6 +52,7 @@ pub fn start(mailbox: Mailbox, lock: RecountLock) -> Scan {
   var scan = Scan { mailbox, lock, watcher }
   scan.watch_folders()
   for folder in 0..scan.folders.size { scan.list(folder) }
+  scan.census.follow_renames()
   scan
 }
 
@@ -83,21 +84,23 @@ fn Scan.watch(edit self, below: Str, watched: Watched) {
 }
 
 // This reads a piece at a time, and collects the events after each, so that the kernel's queue
-// doesn't overflow. A name that's gone before its lookup is dropped: its event is queued by the
-// time that the next piece has been read.
+// doesn't overflow.
 fn Scan.list(edit self, folder: Size) {
+  claim before Scan.advance(_, _) { has_waited_after_lookups() }
+
   opened = @mailbox.top.subfolder(@folders[folder])
   opened.sync()  // Or else a power cut could bring back a message that we didn't count.
   var entries = read_names(opened, from_start: true)
   while not entries.is_empty() {
     names = entries.map(entry => entry.text()).filter(name => maildir.is_message_name(name))
-    @advance(look_up(opened, folder, names))
+    sightings = look_up(opened, folder, names)
     entries = read_names(opened, from_start: false)
+    @advance(sightings)
   }
 }
 
-// Linux holds a folder's lock until it has queued both events of a rename, and this takes that
-// lock. So it also waits out any rename that's under way there.
+// Linux holds a folder's lock until it has queued every event of a rename or a swap, and this takes
+// that lock. So it also waits out any that's under way there.
 fn read_names(opened: io.Folder, from_start: Bool) -> List<unix.Entry> {
   match FileInfo.read_names(opened.handle, from_start) {
     :ok(entries) => entries
@@ -105,15 +108,22 @@ fn read_names(opened: io.Folder, from_start: Bool) -> List<unix.Entry> {
   }
 }
 
+// A lookup can see a change before its events are queued, and the census has to get both at once.
+spec fn has_waited_after_lookups() -> Bool {
+  after look_up(looked_in, _, _) returned _ {
+    any read_names(waited_in, _) returned _ { waited_in.name == looked_in.name }
+  }
+}
+
 fn look_up(opened: io.Folder, folder: Size, names: [Text]) -> List<Sighting> {
   var sightings = List<Sighting>()
   for name in names {
-    metadata = file_details.metadata_in(opened, name) else continue
-    file = Stamp.of(metadata) else fail opened.error(name, :too_large)
-    sightings.push(Sighting {
-      place: Place { folder, name },
-      file: if metadata.kind is :file { file } else { none },
-    })
+    var file: Stamp? = none
+    if file_details.metadata_in(opened, name) is some(metadata) and metadata.kind is :file {
+      file = Stamp.of(metadata) else fail opened.error(name, :too_large)
+    }
+
+    sightings.push(Sighting { place: Place { folder, name }, file })
   }
 
   sightings
@@ -122,13 +132,16 @@ fn look_up(opened: io.Folder, folder: Size, names: [Text]) -> List<Sighting> {
 // Makes the census exact as of some instant during this call.
 pub fn Scan.catch_up(edit self) {
   claim if succeeds { @census.is_settled() and Scan.advance returned _ }
+  claim before Scan.advance(_, _) { has_waited_after_lookups() }
 
   for _ in 0..max_rounds {
     @advance([])
     for folder, places in @census.unknown.keys().group_by(place => place.folder) {
       opened = @mailbox.top.subfolder(@folders[folder])
       for batch in places.chunks(batch_size) {
-        @advance(look_up(opened, folder, batch.map(place => copy place.name)))
+        sightings = look_up(opened, folder, batch.map(place => copy place.name))
+        _ = read_names(opened, from_start: true)
+        @advance(sightings)
       }
     }
 

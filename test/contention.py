@@ -2,6 +2,7 @@
 """Runs the built program against itself, and against other processes that move messages."""
 import collections
 import concurrent.futures
+import ctypes
 import fcntl
 import multiprocessing
 import os
@@ -101,6 +102,34 @@ def test_moved_messages_are_counted_once(box):
     assert all(mover.exitcode == 0 for mover in movers)
 
 
+def keep_swapping(paths, stop):
+    renameat2, here, exchange = ctypes.CDLL(None).renameat2, -100, 2
+    deadline = time.monotonic() + 120
+    while not stop.is_set() and time.monotonic() < deadline:
+        first, second = random.sample(paths, 2)
+        assert renameat2(here, first.encode(), here, second.encode(), exchange) == 0
+        time.sleep(0.001)
+
+
+def test_swapped_messages_are_counted_once(box):
+    make_mailbox(box, 10**9, 10**6)
+    paths = [f"{box}/{FOLDERS[size % len(FOLDERS)]}/m{size}" for size in range(3000)]
+    for size, path in enumerate(paths):
+        with open(path, "wb") as file:
+            file.truncate(size)
+
+    stop = multiprocessing.Event()
+    swapper = multiprocessing.Process(target=keep_swapping, args=(paths, stop))
+    swapper.start()
+    try:
+        for _ in range(40):
+            assert recount(box)[0] == f"counted: {sum(range(3000))} bytes in 3000 messages"
+    finally:
+        stop.set()
+        swapper.join()
+    assert swapper.exitcode == 0
+
+
 def test_a_large_recount_survives_lost_events(box):
     make_mailbox(box, 10**9, 10**6)
     count = 100_000
@@ -148,5 +177,6 @@ if __name__ == "__main__":
     test_a_rush_fills_the_mailbox_exactly("bytes", 5099, 1000)
     test_a_rush_fills_the_mailbox_exactly("messages", 10**6, 50)
     test_moved_messages_are_counted_once("moved")
+    test_swapped_messages_are_counted_once("swapped")
     test_a_large_recount_survives_lost_events("large")
     test_killed_processes_cost_no_room("killed")
