@@ -36,6 +36,20 @@ def recount(box):
     return result.stdout.decode().splitlines()
 
 
+def recount_that_waits_for(box, change):
+    """Makes the change after a recount's scan, while that's kept waiting for its turn."""
+    quota = os.open(f"{box}/quota", os.O_RDONLY)
+    fcntl.flock(quota, fcntl.LOCK_EX)
+    process = subprocess.Popen([PROGRAM, "--wait", "60s", "recount", box], stdout=subprocess.PIPE)
+    try:
+        time.sleep(2)
+        change()
+    finally:
+        os.close(quota)
+        output = process.communicate(timeout=200)[0].decode()
+    return output
+
+
 def in_parallel(job, count):
     with concurrent.futures.ThreadPoolExecutor(16) as pool:
         return list(pool.map(job, range(count)))
@@ -130,6 +144,21 @@ def test_swapped_messages_are_counted_once(box):
     assert swapper.exitcode == 0
 
 
+def test_a_message_that_is_moved_and_then_replaced_has_its_new_size(box):
+    """Linux merges the two arrivals at one name into one event. The simulated disk doesn't."""
+    make_mailbox(box, 100, 10)
+    for path, size in [("new/a", 90), ("tmp/a", 5)]:
+        with open(f"{box}/{path}", "wb") as file:
+            file.truncate(size)
+
+    def move_and_replace():
+        os.rename(f"{box}/new/a", f"{box}/cur/a")
+        os.rename(f"{box}/tmp/a", f"{box}/cur/a")
+
+    output = recount_that_waits_for(box, move_and_replace)
+    assert output.startswith("counted: 5 bytes in 1 message\n"), output
+
+
 def test_a_large_recount_survives_lost_events(box):
     make_mailbox(box, 10**9, 10**6)
     count = 100_000
@@ -137,18 +166,12 @@ def test_a_large_recount_survives_lost_events(box):
         with open(f"{box}/cur/m{index}", "wb") as file:
             file.truncate(7)
 
-    # Keep the recount waiting for its turn, and meanwhile overflow the kernel's queue of events.
-    quota = os.open(f"{box}/quota", os.O_RDONLY)
-    fcntl.flock(quota, fcntl.LOCK_EX)
-    process = subprocess.Popen([PROGRAM, "--wait", "60s", "recount", box], stdout=subprocess.PIPE)
-    try:
-        time.sleep(2)
+    def overflow_the_queue():
         for index in range(20_000):
             os.rename(f"{box}/cur/m{index}", f"{box}/.A/cur/m{index}")
         os.remove(f"{box}/cur/m{count - 1}")
-    finally:
-        os.close(quota)
-        output = process.communicate(timeout=200)[0].decode()
+
+    output = recount_that_waits_for(box, overflow_the_queue)
     assert output.startswith(f"counted: {7 * (count - 1)} bytes in {count - 1} messages\n"), output
 
 
@@ -178,5 +201,6 @@ if __name__ == "__main__":
     test_a_rush_fills_the_mailbox_exactly("messages", 10**6, 50)
     test_moved_messages_are_counted_once("moved")
     test_swapped_messages_are_counted_once("swapped")
+    test_a_message_that_is_moved_and_then_replaced_has_its_new_size("replaced")
     test_a_large_recount_survives_lost_events("large")
     test_killed_processes_cost_no_room("killed")
