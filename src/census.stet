@@ -40,6 +40,7 @@ pub type Census {
   follows_renames: Bool = false,
 }
   claim @follows_renames or @departures.is_empty()
+  claim every method except [follow_renames] { @follows_renames == old @follows_renames }
 
 // Whatever it takes to be at a place, or on its way between two, really is. If it follows renames,
 // it's also right about which places are vacant.
@@ -90,7 +91,8 @@ pub fn Census.advance(edit self, sightings: [Sighting], events: [Event]) {
   // However files move between the lookups, none is taken to be where it isn't. None is missed at a
   // place that was covered before, that was looked up, or that an event is about.
   claim every history: List<Folders> {
-    if happened(history, sightings, events) and (old self).is_true_of(history[0]) {
+    if happened(history, sightings, events, @follows_renames)
+        and (old self).is_true_of(history[0]) {
       @is_true_of(history[events.size]) and every place: Place {
         if (old self).covers(history[0], place)
             or looked_at(sightings, place)
@@ -113,7 +115,8 @@ pub fn Census.advance(edit self, sightings: [Sighting], events: [Event]) {
   prove every place: Place { touched.has(place) == touches(events, place) }
   for done, sighting in sightings {
     invariant every history: List<Folders> {
-      if happened(history, sightings, events) and (old self).is_true_of(history[0]) {
+      if happened(history, sightings, events, @follows_renames)
+          and (old self).is_true_of(history[0]) {
         @is_true_of(history[0]) and every place: Place {
           if (old self).covers(history[0], place) or looked_at(sightings[..done], place) {
             @covers(history[0], place) or touches(events, place)
@@ -124,7 +127,9 @@ pub fn Census.advance(edit self, sightings: [Sighting], events: [Event]) {
 
     if touched.has(sighting.place) { continue }
     prove every history: List<Folders> {
-      if happened(history, sightings, events) { history[0].holds(sighting.place, sighting.file) }
+      if happened(history, sightings, events, @follows_renames) {
+        history[0].holds(sighting.place, sighting.file)
+      }
     } by {
       folders.stays_without_event(history, events, sighting.place)
     }
@@ -145,7 +150,7 @@ pub fn Census.advance(edit self, sightings: [Sighting], events: [Event]) {
 
 fn Census.follow_all(edit self, events: [Event]) {
   claim every history: List<Folders> {
-    if is_history(history, events) and (old self).is_true_of(history[0]) {
+    if is_history(history, events, @follows_renames) and (old self).is_true_of(history[0]) {
       @is_true_of(history[events.size]) and every place: Place {
         if (old self).covers(history[0], place) or touches(events, place) {
           @covers(history[events.size], place)
@@ -162,7 +167,7 @@ fn Census.follow_all(edit self, events: [Event]) {
 
   for done, event in events {
     invariant every history: List<Folders> {
-      if is_history(history, events) and (old self).is_true_of(history[0]) {
+      if is_history(history, events, @follows_renames) and (old self).is_true_of(history[0]) {
         @is_true_of(history[done]) and every place: Place {
           if (old self).covers(history[0], place) or touches(events[..done], place) {
             @covers(history[done], place)
@@ -177,7 +182,7 @@ fn Census.follow_all(edit self, events: [Event]) {
 
 fn Census.follow(edit self, event: Event) {
   claim every was: Folders, now: Folders {
-    if leads_to(was, event, now) and (old self).is_true_of(was) {
+    if leads_to(was, event, now, @follows_renames) and (old self).is_true_of(was) {
       @is_true_of(now) and every place: Place {
         if place == event.place() or (old self).covers(was, place) { @covers(now, place) }
       }

@@ -18,13 +18,19 @@ pub spec fn mail_of(file: Stamp?) -> Mail? {
 pub data Folders { files: Map<Place, Mail>, moving: Map<Int, Mail?>, swapping: Set<Place> }
 
 // `history` has the mailbox before the first event, and after each one.
-pub spec fn is_history(history: [Folders], events: [Event]) -> Bool {
+pub spec fn is_history(history: [Folders], events: [Event], are_exact: Bool) -> Bool {
   history.size == events.size + 1
-    and every at, event in events { leads_to(history[at], event, history[at + 1]) }
+    and every at, event in events { leads_to(history[at], event, history[at + 1], are_exact) }
+}
+
+// Linux drops an event that's just like the last unread one, as when a file from outside replaces
+// one that has just arrived. So unless an event `is_exact`, it only says where something changed.
+pub spec fn leads_to(was: Folders, event: Event, now: Folders, is_exact: Bool) -> Bool {
+  if is_exact { leads_just_to(was, event, now) } else { differs_only_at(was, now, event.place()) }
 }
 
 // Anything at all may be written, or arrive from outside the mailbox.
-pub spec fn leads_to(was: Folders, event: Event, now: Folders) -> Bool {
+spec fn leads_just_to(was: Folders, event: Event, now: Folders) -> Bool {
   match event {
     :written(place) => differs_only_at(was, now, place) and identical(now.moving, was.moving)
     :removed(place) => differs_only_at(was, now, place)
@@ -69,8 +75,13 @@ spec fn keeps_other_moves(was: Folders, now: Folders, move_id: Int) -> Bool {
 
 // Also, each lookup found what was there at some instant of that history, though nobody knows
 // which.
-pub spec fn happened(history: [Folders], sightings: [Sighting], events: [Event]) -> Bool {
-  is_history(history, events) and every sighting in sightings {
+pub spec fn happened(
+  history: [Folders],
+  sightings: [Sighting],
+  events: [Event],
+  are_exact: Bool,
+) -> Bool {
+  is_history(history, events, are_exact) and every sighting in sightings {
     any instant in history { instant.holds(sighting.place, sighting.file) }
   }
 }
@@ -89,6 +100,6 @@ pub spec fn looked_at(sightings: [Sighting], place: Place) -> Bool {
 
 // A lookup at a place with no event holds for the whole history.
 pub proof fn stays_without_event(history: [Folders], events: [Event], place: Place) {
-  require is_history(history, events), not touches(events, place)
+  require is_history(history, events, false), not touches(events, place)
   claim every at in 0..history.size { is_same_at(history[0], history[at], place) }
 }

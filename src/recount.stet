@@ -58,6 +58,13 @@ fn attempt(mailbox: Mailbox, lock: RecountLock) -> Recount {
       and any Scan.catch_up(caught_up) returned _ { identical(caught_up.census, taken) }
   }
 
+  // A rename's events are trusted only after all those from before this turn have been collected,
+  // so no change from before the turn can hide behind one.
+  claim before Census.follow_renames(_) {
+    Mailbox.take_turn returned _
+      and after Mailbox.take_turn(_) returned _ { Census.advance returned _ }
+  }
+
   claim before census.total(files) { last Census.files returned found and identical(files, found) }
   claim before Turn.replace_tally(_, baseline, _) {
     last census.total returned some(counted) and baseline.counted == counted
