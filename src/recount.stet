@@ -89,7 +89,7 @@ fn attempt(mailbox: Mailbox, lock: RecountLock) -> Recount {
   }
 
   var counting = scan.start(mailbox, lock)
-  counting.catch_up()  // This leaves little to do while the others wait.
+  counting.get_close()  // This leaves little to do while the others wait.
 
   fingerprint = maildir.fingerprint(mailbox.top)
 

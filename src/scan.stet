@@ -52,7 +52,6 @@ pub fn start(mailbox: Mailbox, lock: RecountLock) -> Scan {
   var scan = Scan { mailbox, lock, watcher }
   scan.watch_folders()
   for folder in 0..scan.folders.size { scan.list(folder) }
-  scan.census.follow_renames()
   scan
 }
 
@@ -129,29 +128,56 @@ fn look_up(opened: io.Folder, folder: Size, names: [Text]) -> List<Sighting> {
   sightings
 }
 
-// Makes the census exact as of some instant during this call.
+// Looks up what has changed since it was listed, for as long as that leaves less to look up.
+pub fn Scan.get_close(edit self) {
+  @advance([])
+  loop {
+    backlog = @census.unknown.size
+    @look_up_unknown()
+    if @census.unknown.size >= backlog { break }
+  }
+
+  @sync_losses()
+}
+
+// Makes the census exact as of some instant during this call. Call it only once.
+//
+// From here on, a file from outside can replace one that has just moved without our noticing. The
+// count is then as if that had happened just after it.
 pub fn Scan.catch_up(edit self) {
   claim if succeeds { @census.is_settled() and Scan.advance returned _ }
-  claim before Scan.advance(_, _) { has_waited_after_lookups() }
 
+  @advance([])
+  @census.follow_renames()
   for _ in 0..max_rounds {
-    @advance([])
-    for folder, places in @census.unknown.keys().group_by(place => place.folder) {
-      opened = @mailbox.top.subfolder(@folders[folder])
-      for batch in places.chunks(batch_size) {
-        sightings = look_up(opened, folder, batch.map(place => copy place.name))
-        _ = read_names(opened, from_start: true)
-        @advance(sightings)
-      }
-    }
-
+    @look_up_unknown()
     if @census.is_settled() {
-      for folder in replace(edit @unsynced, Set()) { @mailbox.top.sync(@folders[folder]) }
+      @sync_losses()
       return
     }
+
+    @advance([])
   }
 
   fail Upset {}
+}
+
+fn Scan.look_up_unknown(edit self) {
+  claim before Scan.advance(_, _) { has_waited_after_lookups() }
+
+  for folder, places in @census.unknown.keys().group_by(place => place.folder) {
+    opened = @mailbox.top.subfolder(@folders[folder])
+    for batch in places.chunks(batch_size) {
+      sightings = look_up(opened, folder, batch.map(place => copy place.name))
+      _ = read_names(opened, from_start: true)
+      @advance(sightings)
+    }
+  }
+}
+
+// Or else a power cut could bring back a message that we didn't count.
+fn Scan.sync_losses(edit self) {
+  for folder in replace(edit @unsynced, Set()) { @mailbox.top.sync(@folders[folder]) }
 }
 
 fn Scan.advance(edit self, sightings: [Sighting]) {
