@@ -32,20 +32,20 @@ pub fn Event.place(self) -> read Place {
 data Departure { folder: Size, file: Stamp? }
 
 // `unknown` has the names that events have brought, and that still have to be looked up. Until it
-// `follows_renames`, that's all that it takes from an event.
+// `follows_renames`, that's every name that a file arrives at.
 pub type Census {
   known: Map<Place, Stamp> = Map(),
   pub readonly unknown: Set<Place> = Set(),
   departures: Map<Int, Departure> = Map(),
   follows_renames: Bool = false,
 }
-  claim @follows_renames or @departures.is_empty()
   claim every method except [follow_renames] { @follows_renames == old @follows_renames }
 
 // Whatever it takes to be at a place, or on its way between two, really is. If it follows renames,
 // it's also right about which places are vacant.
 pub spec fn Census.is_true_of(self, real: Folders) -> Bool {
   (every place, file in @known { real.holds(place, file) })
+    and (every place in real.swapping { @unknown.has(place) })
     and (if @follows_renames {
       every place: Place { @covers(real, place) }
     })
@@ -60,7 +60,9 @@ pub spec fn Census.covers(self, real: Folders, place: Place) -> Bool {
 }
 
 pub fn Census.new() -> Census {
-  claim every real: Folders { result.is_true_of(real) }
+  claim every real: Folders {
+    if real.swapping.is_empty() { result.is_true_of(real) }
+  }
 
   Census {}
 }
@@ -161,7 +163,7 @@ fn Census.follow_all(edit self, events: [Event]) {
 
   claim every at, event in events {
     if event is :left(_, move_id) and not arrives(events[at..], move_id) {
-      if @follows_renames { @departures.has(move_id) } else { not @unknown.is_empty() }
+      @departures.has(move_id)
     }
   }
 
@@ -190,7 +192,7 @@ fn Census.follow(edit self, event: Event) {
   }
 
   // A known file goes with its rename, so one that keeps moving needn't be caught by a lookup.
-  claim if @follows_renames and event is :left(place, move_id) {
+  claim if event is :left(place, move_id) {
     @departures.get(move_id) == Departure { folder: place.folder, file: (old @known).get(place) }
   }
 
@@ -199,11 +201,6 @@ fn Census.follow(edit self, event: Event) {
       and (old self).is_vacant(place)
       and (old @departures).get(move_id)?.file is some(file) {
     @known.get(place) == file and not @unknown.has(place) and not @departures.has(move_id)
-  }
-
-  if not @follows_renames {
-    @put(event.place(), none)
-    return
   }
 
   match event {
@@ -215,7 +212,7 @@ fn Census.follow(edit self, event: Event) {
     }
     :arrived(place, move_id) => {
       departure = @departures.swap_remove(move_id)
-      @put(place, if @is_vacant(place) { departure?.file } else { none })
+      @put(place, if @follows_renames and @is_vacant(place) { departure?.file } else { none })
     }
   }
 }

@@ -17,6 +17,7 @@ type Step =
   | link(Spot, Spot)
   | move(Spot, Spot)
   | move_out(Spot)
+  | move_in(Spot)
   | swap(Spot, Spot, late_events: LateEvents)
   | swap_in(Spot, late_events: LateEvents)
   | list(Folder)
@@ -48,6 +49,14 @@ fn World.step(edit self, step: Step) {
     }
     :move_out(from) => if @disk.swap_remove(from.place()) is not none {
       @queue.push(:left(from.place(), @next_id))
+    }
+    :move_in(at) => {
+      @disk[at.place()] = @new_file()
+
+      // The kernel merges this with an arrival just before it. A census that follows renames takes
+      // it that there are no more of those.
+      is_merged = @queue.last() is some(:arrived(place, _)) and place == at.place()
+      if not is_merged or @census.follows_renames { @queue.push(:arrived(at.place(), @next_id)) }
     }
     :swap(from, to, late_events) => if from != to
         and @disk.get(from.place()) is some(first)

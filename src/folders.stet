@@ -23,14 +23,11 @@ pub spec fn is_history(history: [Folders], events: [Event], are_exact: Bool) -> 
     and every at, event in events { leads_to(history[at], event, history[at + 1], are_exact) }
 }
 
-// Linux drops an event that's just like the last unread one, as when a file from outside replaces
-// one that has just arrived. So unless an event `is_exact`, it only says where something changed.
-pub spec fn leads_to(was: Folders, event: Event, now: Folders, is_exact: Bool) -> Bool {
-  if is_exact { leads_just_to(was, event, now) } else { differs_only_at(was, now, event.place()) }
-}
-
 // Anything at all may be written, or arrive from outside the mailbox.
-spec fn leads_just_to(was: Folders, event: Event, now: Folders) -> Bool {
+//
+// Linux drops an event that's just like the last unread one, as when a file from outside replaces
+// one that has just arrived. So unless an arrival `is_exact`, it doesn't say what's there now.
+pub spec fn leads_to(was: Folders, event: Event, now: Folders, is_exact: Bool) -> Bool {
   match event {
     :written(place) => differs_only_at(was, now, place) and identical(now.moving, was.moving)
     :removed(place) => differs_only_at(was, now, place)
@@ -42,8 +39,8 @@ spec fn leads_just_to(was: Folders, event: Event, now: Folders) -> Bool {
         now.is_vacant(place) and now.moving.get(move_id) == some(was.files.get(place))
       }
     :arrived(place, move_id) => differs_only_at(was, now, place)
-      and (if was.moving.get(move_id) is some(moved) { now.files.get(place) == moved })
-      and (if was.is_vacant(place) { not now.swapping.has(place) })
+      and (if is_exact and was.moving.get(move_id) is some(moved) { now.files.get(place) == moved })
+      and (if is_exact and was.is_vacant(place) { not now.swapping.has(place) })
       and keeps_other_moves(was, now, move_id)
       and not now.moving.has(move_id)
   }

@@ -90,6 +90,7 @@ fn Scan.list(edit self, folder: Size) {
   opened = @mailbox.top.subfolder(@folders[folder])
   opened.sync()  // Or else a power cut could bring back a message that we didn't count.
   var entries = read_names(opened, from_start: true)
+  @advance([])  // If the watch began halfway through a swap, that half would hide a name.
   while not entries.is_empty() {
     names = entries.map(entry => entry.text()).filter(name => maildir.is_message_name(name))
     sightings = look_up(opened, folder, names)
