@@ -145,6 +145,19 @@ test "a recount explains what other programs and dead deliveries did" with scena
   })
 }
 
+test "a message that's given another name is no drift, even if it's then deleted" with scenarios {
+  with_mailbox(() => {
+    path = send(10).stdout.trim().strip_prefix("accept ") else panic("not accepted")
+    if each(false, true) { expect run_command("recount box").exit_code == 0 }
+    as_other_program(box => box.rename(path, "cur/other,U=7:2,S"))
+    if each(false, true) {
+      expect run_command("delete box cur/other,U=7:2,S").exit_code == 0
+    }
+
+    expect run_command("recount box").stdout.lines()[1..] == ["drift: none"]
+  })
+}
+
 test "a lost, cut or outdated inventory is never used to explain a drift" with scenarios {
   with_mailbox(() => {
     plant("new/a", 10)
