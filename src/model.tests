@@ -49,6 +49,19 @@ fn Model.counted_and_there(self) -> Usage {
   usage_of(Set.of(@paths.values()).filter_map(file => @files[file].charge))
 }
 
+// Only a file whose charge is wrong can be a reason for drift. An edited one can be two, since
+// under another name it can't be told from a new file.
+fn Model.most_reasons(self) -> Int {
+  var reasons = 0
+  for at, file in @files {
+    if file.charge != (if @is_there(at) { file.size } else { none }) {
+      reasons += if file.was_edited { 2 } else { 1 }
+    }
+  }
+
+  reasons
+}
+
 fn Model.add(edit self, path: Str, file: File) {
   @paths[path] = @files.size
   @files.push(file)
@@ -128,7 +141,7 @@ fn Model.step(edit self, step: Step) {
       @add(path, File { size: bulk.size })
     }
     :recount => {
-      before = @charged()
+      (before, most_reasons) = (@charged(), @most_reasons())
       @recount()
       after = @charged()
       drift = Difference {
@@ -139,6 +152,7 @@ fn Model.step(edit self, step: Step) {
       report = run_command("recount box").stdout
       expect report.starts_with("counted: {after}\ndrift: {drift}\n")
         or (after == before and report == "counted: {after}\ndrift: none\n")
+      expect report.lines().size - 2 <= most_reasons
     }
     :befall(pick, fate) => if not @paths.is_empty() {
       @befall(@paths.keys()[Int(pick) % @paths.size], fate)
