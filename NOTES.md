@@ -44,6 +44,8 @@ None.
   kernel drops events. It fails with try later after five starts, or if inotify has no room for it.
 - A recount that a delivery or a deletion starts writes any drift to standard error. Names in a
   report are percent-encoded.
+- A drift names a message as it was charged, and a new name is no drift. But one that was also
+  edited, or whose `--size` delivery died before confirming it, shows as one gone and one added.
 - A recount removes dead deliveries' files from `tmp`, and no other program's.
 - A deletion works on a full disk or with a damaged tally. A later recount finds its room.
 - A counted message that's deleted with no credit shows in the next recount's drift as removed by

@@ -5,7 +5,7 @@
 // one twice that moves the other way.
 import ./folders { Folders, arrives, happened, is_history, leads_to, looked_at, mail_of, touches }
 import ./maildir
-import ./stamp { FileId, Stamp }
+import ./stamp { FileId, Likeness, Stamp }
 import ./usage { Usage }
 
 // A name in one of the mailbox's folders, which are numbered.
@@ -257,7 +257,8 @@ pub fn Census.files(self) -> Map<FileId, Stamp> {
   files
 }
 
-pub data Message { name: Text, size: Size }
+// An earlier version's inventory has no likenesses.
+pub data Message { name: Text, size: Size, likeness: Likeness? = none }
 
 // Returns the same files by name, for explaining a drift.
 pub fn Census.messages(self) -> Map<FileId, Message> {
@@ -272,7 +273,8 @@ pub fn Census.messages(self) -> Map<FileId, Message> {
 
   var messages = Map<FileId, Message>()
   for place, file in @known {
-    messages[file.id] = Message { name: maildir.unique_name(place.name), size: file.size }
+    name = maildir.unique_name(place.name)
+    messages[file.id] = Message { name, size: file.size, likeness: file.likeness() }
   }
 
   messages

@@ -2,6 +2,7 @@
 import ./census { Message }
 import ./checked_lines { escape }
 import ./journal { Journal, bytes_stored_by, messages_stored_by }
+import ./stamp { Likeness }
 import ./tally { Entry }
 import ./usage { Usage, amount }
 
@@ -35,6 +36,28 @@ pub data Finding { name: Text, cause: Cause, difference: Difference }
 // `unexplained` is the part of `total` that no finding accounts for.
 pub data Drift { total: Difference, findings: List<Finding>, unexplained: Difference }
 
+// The name that each file was charged under. A move can give it another, and that's no drift.
+type Names { by_likeness: Map<Likeness, Str> }
+
+fn Names.new(earlier: [Message], entries: [Entry]) -> Names {
+  var by_likeness = Map<Likeness, Str>()
+  for message in earlier {
+    if message.likeness is some(likeness) { by_likeness[likeness] = message.name }
+  }
+
+  for entry in entries {
+    if entry.action is :reserve | :confirm and entry.stamp is some(stamp) {
+      by_likeness[stamp.likeness()] = entry.name
+    }
+  }
+
+  Names { by_likeness }
+}
+
+fn Names.of(self, likeness: Likeness?, own_name: Str) -> Str {
+  if likeness is some(key) and @by_likeness.get(key) is some(name) { name } else { own_name }
+}
+
 // - `abandoned`: the journal's reservations whose deliveries have died.
 // - `earlier`: the messages that the last recount found, unless that list has been lost.
 // - `found`: the messages that this one found.
@@ -61,6 +84,7 @@ pub fn explain(
   }
 
   stored = journal.tally.stored
+  names = Names(earlier else [], journal.entries)
   var total = Difference { bytes: -stored.bytes, messages: -stored.messages }
   var by_name = Map<Text, Difference>(), findings = List<Finding>()
   for done, message in found {
@@ -69,7 +93,8 @@ pub fn explain(
     invariant total.messages == messages_in(by_name) - stored.messages
 
     total.add(1, message.size)
-    by_name.get_or_insert(message.name, Difference {}).add(1, message.size)
+    name = names.of(message.likeness, message.name)
+    by_name.get_or_insert(name, Difference {}).add(1, message.size)
   }
 
   spec before = total.bytes
@@ -93,7 +118,7 @@ pub fn explain(
   }
 
   if earlier is some(messages) {
-    subtract_expected(edit by_name, messages, journal.entries)
+    subtract_expected(edit by_name, messages, journal.entries, names)
     add_findings(edit findings, by_name)
   }
 
@@ -122,7 +147,12 @@ pub spec fn is_list_of(messages: [Message], counted: Usage) -> Bool {
 }
 
 // Takes away each message that the tally had as stored.
-fn subtract_expected(edit by_name: Map<Text, Difference>, earlier: [Message], entries: [Entry]) {
+fn subtract_expected(
+  edit by_name: Map<Text, Difference>,
+  earlier: [Message],
+  entries: [Entry],
+  names: Names,
+) {
   claim bytes_in(by_name)
     == bytes_in(old by_name)
       - earlier.sum(message => message.size)
@@ -144,9 +174,10 @@ fn subtract_expected(edit by_name: Map<Text, Difference>, earlier: [Message], en
     invariant messages_in(by_name)
       == messages_in(before) - entries[..done].sum(each => messages_stored_by(each))
 
+    name = names.of(entry.stamp?.likeness(), entry.name)
     match entry.action {
-      :confirm => by_name.get_or_insert(entry.name, Difference {}).add(-1, entry.size)
-      :credit => by_name.get_or_insert(entry.name, Difference {}).add(1, entry.size)
+      :confirm => by_name.get_or_insert(name, Difference {}).add(-1, entry.size)
+      :credit => by_name.get_or_insert(name, Difference {}).add(1, entry.size)
       :reserve | :release => {}
     }
   }

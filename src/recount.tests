@@ -181,6 +181,16 @@ test "an inventory whose sizes aren't what was counted is never used" {
     == if baseline.counted.bytes == 10 { listed } else { none }
 }
 
+test "an inventory reads back, as does an earlier version's" (files: List<(Text, u8, Stamp?)>) {
+  listed = files.map(((name, size, stamp)) => {
+    Message { name, size, likeness: stamp.map(each => Stamp { ..each, size }.likeness()) }
+  })
+
+  counted = Usage { bytes: listed.sum(message => message.size), messages: listed.size }
+  baseline = Baseline { counted, id: "1f" }
+  expect inventory.parse(baseline, inventory.text(baseline, listed)) == listed
+}
+
 test "a delivery that recounts logs what it found" with scenarios {
   with_mailbox(() => {
     expect send(10).stderr == ""

@@ -168,6 +168,17 @@ test "whatever fails in a recount, a file with an old one's inode gives back onl
   })
 }
 
+test "a new file with an old one's inode and size isn't reported as that one, renamed" {
+  with_reusing_disk(() => {
+    path = charge_message()
+    inode = inode_at(path)
+    remove_file("box/{path}")
+    plant_heir(inode, none)
+    report = run_command("recount box").stdout
+    expect report.contains("heir was added by another program") and report.contains("no credit")
+  })
+}
+
 test "with no birth times, a look-alike gives back the room of the one that's gone, once"
     with Inodes = InodeTable.new(keeps_births: false) {
   with_reusing_disk(() => {

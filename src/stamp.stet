@@ -10,6 +10,11 @@ pub data FileId { device: Int, inode: Int }
 
 pub data Stamp { id: FileId, size: Size, modified: Moment, changed: Moment }
 
+// What a move leaves as it was. Only a drift's reasons go by this, since an edit changes it.
+pub data Likeness { id: FileId, size: Size, modified: Moment }
+
+pub fn Stamp.likeness(self) -> Likeness { Likeness { id: @id, size: @size, modified: @modified } }
+
 // Returns none if the file is too large to have a Size, as only a sparse one can be.
 pub fn Stamp.of(file: Metadata) -> Stamp? {
   Stamp {

@@ -131,13 +131,15 @@ def test_swapped_messages_are_counted_once(box):
     for size, path in enumerate(paths):
         with open(path, "wb") as file:
             file.truncate(size)
+    counted = f"counted: {sum(range(3000))} bytes in 3000 messages"
+    assert recount(box)[0] == counted
 
     stop = multiprocessing.Event()
     swapper = multiprocessing.Process(target=keep_swapping, args=(paths, stop))
     swapper.start()
     try:
         for _ in range(40):
-            assert recount(box)[0] == f"counted: {sum(range(3000))} bytes in 3000 messages"
+            assert recount(box) == [counted, "drift: none"]
     finally:
         stop.set()
         swapper.join()
