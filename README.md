@@ -87,7 +87,8 @@ at once, or about what a crash leaves on the disk.
   the lock.
 - The size that's judged, reserved and confirmed for a placed message is that of the bytes that were
   written to its file. Those are all of the input, each piece once and in order.
-- Each entry changes the tally by exactly its own size, and leaves other reservations alone.
+- Each entry changes the tally by exactly its own size, and leaves other reservations alone. Only one
+  that can't follow the earlier ones is refused.
 - A delivery answers over quota only if it took the tally as verified, and the message wouldn't fit
   even with no reservations. That message is never placed.
 - A tally is taken as verified only if it stores just what a recount found. Either that count was
@@ -117,6 +118,7 @@ at once, or about what a crash leaves on the disk.
 
 **Deletions**
 
+- A deletion succeeds only if the message was removed and a folder was synced.
 - A credit comes only after the message was removed and a folder was synced, and only if the file then
   had no other link.
 - A deletion looks up the file that it opened by the name that it removes, and records only the charge

@@ -19,6 +19,11 @@ pub data NoSuchMessage {}
 
 // `path` is relative to the mailbox, as in .Trash/cur/NAME.
 pub fn delete(mailbox: Mailbox, path: Str) {
+  // It succeeds only if the message was removed, and a folder was synced.
+  claim if succeeds {
+    FileControl.remove_in returned :done and io.Folder.sync returned _
+  }
+
   // Nothing is credited until the message has been removed, and its folder has been synced.
   claim before credit(_, _, _) { FileControl.remove_in returned :done }
   claim before credit(_, _, _) { io.Folder.sync returned _ }

@@ -121,6 +121,11 @@ fn reserve(mailbox: Mailbox, message: Draft, size: Size) -> Decision {
 
   claim if succeeds and result is :accept { Turn.record returned _ }
 
+  // The answer is that of the latest turn.
+  claim if succeeds {
+    last reserve_in_turn returned decision and result == decision
+  }
+
   var turn = mailbox.take_turn()
   at_first = reserve_in_turn(mailbox, edit turn, message, size)
   is_long = turn.reading.is_long()
@@ -172,6 +177,15 @@ fn reserve_without_recount(mailbox: Mailbox, message: Draft, size: Size) -> Deci
 }
 
 fn reserve_in_turn(mailbox: Mailbox, edit turn: Turn, message: Draft, size: Size) -> Decision {
+  // Room is given exactly when the message fits beside all that this turn's tally has.
+  claim if succeeds {
+    (result is :accept)
+      == ((old turn.reading) is :sound(was)
+        and was.tally.stored.bytes + was.tally.reserved.values().sum() + size
+          <= old turn.limits.bytes
+        and was.tally.stored.messages + was.tally.reserved.size + 1 <= old turn.limits.messages)
+  }
+
   :sound(journal) = turn.reading else return :recount
 
   // Most messages fit even if we assume the worst, and then there's no need to look any further.

@@ -32,6 +32,15 @@ pub fn Tally.new(stored: Usage) -> Tally {
 pub fn Tally.apply(edit self, entry: Entry) -> Bool {
   claim result or identical(self, old self)
 
+  // It refuses nothing else, short of a total that's too large to be a Size.
+  claim result == match entry.action {
+    :reserve => not (old @reserved).has(entry.name)
+      and old @charged.bytes + entry.size <= 1 << 56
+      and old @charged.messages < 1 << 56
+    :confirm | :release => (old @reserved).get(entry.name) == entry.size
+    :credit => old @stored.bytes >= entry.size and old @stored.messages >= 1
+  }
+
   // An entry never touches another delivery's reservation.
   claim every other: Text {
     other == entry.name or @reserved.get(other) == (old @reserved).get(other)
