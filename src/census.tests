@@ -182,3 +182,14 @@ test "a message that never stops moving doesn't keep a census from settling" {
   expect world.census.is_settled()
   world.expect_exact()
 }
+
+test "a message that's moved and then replaced has its new size, though that had no event" {
+  (here, there) = (Spot { folder: 0, is_second: false }, Spot { folder: 1, is_second: false })
+  var world = world_with([here])
+  for step in [Step.list(0), :list(1), :collect(false)] { world.step(step) }
+  for step in [Step.move(here, there), :move_in(there), :collect(false)] { world.step(step) }
+  world.look_up_unknown()
+  world.step(:collect(false))
+  expect world.census.is_settled()
+  world.expect_exact()
+}

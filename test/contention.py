@@ -177,6 +177,28 @@ def test_a_large_recount_survives_lost_events(box):
     assert output.startswith(f"counted: {7 * (count - 1)} bytes in {count - 1} messages\n"), output
 
 
+def test_a_folder_that_is_replaced_by_one_just_as_old_ends_a_verification(box):
+    make_mailbox(box, 100, 10)
+    os.makedirs(f"{box}/spare/cur")
+    with open(f"{box}/spare/cur/a", "wb") as file:
+        file.truncate(90)
+
+    # A rename usually gives both folders the same change time.
+    for _ in range(1000):
+        os.rename(f"{box}/spare/cur/a", f"{box}/.A/cur/a")
+        if os.stat(f"{box}/spare/cur").st_ctime_ns == os.stat(f"{box}/.A/cur").st_ctime_ns:
+            break
+        os.rename(f"{box}/.A/cur/a", f"{box}/spare/cur/a")
+    else:
+        raise AssertionError("the folders never had the same change time")
+
+    time.sleep(2.2)
+    assert run("deliver", box, message=b"x" * 11).returncode == 77
+    os.rename(f"{box}/.A", f"{box}/away")
+    os.rename(f"{box}/spare", f"{box}/.A")
+    assert run("deliver", box, message=b"x" * 11).returncode == 0
+
+
 def test_killed_processes_cost_no_room(box):
     make_mailbox(box, 6000, 1000)
     with open("message", "wb") as file:
@@ -205,4 +227,5 @@ if __name__ == "__main__":
     test_swapped_messages_are_counted_once("swapped")
     test_a_message_that_is_moved_and_then_replaced_has_its_new_size("replaced")
     test_a_large_recount_survives_lost_events("large")
+    test_a_folder_that_is_replaced_by_one_just_as_old_ends_a_verification("same-age")
     test_killed_processes_cost_no_room("killed")
