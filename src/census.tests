@@ -82,7 +82,9 @@ fn World.step(edit self, step: Step) {
     }
     :look_up(at) => @look_up(at.place())
     :collect(splits_a_rename) => {
-      is_split = splits_a_rename and @queue.size >= 2 and @queue.last() is some(:arrived(_, _))
+      is_split = splits_a_rename
+        and @queue.last_items(2) is [:left(_, left_id), :arrived(_, arrived_id)]
+        and left_id == arrived_id
       @collect(if is_split { 1 } else { 0 })
     }
   }
