@@ -2,7 +2,23 @@
 
 ## Open questions about the spec
 
-None.
+1. **May a message be edited in place?** We assume not, as Maildir does. If one is cut shorter while
+   the tally is verified, mail that now fits is bounced, until a folder changes or `recount` is run.
+   That breaks rule 2. The alternative is to look at every message before every bounce.
+2. **Is a move by way of `tmp`, or by copying, still a move?** We assume not. A recount leaves out a
+   message that's parked in `tmp`, so the limit can be exceeded by that much. It counts both halves of
+   an unfinished copy, so mail can be bounced that fits once the first is removed. The alternative is
+   to charge for `tmp` and to match copies by name, which would also charge unfinished mail and let
+   real copies go free.
+3. **Should a stalled sender lose its room?** With `--size` it keeps it for as long as it lives, and
+   mail that needs that room gets try later. The alternative is a time limit, which the spec doesn't
+   give.
+4. **Should `deliver --help` exit with 0?** It does, and a mail server takes 0 for accept. So one that
+   passes a mailbox named `-h` or `--help` loses that mail. The alternative is to exit with 75.
+5. **Do disks that can save folders' changes out of order matter?** On one, a power cut can bring back
+   a message uncharged, until the next recount. It takes an unsynced move out of the folders, or an
+   unsynced removal of one of its links before we delete the last. The alternative is to sync the whole
+   disk at each recount and deletion.
 
 ## Rules that must always hold
 
@@ -25,7 +41,8 @@ None.
 
 - A mailbox is a Maildir++ on a local disk. On NFS, a recount wouldn't see other machines' moves.
 - A move is a rename, a swap, or a link and then an unlink, from one `cur` or `new` to another. A
-  copy is a second message until the first is removed, and a file that's parked in `tmp` isn't counted.
+  copy is a second message until the first is removed, and a file that's parked in `tmp` isn't
+  counted.
 - A doubtful entry is charged in full, and a message that fits beside it is accepted.
 - A message is a regular file in `cur` or `new`, of the inbox or of a folder whose name begins with a
   dot. Trash counts. Hidden files and symbolic links don't, and nor does a linked folder.
@@ -46,6 +63,8 @@ None.
   report are percent-encoded.
 - A drift names a message as it was charged, and a new name is no drift. But one that was also
   edited, or whose `--size` delivery died before confirming it, shows as one gone and one added.
+- What a damaged tally's lost lines had recorded shows in the drift as other programs' doing, below
+  the line that reports the damage.
 - A recount removes dead deliveries' files from `tmp`, and no other program's.
 - A deletion works on a full disk or with a damaged tally. A later recount finds its room.
 - A counted message that's deleted with no credit shows in the next recount's drift as removed by

@@ -72,8 +72,9 @@ deletion, and may have left the tally too low.
   haven't changed since it was.
 
 On one test machine, a delivery to a mailbox of a million messages took 3 ms. A recount of it took
-about 5 s and 550 MB, and held other deliveries up for about 0.1 s, even with 80,000 renames a second.
-A deletion there took 5 ms, or up to about 0.2 s more while a recount wrote its 44 MB index.
+about 5 s and 500 MB, and held other deliveries up for about 0.1 s, or 0.3 s with 20,000 renames a
+second. Much faster renaming can make a recount give up with try later. A deletion took 5 ms, or up to
+about 0.2 s more while a recount wrote its 44 MB index.
 
 ## What's proved
 
@@ -102,11 +103,15 @@ at once, or about what a crash leaves on the disk.
 
 **Recounts**
 
-- However messages are moved, added or removed between a scan's lookups, its census takes none to be
-  where it isn't, and misses none at a name that it has looked up or had an event for. Once that's true
-  of every name and the census has settled, it has each file once, at its size, and no other. This
-  assumes that the events are all the changes, in order, as `src/folders.stet` sets out. That the scan
+- However messages are moved, swapped, added or removed between a scan's lookups, its census takes none
+  to be where it isn't, and misses none at a name that it has looked up or had an event for. Once that's
+  true of every name and the census has settled, it has each file once, at its size, and no other. This
+  assumes that the events tell of the changes, in order, as `src/folders.stet` sets out. That the scan
   gives it every name and every event is only tested.
+- Linux can hide a file's arrival behind the one before it at that name. The census allows for that
+  until the recount has its turn and has collected the events from before it. One that's hidden during
+  the turn is missed, as if it had come just after the recount.
+- After looking names up, the scan reads their folder before it collects their events.
 - The census doesn't settle on a batch of events that has only the first half of a new rename. The
   scan reads that folder, to wait for the other half, before it collects more. It goes no further if
   the kernel says that it dropped any.
@@ -163,4 +168,6 @@ each file operation, and most of them with real processes too:
 - That a whole tally reads back as it was written, and that damage is noticed.
 - That each drift is traced to the right message and cause, and printed.
 
-That new files are private, and that symbolic links aren't followed, is tested only on a real disk.
+These are tested only on a real disk: that new files are private, that symbolic links aren't followed,
+that a recount finds an arrival that Linux has hidden, and that the fingerprint tells apart two folders with the
+same change time.
