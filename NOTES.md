@@ -2,47 +2,49 @@
 
 ## Open questions about the spec
 
-1. **May a message be edited in place?** We assume not, as Maildir does. If one is cut shorter while
-   the tally is verified, mail that now fits is bounced, until a folder changes or `recount` is run.
-   That breaks rule 2. The alternative is to look at every message before every bounce.
-2. **Is a move by way of `tmp`, or by copying, still a move?** We assume not. A recount leaves out a
-   message that's parked in `tmp`, so the limit can be exceeded by that much. It counts both halves of
-   an unfinished copy, so mail can be bounced that fits once the first is removed. The alternative is
-   to charge for `tmp` and to match copies by name, which would also charge unfinished mail and let
-   real copies go free.
-3. **Should a stalled sender lose its room?** With `--size` it keeps it for as long as it lives, and
-   mail that needs that room gets try later. The alternative is a time limit, which the spec doesn't
-   give.
-4. **Should `deliver --help` exit with 0?** It does, and a mail server takes 0 for accept. So one that
-   passes a mailbox named `-h` or `--help` loses that mail. The alternative is to exit with 75.
-5. **Do disks that can save folders' changes out of order matter?** On one, a power cut can bring back
-   a message uncharged, until the next recount. It takes an unsynced move out of the folders, or an
-   unsynced removal of one of its links before we delete the last. The alternative is to sync the whole
-   disk at each recount and deletion.
+1. **Is it 66 or 73 when PATH is OLD, and another message takes its place during the input?** Both
+   rules fit. We answer 66, as for any other lost race to replace a file. If what's there at the start
+   is no message, such as a folder, it's 73.
+2. **Is another hard link to OLD "something other than OLD" at PATH?** We take it to be, and answer 73.
+   The alternative is to replace both names, which removes one that wasn't asked for.
+3. **Must `--replace` work on a disk that can't swap two names in one step?** It answers try later
+   there. The alternative is to rename over OLD, which breaks rule 11 if another program has just put
+   a message there.
+4. **May another program put a message at OLD just as a save swaps, and the save then be killed?** Linux
+   can't replace a name only if it's still a given file, so a save swaps, looks, and swaps back. If it
+   can't finish that, the other message waits in `tmp`, and the next recount puts it in the inbox. The
+   new version stays at OLD, even if the old one was moved elsewhere, which breaks rule 10. The
+   alternative is for every program to take our lock.
 
 ## Rules that must always hold
 
-1. Deliveries never take my mailbox over its byte or message limit, however many run at once and
-   whichever of them crash. Mail that another program adds may be uncharged until the next recount,
-   and the limit is exceeded only by as much of that mail as is still there.
+1. Saves and deliveries together never take my mailbox over its byte or message limit, or further over
+   one, however many run at once and whichever of them crash. Mail that another program adds may be
+   uncharged until the next recount, and the limit is exceeded only by as much of that mail as is still
+   there.
 2. My mail is bounced only if it really doesn't fit beside what's in my folders. Any doubt or
    failure means try later.
 3. A message that was accepted is in my mailbox, whole, even after a power cut. One that was bounced
    isn't.
 4. A message that's moved between folders during a recount is counted exactly once.
-5. A recount loses no delivery or deletion that runs beside it, and gives back the room that crashed
-   ones held.
+5. A recount loses no delivery, save or deletion that runs beside it, and gives back the room that
+   crashed ones held.
 6. The reasons that a recount gives add up to the drift that it found.
-7. A message that fits a sound, short tally is delivered without listing my folders.
+7. A message that fits a sound, short tally, with what it frees, is delivered or saved without listing
+   my folders.
 8. Deleting one message never frees the room that another one takes up.
 9. A deletion that's given no credit never gets mail bounced that fits.
+10. Replacing a message leaves exactly one whole version in my folders, whenever it's stopped, and the
+    new one once it's accepted.
+11. A save never overwrites or removes any message but the one I asked to replace.
 
 ## Other rules
 
 - A mailbox is a Maildir++ on a local disk. On NFS, a recount wouldn't see other machines' moves.
 - A move is a rename, a swap, or a link and then an unlink, from one `cur` or `new` to another. A
   copy is a second message until the first is removed, and a file that's parked in `tmp` isn't
-  counted.
+  counted. So the limit can be exceeded by a parked message, and an unfinished copy can get mail
+  bounced.
 - A doubtful entry is charged in full, and a message that fits beside it is accepted.
 - A message is a regular file in `cur` or `new`, of the inbox or of a folder whose name begins with a
   dot. Trash counts. Hidden files and symbolic links don't, and nor does a linked folder.
@@ -50,7 +52,7 @@
   `M` and `G` are powers of 1,024.
 - Hard links to one file are one message. Deleting one gives a credit only if it was the last link.
 - Messages are taken never to change. One that's edited in place is noticed by the next recount, but
-  doesn't end a verification.
+  doesn't end a verification. So if it's cut shorter, mail that now fits can be bounced until then.
 - A recount verifies the tally for later bounces only if the folders had been still for 2 s.
 - A message that fits only if running deliveries fail gets try later. A delivery holds its room for
   as long as it lives, even if its sender stalls.
@@ -59,7 +61,7 @@
 - The tally is compacted after 1,000 finished entries, by the command that finds it so.
 - One recount runs at a time. It starts again if a folder is made, renamed or removed, or if the
   kernel drops events. It fails with try later after five starts, or if inotify has no room for it.
-- A recount that a delivery or a deletion starts writes any drift to standard error. Names in a
+- A recount that another command starts writes any drift to standard error. Names in a
   report are percent-encoded.
 - A drift names a message as it was charged, and a new name is no drift. But one that was also
   edited, or whose `--size` delivery died before confirming it, shows as one gone and one added.
@@ -77,3 +79,17 @@
 - New files and folders are private to their owner.
 - A message that a power cut brings back, because another program hadn't synced its move, counts as
   mail that that program added.
+- `deliver --help` exits with 0, which a mail server takes for accept.
+- What's said here of a delivery goes for a save too, and a drift's reasons call both deliveries. But
+  a retry of a save that was killed after placing its message gets 73, unless it replaces that one.
+- A save's PATH that's too long for the disk gets 73, and such an OLD gets 66.
+- A save makes whichever of its folder's `cur`, `new` and `tmp` are missing, just before it places the
+  message.
+- A replacement holds only the bytes by which it's larger than OLD, and `status` shows those. A second
+  one of the same OLD isn't held up by the first, and whichever finishes first is accepted.
+- If OLD gains or loses a link while the input is read, or is first counted then, the save is judged
+  again.
+- An OLD that's replaced with no credit, as when it has a link outside the folders, shows in the next
+  recount's drift as a deletion with no credit does.
+- A replacement that's killed before it's confirmed is settled only by a recount. Deleting or
+  replacing its message before then gives nothing back.
