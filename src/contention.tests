@@ -3,12 +3,8 @@ import sim
 import tasks
 import server/scenarios { power_loss, run_command }
 import ./scenes {
-  as_other_program, expect_exact_room, interrupted_by, messages, plant, real_usage, send, stored,
-  with_mailbox,
-}
-
-fn expect_no_drift() {
-  expect run_command("recount box").stdout == "counted: {real_usage()}\ndrift: none\n"
+  as_other_program, expect_exact_room, expect_no_drift, interrupted_by, messages, plant, real_usage,
+  send, stored, with_mailbox,
 }
 
 fn plant_and_count() {

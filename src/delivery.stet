@@ -102,7 +102,7 @@ fn offer(mailbox: Mailbox, edit message: Draft, declared_size: Size?) -> Answer 
   :accept(message.path())
 }
 
-fn reserve(mailbox: Mailbox, message: Draft, size: Size) -> Decision {
+pub fn reserve(mailbox: Mailbox, message: Draft, size: Size) -> Decision {
   // A tally is taken as verified only if it stores just what a count of the folders found. Either
   // that count was brought up to date in the current turn, or the folders look as they did at it.
   claim before admission.decide(tally, standing, _, _) {
@@ -246,7 +246,7 @@ fn place_and_confirm(mailbox: Mailbox, edit message: Draft) {
   tidy(() => turn.record(entry))
 }
 
-fn give_up(mailbox: Mailbox, message: Draft) {
+pub fn give_up(mailbox: Mailbox, message: Draft) {
   // If the message may be in a folder, its reservation has to stay until a recount has looked.
   if not message.may_be_placed { tidy(() => release(mailbox, message.name)) }
   tidy(() => message.discard(mailbox))

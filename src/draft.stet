@@ -2,16 +2,20 @@
 //
 // Its delivery keeps the file locked, and the kernel unlocks it when that process dies. That's how
 // the others tell a slow delivery from a dead one, with no timeout and no process ID.
+part placing
+
 import codec
 import file_details
 import io
 import ./mailbox { Mailbox, Turn }
 import ./stamp { Stamp }
+import ./target { Target }
 
 // Other programs' files in tmp are none of our business, so ours are marked.
 const suffix = ".mailquota"
 
-// `may_be_placed` is true once we've tried to move it to new, even if that failed.
+// `name` is what the tally calls it. `may_be_placed` is true once we've tried to move it to a
+// folder, unless it's known not to be there.
 pub type Draft {
   pub readonly name: Text,
   pub readonly size: Size = 0,
@@ -27,14 +31,17 @@ pub WrongSize is Shown {
   fn text(self) -> LogLine { "the message's size isn't the {@declared} that --size gave" }
 }
 
-pub fn create(mailbox: Mailbox) -> Draft {
+// A save gives the name that its message will have. The tally puts that and a colon before the
+// file's own, since two saves may want the same one.
+pub fn create(mailbox: Mailbox, saved_as: Str? = none) -> Draft {
   // It starts as a new and empty file.
   claim if succeeds { result.size == 0 and io.Folder.create_new returned _ }
   claim io.File.write_at never called
 
   loop {
-    name = "{Clock.now().seconds()}.R{codec.hex(Random.bytes(12))}{suffix}"
-    file = mailbox.top.create_new("tmp/{name}", replacing: none)
+    own_name = "{Clock.now().seconds()}.R{codec.hex(Random.bytes(12))}{suffix}"
+    name = if saved_as is some(prefix) { "{prefix}:{own_name}" } else { own_name }
+    file = mailbox.top.create_new(tmp_path(name), replacing: none)
     file.lock(mailbox.patience)
 
     // A recount may have swept it away just before we locked it.
@@ -43,6 +50,12 @@ pub fn create(mailbox: Mailbox) -> Draft {
     }
   }
 }
+
+pub fn is_save(name: Str) -> Bool { name.has(':') }
+
+fn file_name_of(name: Str) -> Str { name.cut(':').1 else name }
+
+fn tmp_path(name: Str) -> Text { "tmp/{file_name_of(name)}" }
 
 // Copies the message from standard input. It never writes more than was declared.
 pub fn Draft.fill(edit self, declared_size: Size?) {
@@ -91,33 +104,37 @@ pub fn Draft.sync(self) {
   @file.sync()
 }
 
-// Moves the message to new, durably. Sync it first.
-pub fn Draft.place(edit self, mailbox: Mailbox, turn: Turn) {
-  // A message is placed only during a turn, and only into room that the tally holds for it.
-  proved require turn.reading is :sound(journal)
-    and journal.tally.reserved.get(@name) == @size
+// A message is placed only during a turn, and only into room that the tally holds for it.
+spec fn has_room(turn: Turn, name: Str, size: Size) -> Bool {
+  turn.reading is :sound(journal)
+    and journal.tally.reserved.get(name) == size
     and journal.tally.charged.bytes <= turn.limits.bytes
     and journal.tally.charged.messages <= turn.limits.messages
+}
+
+// Moves the message to new, durably. Sync it first.
+pub fn Draft.place(edit self, mailbox: Mailbox, turn: Turn) {
+  proved require has_room(turn, @name, @size)
 
   claim if succeeds { io.Folder.rename returned _ and io.Folder.sync returned _ }
   claim before io.Folder.sync(_, _) { io.Folder.rename returned _ }
 
   @may_be_placed = true
-  mailbox.top.rename("tmp/{@name}", @path(), durable: false)
+  mailbox.top.rename(tmp_path(@name), @path(), durable: false)
   mailbox.top.sync("new")
 }
 
-// Where the message is once it has been placed.
+// Where a delivery's message is once it has been placed.
 pub fn Draft.path(self) -> Text { "new/{@name}" }
 
 pub fn Draft.discard(self, mailbox: Mailbox) {
-  mailbox.top.remove("tmp/{@name}", durable: false)
-  if @may_be_placed { mailbox.top.remove(@path()) }
+  mailbox.top.remove(tmp_path(@name), durable: false)
+  if @may_be_placed and not is_save(@name) { mailbox.top.remove(@path()) }
 }
 
 // Returns true if the delivery with this name is running, and has yet to place its message.
 pub fn is_under_way(mailbox: Mailbox, name: Str) -> Bool {
-  file = mailbox.top.open("tmp/{name}") catch io.Error { reason: :missing, .. } { return false }
+  file = mailbox.top.open(tmp_path(name)) catch io.Error { reason: :missing, .. } { return false }
   not try_lock(file)
 }
 

@@ -5,10 +5,12 @@ import settings
 import system
 import tasks
 import ./deletion { NoSuchMessage }
-import ./delivery
+import ./delivery { Answer }
 import ./mailbox
 import ./recount
+import ./saving
 import ./status
+import ./target { Refusal }
 import ./usage { Usage }
 
 // Only a count of the folders can replace the tally.
@@ -23,6 +25,7 @@ data Options {
 type Command =
   | limit(mailbox: cli.File, Limits)  // set the limits, and make the mailbox if it's missing
   | deliver(mailbox: cli.File, Delivery)  // deliver the message on standard input
+  | save(mailbox: cli.File, path: Text, Saving)  // save standard input, as in .Sent/cur/NAME
   | delete(mailbox: cli.File, message: Text)  // delete a message, such as .Trash/cur/NAME
   | recount(mailbox: cli.File)  // count the folders, and compact the tally
   | status(mailbox: cli.File)  // print the limits and the tally
@@ -33,6 +36,10 @@ data Limits {
 }
 
 data Delivery {
+  size: Size?,  // the message's exact size, to get an answer before it's read
+}
+
+data Saving {
   size: Size?,  // the message's exact size, to get an answer before it's read
 }
 
@@ -51,12 +58,14 @@ ByteCount is Shown, FromText {
 Options is cli.Cli { command as "COMMAND" }
 Limits is cli.Cli { bytes as "--bytes SIZE" }
 Delivery is cli.Cli { size as "--size BYTES" }
+Saving is cli.Cli { size as "--size BYTES" }
 
 // These are from sysexits.h. A mail server keeps a message after the first, and bounces it after
 // the second.
 const try_later: u8 = 75
 const over_quota: u8 = 77
 const no_such_message: u8 = 66
+const cannot_create: u8 = 73
 
 fn deliver(path: Path, declared_size: Size?, patience: Duration) -> u8 {
   // No failure is ever reported as an acceptance or a bounce.
@@ -71,6 +80,24 @@ fn deliver(path: Path, declared_size: Size?, patience: Duration) -> u8 {
     return answer_with(try_later, "try later: {e}")
   }
 
+  announce(answer)
+}
+
+fn save(path: Path, message: Str, options: Saving, patience: Duration) -> u8 {
+  answer = tasks.isolated(
+    () => saving.save(mailbox.open(path, patience), message, options.size)
+  ) catch e {
+    if e is Refusal(reason) {
+      return io.report(cannot_create, "mailquota: can't save {message}: {reason}")
+    }
+
+    return answer_with(try_later, "try later: {e}")
+  }
+
+  announce(answer)
+}
+
+fn announce(answer: Answer) -> u8 {
   match answer {
     :accept(placed) => answer_with(0, "accept {placed}")
     :over_quota => answer_with(over_quota, "over quota")
@@ -79,7 +106,7 @@ fn deliver(path: Path, declared_size: Size?, patience: Duration) -> u8 {
 
 // A mail server acts on the exit code, so that mustn't change if the line can't be printed.
 fn answer_with(code: u8, line: Str) -> u8 {
-  io.write_stdout("{line}\n") catch e { Log.line("mailquota: {e}") }
+  io.write_stdout(system.raw_name_bytes("{line}\n")) catch e { Log.line("mailquota: {e}") }
   code
 }
 
@@ -110,6 +137,7 @@ fn run(options: Options) -> u8 {
       mailbox.set_limits(folder.path(), usage, options.wait)
     }
     :deliver(folder, message) => return deliver(folder.path(), message.size, options.wait)
+    :save(folder, message, how) => return save(folder.path(), message, how, options.wait)
     :delete(folder, message) => return delete(folder.path(), message, options.wait)
     :recount(folder) => print_recount(folder.path(), options.wait)
     :status(folder) => print_status(folder.path(), options.wait)
@@ -124,7 +152,10 @@ pub fn main() -> u8 {
     code = cli.report(e)
 
     // A mail server would bounce the message for the usual code, 2.
-    return if code != 0 and Env.args().any(word => word == "deliver") { try_later } else { code }
+    is_delivery = Env.args().filter(word => word == "deliver" or word == "save").first()
+        is some(word)
+      and word == "deliver"
+    return if code != 0 and is_delivery { try_later } else { code }
   }
 
   run(options) catch e { io.report(try_later, "mailquota: {e}") }

@@ -54,6 +54,18 @@ pub fn interrupted(command: Str, meanwhile: concurrent fn()) -> CommandResult {
 
 pub fn send(size: Size) -> CommandResult { run_command("deliver box", input: "x".repeat(size)) }
 
+pub fn send_to(arguments: Str, size: Size) -> CommandResult {
+  run_command("save box {arguments}", input: "x".repeat(size))
+}
+
+// Starts a save, which waits for the test to type the message.
+pub fn start_save(arguments: Str) -> HostProcess {
+  process = start_command("save box {arguments}")
+  wait(1s)
+  expect process.exit_code() is none
+  process
+}
+
 // Starts a delivery, which reserves its room and then waits for the test to type the message.
 pub fn start_delivery(size: Size) -> HostProcess {
   process = start_command("deliver box --size {size}")
@@ -93,6 +105,15 @@ pub fn last_recount() -> Text {
 pub fn real_usage() -> Usage {
   sizes = messages()
   Usage { bytes: Size(sizes.sum()), messages: sizes.size }
+}
+
+pub fn expect_no_drift() {
+  expect run_command("recount box").stdout == "counted: {real_usage()}\ndrift: none\n"
+}
+
+// Checks that no command has left a reservation or a file in tmp.
+pub fn expect_nothing_held() {
+  expect run_command("status box").stdout.lines().size == 2 and sizes_in("/tmp/").is_empty()
 }
 
 // After any trouble, the mailbox must take a message that fills it exactly, and nothing larger. The

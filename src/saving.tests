@@ -1,0 +1,148 @@
+import server/scenarios { CommandResult, power_loss, read_file, run_command }
+import ./scenes {
+  as_other_program, expect_no_drift, expect_nothing_held, finish_delivery, interrupted_by,
+  last_recount, messages, plant, send, send_to, start_save, stored, with_mailbox,
+}
+
+const bounced = CommandResult { exit_code: 77, stdout: "over quota\n" }
+
+fn names_in(folder: Str) -> List<Text> {
+  var names = List<Text>()
+  as_other_program(box => { names = box.list_names(folder) })
+  names
+}
+
+test "a save shares the quota with deliveries, up to each limit exactly" with scenarios {
+  with_mailbox(() => {
+    expect send(60).exit_code == 0
+    first = last_recount()
+    expect run_command("save box cur/a:2,S {each("", "--size 5")}", input: "hello")
+      == CommandResult { stdout: "accept cur/a:2,S\n" }
+    expect read_file("box/cur/a:2,S") == "hello" and stored() == "65 bytes in 2 messages"
+    expect last_recount() == first
+
+    expect send_to("new/b", 36) == bounced and send_to("new/b", 35).exit_code == 0
+    expect send(1) == bounced
+      and send_to("new/c", 0).exit_code == 0
+      and send_to("new/d", 0) == bounced
+    expect messages() == [0, 5, 35, 60]
+    expect_nothing_held()
+  })
+}
+
+test "a saved message is no drift, and is credited when it's deleted" with scenarios {
+  with_mailbox(() => {
+    expect send_to("cur/a:2,S {each("", "--size 30")}", 30).exit_code == 0
+    if each(false, true) { expect_no_drift() }
+    expect run_command("delete box cur/a:2,S") == CommandResult {}
+    expect stored() == "0 bytes in 0 messages"
+    expect_no_drift()
+  })
+}
+
+test "a missing folder is made for good, but not for a save that's over quota" with scenarios {
+  with_mailbox(() => {
+    expect send_to(".Sent/cur/a", 101) == bounced and not names_in("").has(".Sent")
+    if each(false, true) {
+      as_other_program(box => box.make_folders(".Sent/cur", durable: false))
+    }
+
+    expect send_to(".Sent/cur/a", 100).exit_code == 0
+    power_loss()
+    expect names_in(".Sent") == ["cur", "new", "tmp"] and names_in(".Sent/cur") == ["a"]
+  })
+}
+
+test "a path that wouldn't be counted, or is taken, is refused before the quota is asked"
+    with scenarios {
+  with_mailbox(() => {
+    for path in ["cur/taken", "cur/d/a", ".File", ".Odd/cur"] { plant(path, 1) }
+    path = each(
+      "cur/taken",
+      "cur/d",
+      "cur/d/b",
+      "cur/.a",
+      "tmp/a",
+      ".Sent/tmp/a",
+      "x/cur/a",
+      "../cur/a",
+      "./cur/a",
+      "/cur/a",
+      "cur/",
+      "quota/limits",
+      ".File/cur/a",
+      ".Odd/cur/a",
+    )
+    result = send_to(path, each(2, 101))
+    expect result.exit_code == 73 and result.stdout == "" and result.stderr != ""
+    expect read_file("box/cur/taken") == "x"
+    expect_nothing_held()
+  })
+}
+
+test "so is one that's taken while the input is read" with scenarios {
+  with_mailbox(() => {
+    (options, size) = each(("", 60), ("", 101), ("--size 60", 60))
+    slow = start_save("cur/a {options}")
+    expect send_to("cur/a", 5).exit_code == 0
+    expect finish_delivery(slow, size) == 73 and slow.stdout() == "" and messages() == [5]
+    expect_nothing_held()
+  })
+}
+
+test "a message that takes the path at any point of a save is never overwritten" with scenarios {
+  with_mailbox(() => {
+    expect send(10).exit_code == 0
+    (result, _) = interrupted_by("save box cur/a", "saved", () => {
+      as_other_program(box => {
+        if not box.exists("cur/a") { box.save_new("cur/a", "other") }
+      })
+
+      true
+    })
+
+    expect (result.exit_code, read_file("box/cur/a") else "") is (0, "saved") | (73, "other")
+    expect_nothing_held()
+  })
+}
+
+test "a running save holds its room, even through a recount, and a dead one doesn't"
+    with scenarios {
+  with_mailbox(() => {
+    slow = start_save("cur/a --size 60")
+    if each(false, true) { expect_no_drift() }
+    expect send(41).exit_code == 75
+      and send_to("cur/b", 41) == CommandResult {
+        exit_code: 75,
+        stdout: "try later: the room is reserved for other deliveries\n",
+      }
+
+    if each(false, true) {
+      slow.signal(:kill)
+      expect send(100).exit_code == 0
+    } else {
+      expect finish_delivery(slow, 60) == 0 and send(41) == bounced
+    }
+
+    expect_nothing_held()
+  })
+}
+
+test "a save of the wrong size, or whose room is taken, means try later" with scenarios {
+  with_mailbox(() => {
+    expect send_to("cur/a --size 3", each(2, 4)).exit_code == 75
+    expect_nothing_held()
+
+    slow = start_save("cur/a --size 60")
+    expect run_command("limit box --bytes 59 --messages 4").exit_code == 0
+    expect finish_delivery(slow, 60) == 75 and messages().is_empty()
+    expect_nothing_held()
+  })
+}
+
+test "a wrong command line exits with 2, whatever words it has" with scenarios {
+  with_mailbox(() => {
+    expect run_command(each("save box", "save deliver", "save box cur/a --size x")).exit_code == 2
+    expect run_command("deliver save --size x").exit_code == 75
+  })
+}
