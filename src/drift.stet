@@ -1,8 +1,10 @@
 // Explains the difference between a tally and what a recount found. No answer depends on this.
 import ./census { Message }
 import ./checked_lines { escape }
+import ./draft
 import ./journal { Journal, bytes_stored_by, messages_stored_by }
-import ./stamp { Likeness }
+import ./maildir
+import ./stamp { FileId, Likeness }
 import ./tally { Entry }
 import ./usage { Usage, amount }
 
@@ -37,25 +39,40 @@ pub data Finding { name: Text, cause: Cause, difference: Difference }
 pub data Drift { total: Difference, findings: List<Finding>, unexplained: Difference }
 
 // The name that each file was charged under. A move can give it another, and that's no drift.
-type Names { by_likeness: Map<Likeness, Str> }
+//
+// A save that was never confirmed keeps its reservation's whole name, since another message may
+// have the one that it wanted. With --size, its stamp was taken before it was written.
+type Names { by_likeness: Map<Likeness, Str>, unconfirmed: Map<(FileId, Size), Str> }
 
-fn Names.new(earlier: [Message], entries: [Entry]) -> Names {
-  var by_likeness = Map<Likeness, Str>()
+fn Names.new(earlier: [Message], entries: [Entry], abandoned: [Entry]) -> Names {
+  var by_likeness = Map<Likeness, Str>(), unconfirmed = Map<(FileId, Size), Str>()
   for message in earlier {
     if message.likeness is some(likeness) { by_likeness[likeness] = message.name }
   }
 
   for entry in entries {
     if entry.action is :reserve | :confirm and entry.stamp is some(stamp) {
-      by_likeness[stamp.likeness()] = entry.name
+      by_likeness[stamp.likeness()] = if entry.action is :confirm {
+        maildir.unique_name(entry.name)
+      } else {
+        entry.name
+      }
     }
   }
 
-  Names { by_likeness }
+  for entry in abandoned {
+    if draft.is_save(entry.name) and entry.stamp is some(stamp) {
+      unconfirmed[(stamp.id, entry.size)] = entry.name
+    }
+  }
+
+  Names { by_likeness, unconfirmed }
 }
 
 fn Names.of(self, likeness: Likeness?, own_name: Str) -> Str {
-  if likeness is some(key) and @by_likeness.get(key) is some(name) { name } else { own_name }
+  key = likeness else return own_name
+  if @by_likeness.get(key) is some(name) { return name }
+  if @unconfirmed.get((key.id, key.size)) is some(name) { name } else { own_name }
 }
 
 // - `abandoned`: the journal's reservations whose deliveries have died.
@@ -84,7 +101,7 @@ pub fn explain(
   }
 
   stored = journal.tally.stored
-  names = Names(earlier else [], journal.entries)
+  names = Names(earlier else [], journal.entries, abandoned)
   var total = Difference { bytes: -stored.bytes, messages: -stored.messages }
   var by_name = Map<Text, Difference>(), findings = List<Finding>()
   for done, message in found {
@@ -205,7 +222,8 @@ pub fn Drift.lines(self) -> List<Text> {
 
   var lines: List<Text> = ["drift: {@total}"]
   for finding in @findings {
-    lines.push("  {finding.difference}: {escape(finding.name)} {finding.cause.wording}")
+    name = escape(maildir.unique_name(finding.name))
+    lines.push("  {finding.difference}: {name} {finding.cause.wording}")
   }
 
   if @unexplained != Difference {} {

@@ -1,7 +1,7 @@
-import server/scenarios { CommandResult, power_loss, read_file, run_command }
+import server/scenarios { CommandResult, power_loss, read_file, remove_file, run_command }
 import ./scenes {
-  as_other_program, expect_no_drift, expect_nothing_held, finish_delivery, interrupted_by,
-  last_recount, messages, plant, send, send_to, start_save, stored, with_mailbox,
+  as_other_program, expect_no_drift, expect_nothing_held, finish_delivery, forget_last_entries,
+  interrupted_by, last_recount, messages, plant, send, send_to, start_save, stored, with_mailbox,
 }
 
 const bounced = CommandResult { exit_code: 77, stdout: "over quota\n" }
@@ -125,6 +125,33 @@ test "a running save holds its room, even through a recount, and a dead one does
     }
 
     expect_nothing_held()
+  })
+}
+
+test "a drift calls a saved message by its own name" with scenarios {
+  with_mailbox(() => {
+    expect send_to("cur/a:2,S", 30).exit_code == 0
+    remove_file("box/cur/a:2,S")
+    expect run_command("recount box").stdout
+      .lines()[2]
+      .starts_with("  -30 bytes, -1 message: a was removed with no credit")
+  })
+}
+
+test "a drift tells whether a dead save placed its message, even beside one of that name"
+    with scenarios {
+  with_mailbox(() => {
+    expect send_to("cur/a", 30).exit_code == 0
+    reason = if each(false, true) {
+      start_save(".Sent/cur/a --size 30").signal(:kill)
+      "  -30 bytes, -1 message: a was reserved by a delivery that died, and isn't there"
+    } else {
+      expect send_to(".Sent/cur/a {each("", "--size 30")}", 30).exit_code == 0
+      forget_last_entries(1)
+      "  +0 bytes, +0 messages: a was placed by a delivery that died before confirming it"
+    }
+
+    expect run_command("recount box").stdout.lines()[2..] == [reason]
   })
 }
 

@@ -102,6 +102,13 @@ pub fn last_recount() -> Text {
   tally.lines()[0]
 }
 
+// Drops the tally's last lines, as if the command that wrote them had died first.
+pub fn forget_last_entries(count: Size) {
+  tally = read_file("box/quota/tally") else panic("no tally")
+  lines = tally.lines()
+  write_file("box/quota/tally", "{lines[..lines.size - count].join("\n")}\n")
+}
+
 pub fn real_usage() -> Usage {
   sizes = messages()
   Usage { bytes: Size(sizes.sum()), messages: sizes.size }
