@@ -16,6 +16,7 @@ fn plant_and_count() {
 table Job | command: Str            | input: Str {
   deliver | "deliver box"           | "0123456789012345678901234567890123456789"
   sized   | "deliver box --size 25" | "0123456789012345678901234"
+  save    | "save box .Sent/cur/c"  | "012345678901234"
   delete  | "delete box new/b"      | ""
   recount | "recount box"           | ""
 }
@@ -36,6 +37,8 @@ test "a command that runs in the middle of another leaves the tally exact" with 
       expect codes is (0, 75 | 77) | (75 | 77, 0)
     } else if first is :delete and second is :delete {
       expect codes is (0, 66 | 75) | (66, 0)
+    } else if first is :save and second is :save {
+      expect codes is (0, 73 | 75) | (73, 0)
     } else {
       expect codes is (0, 0 | 75)
     }
@@ -97,11 +100,12 @@ test "a delivery, a deletion, a move and a recount at once leave no drift" with 
   })
 }
 
-test "whatever fails in a delivery, it's never bounced, and what's accepted stays" with scenarios {
+test "whatever fails in a delivery or a save, it's never bounced, and what's accepted stays"
+    with scenarios {
   set_time_limit(120s)
   with_mailbox(() => {
     if each(false, true) { plant_and_count() }
-    job = each(Job.deliver, Job.sized)
+    job = each(Job.deliver, Job.sized, Job.save)
     result = simulate(() => run_command(job.command, input: job.input))
     if each(false, true) { power_loss() }
     expect result.exit_code is 0 | 75 | 137 | 143  // The last two are SIGKILL and SIGTERM.

@@ -7,6 +7,8 @@ part placing
 import codec
 import file_details
 import io
+import ./aside
+import ./chores { tidy }
 import ./mailbox { Mailbox, Turn }
 import ./stamp { Stamp }
 import ./target { Target }
@@ -129,6 +131,8 @@ pub fn Draft.path(self) -> Text { "new/{@name}" }
 
 pub fn Draft.discard(self, mailbox: Mailbox) {
   mailbox.top.remove(tmp_path(@name), durable: false)
+
+  // A save's path may be another message's by now, so it takes its own back during its turn.
   if @may_be_placed and not is_save(@name) { mailbox.top.remove(@path()) }
 }
 
@@ -138,9 +142,15 @@ pub fn is_under_way(mailbox: Mailbox, name: Str) -> Bool {
   not try_lock(file)
 }
 
-// Removes the drafts of deliveries that have died.
+// Removes the drafts of deliveries that have died, and what dead saves had set aside.
 pub fn sweep(mailbox: Mailbox) {
   for name in mailbox.top.list_names("tmp") {
+    if aside.draft_name_of(name)?.ends_with(suffix) == true {
+      _turn = mailbox.take_turn()  // A save that's still running has finished with it by then.
+      mailbox.top.sync("tmp")      // Or else a power cut could put the file back in its folder.
+      aside.clear(mailbox, name)
+    }
+
     if not name.ends_with(suffix) { continue }
     file = mailbox.top.open("tmp/{name}") catch io.Error { reason: :missing, .. } { continue }
     if try_lock(file) { mailbox.top.remove("tmp/{name}", durable: false) }

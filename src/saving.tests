@@ -1,7 +1,12 @@
-import server/scenarios { CommandResult, power_loss, read_file, remove_file, run_command }
+import server/scenarios {
+  CommandResult, power_loss, read_file, remove_file, run_command, set_disk_fault,
+}
+import ./aside
+import ./stamp
 import ./scenes {
-  as_other_program, expect_no_drift, expect_nothing_held, finish_delivery, forget_last_entries,
-  interrupted_by, last_recount, messages, plant, send, send_to, start_save, stored, with_mailbox,
+  real_usage, sizes_in, as_other_program, expect_no_drift, expect_nothing_held, finish_delivery,
+  forget_last_entries, interrupted_by, last_recount, messages, plant, send, send_to, start_save,
+  stored, with_mailbox,
 }
 
 const bounced = CommandResult { exit_code: 77, stdout: "over quota\n" }
@@ -164,6 +169,31 @@ test "a save of the wrong size, or whose room is taken, means try later" with sc
     expect run_command("limit box --bytes 59 --messages 4").exit_code == 0
     expect finish_delivery(slow, 60) == 75 and messages().is_empty()
     expect_nothing_held()
+  })
+}
+
+test "a save that answers try later after a failed sync leaves no message" with scenarios {
+  with_mailbox(() => {
+    expect send(10).exit_code == 0
+    good_syncs = each(0..10)
+    set_disk_fault(:error_after(good_syncs), optional: true)
+    expect (send_to(".Sent/cur/a", 20).exit_code, messages()) is (0, [10, 20]) | (75, [10])
+    if good_syncs == 9 { expect messages() == [10, 20] }  // So each sync has failed in some run.
+  })
+}
+
+test "a recount removes what a dead save set aside, unless that's another message" with scenarios {
+  with_mailbox(() => {
+    plant("tmp/file", 30)
+    plant("tmp/someone-elses,S=3", 3)
+    is_own = each(false, true)
+    as_other_program(box => {
+      id = stamp.id_at(box, if is_own { "tmp/file" } else { "tmp" }) else panic("it's there")
+      box.rename("tmp/file", "tmp/{aside.name_for("1.R2.mailquota", [id])}")
+    })
+
+    expect run_command("recount box").exit_code == 0 and sizes_in("/tmp/") == [3]
+    expect messages() == (if is_own { [] } else { [30] }) and stored() == "{real_usage()}"
   })
 }
 

@@ -29,6 +29,12 @@ pub fn of_file(file: io.File) -> Stamp {
   Stamp.of(file_details.metadata_of(file)) else fail file.error(:too_large)
 }
 
+// Returns none if nothing is at this path. A symbolic link there isn't followed.
+pub fn id_at(folder: io.Folder, path: Str) -> FileId? {
+  found = try file_details.metadata_in(folder, path)
+  FileId { device: found.device, inode: found.inode }
+}
+
 // Returns when the file was made, or none if its disk doesn't keep that.
 pub fn birth_of(file: io.File) -> Moment? {
   match FileInfo.id_of(file.handle) {

@@ -1,0 +1,36 @@
+// Names in tmp for a file that a save takes out of a folder.
+//
+// Linux can't remove or replace a name only if it's still a given file, and another program may
+// have just put its own message there. So a save moves the file aside, and then looks at what it
+// got. The name lists the inodes that may be removed, so that a recount can finish the job if the
+// save dies.
+//
+//     tmp/DRAFT-NAME,INODE[,INODE]
+//
+// Use these names only during a turn.
+import ./mailbox { Mailbox }
+import ./stamp { FileId }
+
+// Keep these files open until they've been moved, so that no other can get their inodes.
+pub fn name_for(draft_name: Str, removable: [FileId]) -> Text {
+  "{draft_name},{removable.map(id => "{id.inode}").join(",")}"
+}
+
+// Returns none if this isn't such a name.
+pub fn draft_name_of(name: Str) -> Str? {
+  if name.cut(',') is (draft_name, some(_)) { draft_name } else { none }
+}
+
+fn is_removable(name: Str, id: FileId) -> Bool { name.split(',').has("{id.inode}") }
+
+// Gives back a message that was taken by mistake. Its path may be taken again, so it goes in new.
+pub fn rescue(mailbox: Mailbox, name: Str) {
+  if stamp.id_at(mailbox.top, "tmp/{name}") is some(id) and not is_removable(name, id) {
+    mailbox.top.rename_new("tmp/{name}", "new/{name.cut(',').0}")
+  }
+}
+
+pub fn clear(mailbox: Mailbox, name: Str) {
+  rescue(mailbox, name)
+  mailbox.top.remove("tmp/{name}")
+}
