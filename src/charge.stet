@@ -2,6 +2,7 @@
 import ./journal { Journal }
 import ./stamp { Stamp }
 import ./tally { Entry }
+import ./usage { Need }
 
 // `reservation` is the name that it's still reserved under, if its delivery never confirmed it.
 pub data Charge { size: Size, stamp: Stamp, reservation: Text? = none }
@@ -61,12 +62,13 @@ spec fn is_latest(entries: [Entry], at: Int, file: Stamp) -> Bool {
     and every later in at + 1..entries.size { entries[later].stamp?.id != file.id }
 }
 
-// Returns the charge on a file whose latest entry this is.
+// Returns the charge on a file whose latest entry this is. A replacement that was never confirmed
+// has none of its own, since it rests on that of the file it replaced.
 fn left_by(journal: Journal, entry: Entry) -> Charge? {
   charge = Charge { size: entry.size, stamp: try entry.stamp }
   match entry.action {
     :confirm => charge
-    :reserve if journal.tally.reserved.get(entry.name) == entry.size => Charge {
+    :reserve if journal.tally.reserved.get(entry.name) == Need { size: entry.size } => Charge {
       ..charge,
       reservation: entry.name,
     }

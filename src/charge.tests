@@ -35,6 +35,15 @@ test "a file is charged from its count or reservation, until its credit or relea
   expect find(journal_with([:credit, :reserve, :confirm]), seen, seen, noon) == stored
 }
 
+test "a replacement has no charge until it's confirmed" {
+  var log = journal_with([])
+  expect log.add(Entry { action: :reserve, name: "a", size: 30, stamp: seen, freed: 20 })
+    is not none
+  expect find(log, none, seen, noon) is none
+  expect log.add(Entry { action: :confirm, name: "a", size: 30, stamp: seen }) is not none
+  expect find(log, none, seen, noon) == Charge { size: 30, stamp: seen }
+}
+
 test "a birth time tells an edited file from a new one with the same ID" {
   later = noon + 1ms
   edited = Stamp { ..seen, size: each(10, 30, 80), modified: later, changed: later }

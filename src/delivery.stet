@@ -12,7 +12,7 @@ import ./maildir
 import ./recount
 import ./scan { Scan }
 import ./tally { Entry }
-import ./usage { Usage }
+import ./usage { Need, Usage }
 
 // Every failure also means try later.
 pub type Answer = accept(path: Text) | over_quota
@@ -112,7 +112,9 @@ pub fn reserve(mailbox: Mailbox, message: Draft, size: Size) -> Decision {
   }
 
   // Each decision is about this size, and the limits that were read in the current turn.
-  claim before admission.decide(_, _, limits, asked) { asked == size and are_current(limits) }
+  claim before admission.decide(_, _, limits, asked) {
+    asked == Need { size } and are_current(limits)
+  }
 
   // That size is reserved, under the message's name, whenever it's accepted.
   claim before Turn.record(_, entry) {
@@ -181,18 +183,20 @@ fn reserve_in_turn(mailbox: Mailbox, edit turn: Turn, message: Draft, size: Size
   claim if succeeds {
     (result is :accept)
       == ((old turn.reading) is :sound(was)
-        and was.tally.stored.bytes + was.tally.reserved.values().sum() + size
-          <= old turn.limits.bytes
-        and was.tally.stored.messages + was.tally.reserved.size + 1 <= old turn.limits.messages)
+        and was.tally.stored.bytes + was.tally.reserved_bytes() + size <= old turn.limits.bytes
+        and was.tally.stored.messages + was.tally.reserved_messages() + 1
+          <= old turn.limits.messages)
   }
 
   :sound(journal) = turn.reading else return :recount
 
+  need = Need { size }
+
   // Most messages fit even if we assume the worst, and then there's no need to look any further.
-  var decision = admission.decide(journal.tally, :doubtful, turn.limits, size)
+  var decision = admission.decide(journal.tally, :doubtful, turn.limits, need)
   if decision is not :accept {
     decision =
-      admission.decide(journal.tally, standing_of(mailbox, turn, journal), turn.limits, size)
+      admission.decide(journal.tally, standing_of(mailbox, turn, journal), turn.limits, need)
   }
 
   if decision is :accept {
@@ -235,7 +239,9 @@ fn place_and_confirm(mailbox: Mailbox, edit message: Draft) {
 
   var turn = mailbox.take_turn()
   :sound(journal) = turn.reading else fail Delay.lost_room
-  if not admission.may_place(journal.tally, turn.limits, message.name, message.size) {
+  if not admission.may_place(journal.tally, turn.limits, message.name, Need {
+    size: message.size,
+  }) {
     fail Delay.lost_room
   }
 
@@ -254,7 +260,7 @@ pub fn give_up(mailbox: Mailbox, message: Draft) {
 
 fn release(mailbox: Mailbox, name: Str) {
   var turn = mailbox.take_turn()
-  if turn.reading is :sound(journal) and journal.tally.reserved.get(name) is some(size) {
-    turn.record(Entry { action: :release, name, size })
+  if turn.reading is :sound(journal) and journal.tally.reserved.get(name) is some(held) {
+    turn.record(Entry { action: :release, name, size: held.size })
   }
 }

@@ -12,6 +12,7 @@ import ./chores { tidy }
 import ./mailbox { Mailbox, Turn }
 import ./stamp { Stamp }
 import ./target { Target }
+import ./usage { Need }
 
 // Other programs' files in tmp are none of our business, so ours are marked.
 const suffix = ".mailquota"
@@ -107,16 +108,17 @@ pub fn Draft.sync(self) {
 }
 
 // A message is placed only during a turn, and only into room that the tally holds for it.
-spec fn has_room(turn: Turn, name: Str, size: Size) -> Bool {
+spec fn has_room(turn: Turn, name: Str, need: Need) -> Bool {
   turn.reading is :sound(journal)
-    and journal.tally.reserved.get(name) == size
-    and journal.tally.charged.bytes <= turn.limits.bytes
-    and journal.tally.charged.messages <= turn.limits.messages
+    and journal.tally.reserved.get(name) == need
+    and ((need.freed is some(freed) and need.size <= freed)
+      or (journal.tally.charged.bytes <= turn.limits.bytes
+        and journal.tally.charged.messages <= turn.limits.messages))
 }
 
 // Moves the message to new, durably. Sync it first.
 pub fn Draft.place(edit self, mailbox: Mailbox, turn: Turn) {
-  proved require has_room(turn, @name, @size)
+  proved require has_room(turn, @name, Need { size: @size })
 
   claim if succeeds { io.Folder.rename returned _ and io.Folder.sync returned _ }
   claim before io.Folder.sync(_, _) { io.Folder.rename returned _ }

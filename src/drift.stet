@@ -88,8 +88,9 @@ pub fn explain(
   claim result.total.bytes
     == found.sum(message => message.size)
       - journal.tally.stored.bytes
-      - abandoned.sum(entry => entry.size)
-  claim result.total.messages == found.size - journal.tally.stored.messages - abandoned.size
+      - abandoned.sum(entry => entry.need().bytes())
+  claim result.total.messages
+    == found.size - journal.tally.stored.messages - abandoned.sum(entry => entry.need().messages())
 
   // The reasons add up to it.
   claim result.total.bytes == bytes_of(result.findings) + result.unexplained.bytes
@@ -114,22 +115,23 @@ pub fn explain(
     by_name.get_or_insert(name, Difference {}).add(1, message.size)
   }
 
-  spec before = total.bytes
+  spec before = total
   for done, entry in abandoned {
-    invariant total.bytes == before - abandoned[..done].sum(each => each.size)
+    invariant total.bytes == before.bytes - abandoned[..done].sum(each => each.need().bytes())
+    invariant total.messages
+      == before.messages - abandoned[..done].sum(each => each.need().messages())
     invariant total.bytes == bytes_in(by_name) + bytes_of(findings) - stored.bytes
     invariant total.messages == messages_in(by_name) + messages_of(findings) - stored.messages
 
-    total.add(-1, entry.size)
-    if edit by_name.get(entry.name) is some(difference) {
-      difference.add(-1, entry.size)
-      findings.push(Finding {
-        name: entry.name,
-        cause: :never_confirmed,
-        difference: Difference {},
-      })
+    held = entry.need()
+    var difference = Difference { bytes: -held.bytes(), messages: -held.messages() }
+    total.bytes += difference.bytes
+    total.messages += difference.messages
+    if edit by_name.get(entry.name) is some(placed) {
+      placed.add(-1, entry.size)
+      difference.add(1, entry.size)
+      findings.push(Finding { name: entry.name, cause: :never_confirmed, difference })
     } else {
-      difference = Difference { bytes: -entry.size, messages: -1 }
       findings.push(Finding { name: entry.name, cause: :never_placed, difference })
     }
   }

@@ -2,7 +2,7 @@
 // entry. Each line also has a checksum in front.
 //
 //     counted BYTES MESSAGES RECOUNT-ID FINGERPRINT|-
-//     reserve|confirm|release|credit SIZE NAME [DEVICE INODE SIZE MODIFIED CHANGED]
+//     reserve|confirm|release|credit SIZE NAME [DEVICE INODE SIZE MODIFIED CHANGED] [FREED]
 import ./checked_lines { Chain, escape, is_word, parse_size, unescape }
 import ./stamp { Stamp }
 import ./tally { Action, Entry, Tally }
@@ -76,8 +76,8 @@ pub fn Journal.add(edit self, entry: Entry) -> Text? {
   claim @entries == if result is none { old @entries } else { old @entries + [entry] }
   claim if result is not none and entry.action is :reserve {
     @tally.stored == old @tally.stored
-      and @tally.reserved.get(entry.name) == entry.size
-      and every name, size in old @tally.reserved { @tally.reserved.get(name) == size }
+      and @tally.reserved.get(entry.name) == entry.need()
+      and every name, need in old @tally.reserved { @tally.reserved.get(name) == need }
   }
 
   // It returns one line, which holds this entry.
@@ -96,6 +96,15 @@ pub fn Journal.add(edit self, entry: Entry) -> Text? {
 fn entry_text(entry: Entry) -> Text {
   // Any entry reads back as it was written, from one line.
   claim parse_entry(result) == entry
+  claim not result.has('\n')
+
+  text = text_without_freed(entry)
+  freed = entry.freed else return text
+  "{text} {freed}"
+}
+
+fn text_without_freed(entry: Entry) -> Text {
+  claim parse_words(result.split(' ').list()) == Entry { ..entry, freed: none }
   claim not result.has('\n')
 
   head = "{entry.action.name} {entry.size} {escape(entry.name)}"
@@ -163,6 +172,12 @@ fn parse_baseline(line: Str) -> Baseline? {
 
 fn parse_entry(line: Str) -> Entry? {
   words = line.split(' ').list()
+  if words.size is not 4 | 9 { return parse_words(words) }
+  last = words.size - 1
+  Entry { ..try parse_words(words[..last]), freed: try parse_size(words[last]) }
+}
+
+fn parse_words(words: [Str]) -> Entry? {
   [action, size, name, ..] = words else return none
   Entry {
     action: try Action.from_name(action),

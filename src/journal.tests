@@ -32,9 +32,9 @@ table Name | text: Str {
   awkward  | "x y\n%é"
 }
 
-test "what's written reads back the same" (steps: List<(Action, Name, Bool, Stamp?)>) {
-  (written, contents) = file_of(steps.map(((action, name, is_large, stamp)) => {
-    Entry { action, name: name.text, size: if is_large { 60 } else { 0 }, stamp }
+test "what's written reads back the same" (steps: List<(Action, Name, Bool, Stamp?, Size?)>) {
+  (written, contents) = file_of(steps.map(((action, name, is_large, stamp, freed)) => {
+    Entry { action, name: name.text, size: if is_large { 60 } else { 0 }, stamp, freed }
   }))
 
   expect parse(contents) == :sound(written)

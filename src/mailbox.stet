@@ -8,6 +8,7 @@
 //
 // The limits have a file of their own, so that a tally can always be rebuilt from nothing.
 import io
+import ./admission
 import ./checked_lines { Chain, parse_size }
 import ./journal { Baseline, Journal, Reading }
 import ./tally { Entry }
@@ -94,11 +95,10 @@ pub fn Mailbox.take_turn(self) -> Turn {
 
 // Appends an entry to a sound tally, durably.
 pub fn Turn.record(edit self, entry: Entry) {
-  // No reservation is ever written that takes the tally over a limit.
+  // No reservation is ever written that takes the tally over a limit, or further over one.
   proved require if entry.action is :reserve {
     @reading is :sound(now)
-      and now.tally.charged.bytes + entry.size <= @limits.bytes
-      and now.tally.charged.messages + 1 <= @limits.messages
+      and admission.fits(entry.need(), now.tally.charged.bytes, now.tally.charged.messages, @limits)
   }
 
   // What's recorded is on the disk, as the journal's line for it.
@@ -133,7 +133,7 @@ pub fn Turn.replace_tally(edit self, baseline: Baseline, reservations: [Entry]) 
   claim if succeeds {
     @reading is :sound(now)
       and now.tally.stored == baseline.counted
-      and every entry in reservations { now.tally.reserved.get(entry.name) == entry.size }
+      and every entry in reservations { now.tally.reserved.get(entry.name) == entry.need() }
   }
 
   claim if fails { @has_recounted == old @has_recounted }

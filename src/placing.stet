@@ -3,7 +3,7 @@ part of draft
 
 // Moves the message to a vacant path, durably. Sync it first.
 pub fn Draft.place_at(edit self, mailbox: Mailbox, turn: Turn, wanted: Target) {
-  proved require has_room(turn, @name, @size)
+  proved require has_room(turn, @name, Need { size: @size })
 
   @may_be_placed = true
   mailbox.top.rename_new(tmp_path(@name), wanted.path, durable: false) catch e {

@@ -7,6 +7,7 @@ import ./mailbox { Mailbox }
 import ./maildir
 import ./tally { Entry }
 import ./target { Target }
+import ./usage { Need }
 
 // Reads the message from standard input. `path` is relative to the mailbox, as in .Sent/cur/NAME.
 pub fn save(mailbox: Mailbox, path: Str, declared_size: Size?) -> Answer {
@@ -46,7 +47,9 @@ fn place_and_confirm(mailbox: Mailbox, edit message: Draft, wanted: Target) {
   var turn = mailbox.take_turn()
   wanted.check(mailbox)
   :sound(journal) = turn.reading else fail Delay.lost_room
-  if not admission.may_place(journal.tally, turn.limits, message.name, message.size) {
+  if not admission.may_place(journal.tally, turn.limits, message.name, Need {
+    size: message.size,
+  }) {
     fail Delay.lost_room
   }
 

@@ -9,9 +9,9 @@ pub fn describe(mailbox: Mailbox, take turn: Turn) -> Text {
   match turn.reading {
     :sound(journal) => {
       lines.push("stored: {journal.tally.stored}")
-      for name, size in journal.tally.reserved {
+      for name, need in journal.tally.reserved {
         state = if draft.is_under_way(mailbox, name) { "reserved" } else { "doubtful" }
-        lines.push("{state}: {amount(size, "byte")} for {escape(name)}")
+        lines.push("{state}: {amount(need.bytes(), "byte")} for {escape(name)}")
       }
     }
     :damaged(line_number, _) =>

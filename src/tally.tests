@@ -31,3 +31,17 @@ test "an entry that can't follow the earlier ones is refused" {
   )
   expect not tally.apply(Entry { action, name, size })
 }
+
+test "a replacement holds only what it adds, and frees nothing before its credit" {
+  var tally = Tally.new(Usage { bytes: 100, messages: 2 })
+  (size, held) = each((50, 10), (40, 0), (5, 0))
+  expect tally.apply(Entry { action: :reserve, name: "a", size, freed: 40 })
+  expect tally.charged == Usage { bytes: 100 + held, messages: 2 }
+
+  (action, after) = each(
+    (Action.confirm, Usage { bytes: 100 + size, messages: 3 }),
+    (Action.release, Usage { bytes: 100, messages: 2 }),
+  )
+  expect tally.apply(Entry { action, name: "a", size })
+  expect tally.stored == after and tally.charged == after
+}

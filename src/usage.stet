@@ -11,22 +11,35 @@ pub fn amount(count: Int, unit: Str) -> Text {
   if count == 1 or count == -1 { "{count} {unit}" } else { "{count} {unit}s" }
 }
 
-// Adds one message. Returns none if the sum is too large to be a Size.
-pub fn Usage.plus(self, size: Size) -> Usage? {
-  Usage { bytes: try Size.of(@bytes + size), messages: try Size.of(@messages + 1) }
+// Adds a message, or else `messages` of them. Returns none if the sum is too large to be a Size.
+pub fn Usage.plus(self, size: Size, messages: Size = 1) -> Usage? {
+  Usage { bytes: try Size.of(@bytes + size), messages: try Size.of(@messages + messages) }
 }
 
-// Takes away one message. Returns none if there isn't that much.
-pub fn Usage.minus(self, size: Size) -> Usage? {
-  Usage { bytes: try Size.of(@bytes - size), messages: try Size.of(@messages - 1) }
+// Takes away a message, or else `messages` of them. Returns none if there isn't that much.
+pub fn Usage.minus(self, size: Size, messages: Size = 1) -> Usage? {
+  Usage { bytes: try Size.of(@bytes - size), messages: try Size.of(@messages - messages) }
 }
 
 pub fn Usage.is_within(self, limits: Usage) -> Bool {
   @bytes <= limits.bytes and @messages <= limits.messages
 }
 
-pub fn Usage.has_room_for(self, size: Size, limits: Usage) -> Bool {
-  @plus(size) is some(total) and total.is_within(limits)
+pub fn Usage.has_room_for(self, need: Need, limits: Usage) -> Bool {
+  need.adds_nothing()
+    or (@plus(need.bytes(), need.messages()) is some(total) and total.is_within(limits))
 }
+
+// What a message asks of the quota. If it replaces one whose room will come back, `freed` is that
+// one's size. That one stays charged until it's gone, so this needs only what it adds.
+pub data Need { size: Size, freed: Size? = none }
+
+pub fn Need.bytes(self) -> Size { Size(max(@size - (@freed else 0), 0)) }
+
+pub fn Need.messages(self) -> Size {
+  if @freed is none { 1 } else { 0 }
+}
+
+pub fn Need.adds_nothing(self) -> Bool { @freed is some(freed) and @size <= freed }
 
 expect "{Usage { bytes: 12, messages: 1 }}" == "12 bytes in 1 message"
