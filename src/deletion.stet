@@ -97,7 +97,7 @@ spec fn was_opened(path: Str, file: io.File) -> Bool {
 }
 
 // A file that still has a name may be in another folder, where it still counts.
-fn is_unlinked(file: io.File) -> Bool {
+pub fn is_unlinked(file: io.File) -> Bool {
   claim if succeeds {
     last file_details.metadata_of returned now and result == (now.links == 0)
   }
@@ -105,12 +105,16 @@ fn is_unlinked(file: io.File) -> Bool {
   file_details.metadata_of(file).links == 0
 }
 
+pub fn is_no_message(e: io.Error) -> Bool {
+  e.reason is :missing | :not_folder | :is_folder | :not_file | :link
+}
+
 fn fail_to_find(e: io.Error) -> never {
-  if e.reason is :missing | :not_folder | :is_folder | :not_file | :link { fail NoSuchMessage {} }
+  if is_no_message(e) { fail NoSuchMessage {} }
   fail e
 }
 
-fn charge_for(mailbox: Mailbox, turn: Turn, file: io.File) -> Charge? {
+pub fn charge_for(mailbox: Mailbox, turn: Turn, file: io.File) -> Charge? {
   // It asks about this file, in this turn's tally and the index that goes with that.
   claim before stamp.of_file(asked) { asked.name == file.name }
   claim before stamp.birth_of(asked) { asked.name == file.name }
@@ -142,7 +146,7 @@ fn charge_for(mailbox: Mailbox, turn: Turn, file: io.File) -> Charge? {
   charge.find(journal, counted, now, stamp.birth_of(file))
 }
 
-fn credit(edit turn: Turn, name: Str, found: Charge) {
+pub fn credit(edit turn: Turn, name: Str, found: Charge) {
   // The tally ends up charging just that much less, provided that it had so much.
   claim if succeeds
       and (old turn.reading) is :sound(was)

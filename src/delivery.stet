@@ -9,6 +9,7 @@ import ./draft { Draft }
 import ./journal { Journal, Reading }
 import ./mailbox { Mailbox, Turn }
 import ./maildir
+import ./original { Gain, Original }
 import ./recount
 import ./scan { Scan }
 import ./tally { Entry }
@@ -20,6 +21,7 @@ pub type Answer = accept(path: Text) | over_quota
 pub table Delay | message: LogLine {
   room_is_held  | "the room is reserved for other deliveries"
   lost_room     | "the tally or the limits changed during the delivery"
+  disturbed     | "another program changed the message while it was being replaced"
 }
 
 pub Delay is Shown {
@@ -77,19 +79,20 @@ spec fn has_reason_to_list() -> Bool {
 
 fn offer(mailbox: Mailbox, edit message: Draft, declared_size: Size?) -> Answer {
   // The size that's judged is the one that was declared, or else that of what was written.
-  claim before reserve(_, draft, size) {
-    if declared_size is some(declared) {
-      size == declared
-    } else {
-      size == draft.size and Draft.fill returned _
-    }
+  claim before reserve(_, draft, size, replaced) {
+    replaced is none
+      and if declared_size is some(declared) {
+        size == declared
+      } else {
+        size == draft.size and Draft.fill returned _
+      }
   }
 
   // All of the message is written before it's synced.
   claim before Draft.sync(_) { Draft.fill returned _ }
 
   if declared_size is none { message.fill(none) }
-  match reserve(mailbox, message, declared_size else message.size) {
+  match reserve(mailbox, message, declared_size else message.size, replaced: none) {
     :accept => {}
     :over_quota => return :over_quota
     :wait_for_others => fail Delay.room_is_held
@@ -102,7 +105,7 @@ fn offer(mailbox: Mailbox, edit message: Draft, declared_size: Size?) -> Answer 
   :accept(message.path())
 }
 
-pub fn reserve(mailbox: Mailbox, message: Draft, size: Size) -> Decision {
+pub fn reserve(mailbox: Mailbox, message: Draft, size: Size, replaced: read Original?) -> Decision {
   // A tally is taken as verified only if it stores just what a count of the folders found. Either
   // that count was brought up to date in the current turn, or the folders look as they did at it.
   claim before admission.decide(tally, standing, _, _) {
@@ -112,9 +115,7 @@ pub fn reserve(mailbox: Mailbox, message: Draft, size: Size) -> Decision {
   }
 
   // Each decision is about this size, and the limits that were read in the current turn.
-  claim before admission.decide(_, _, limits, asked) {
-    asked == Need { size } and are_current(limits)
-  }
+  claim before admission.decide(_, _, limits, asked) { asked.size == size and are_current(limits) }
 
   // That size is reserved, under the message's name, whenever it's accepted.
   claim before Turn.record(_, entry) {
@@ -129,7 +130,7 @@ pub fn reserve(mailbox: Mailbox, message: Draft, size: Size) -> Decision {
   }
 
   var turn = mailbox.take_turn()
-  at_first = reserve_in_turn(mailbox, edit turn, message, size)
+  at_first = reserve_in_turn(mailbox, edit turn, message, size, gain_in(mailbox, turn, replaced))
   is_long = turn.reading.is_long()
   _ = take turn
   if at_first is not :recount {
@@ -141,11 +142,17 @@ pub fn reserve(mailbox: Mailbox, message: Draft, size: Size) -> Decision {
 
   // Whoever held this lock may have just made the recount that we need.
   lock = mailbox.lock_recount(mailbox.patience)
-  after_waiting = reserve_without_recount(mailbox, message, size)
+  after_waiting = reserve_without_recount(mailbox, message, size, replaced)
   if after_waiting is not :recount { return after_waiting }
 
   var counted = recount.run(mailbox, lock)
-  decision = reserve_in_turn(mailbox, edit counted.turn, message, size)
+  gain = if replaced is some(old_one) {
+    old_one.gain(counted.size_of(old_one.id))
+  } else {
+    Gain.nothing
+  }
+
+  decision = reserve_in_turn(mailbox, edit counted.turn, message, size, gain)
   report = counted.finish(mailbox)
   _ = take lock
   report.log()
@@ -173,34 +180,59 @@ spec fn is_as_counted(stored: Usage) -> Bool {
     and after Mailbox.take_turn(_) returned _ { maildir.fingerprint returned _ }
 }
 
-fn reserve_without_recount(mailbox: Mailbox, message: Draft, size: Size) -> Decision {
+fn reserve_without_recount(
+  mailbox: Mailbox,
+  message: Draft,
+  size: Size,
+  replaced: read Original?,
+) -> Decision {
   var turn = mailbox.take_turn()
-  reserve_in_turn(mailbox, edit turn, message, size)
+  reserve_in_turn(mailbox, edit turn, message, size, gain_in(mailbox, turn, replaced))
 }
 
-fn reserve_in_turn(mailbox: Mailbox, edit turn: Turn, message: Draft, size: Size) -> Decision {
+fn gain_in(mailbox: Mailbox, turn: Turn, replaced: read Original?) -> Gain {
+  old_one = replaced else return :nothing
+  old_one.gain(old_one.charge(mailbox, turn)?.size)
+}
+
+fn reserve_in_turn(
+  mailbox: Mailbox,
+  edit turn: Turn,
+  message: Draft,
+  size: Size,
+  gain: Gain,
+) -> Decision {
   // Room is given exactly when the message fits beside all that this turn's tally has.
   claim if succeeds {
     (result is :accept)
       == ((old turn.reading) is :sound(was)
-        and was.tally.stored.bytes + was.tally.reserved_bytes() + size <= old turn.limits.bytes
-        and was.tally.stored.messages + was.tally.reserved_messages() + 1
-          <= old turn.limits.messages)
+        and admission.fits(
+          Need { size, freed: gain.freed() },
+          was.tally.stored.bytes + was.tally.reserved_bytes(),
+          was.tally.stored.messages + was.tally.reserved_messages(),
+          old turn.limits,
+        ))
   }
 
   :sound(journal) = turn.reading else return :recount
 
-  need = Need { size }
+  need = Need { size, freed: gain.freed() }
 
   // Most messages fit even if we assume the worst, and then there's no need to look any further.
   var decision = admission.decide(journal.tally, :doubtful, turn.limits, need)
-  if decision is not :accept {
+  if decision is not :accept and (gain is not :after_recount or turn.has_recounted) {
     decision =
       admission.decide(journal.tally, standing_of(mailbox, turn, journal), turn.limits, need)
   }
 
   if decision is :accept {
-    turn.record(Entry { action: :reserve, name: message.name, size, stamp: message.stamp })
+    turn.record(Entry {
+      action: :reserve,
+      name: message.name,
+      size,
+      stamp: message.stamp,
+      freed: need.freed,
+    })
   }
 
   decision

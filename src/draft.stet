@@ -7,11 +7,15 @@ part placing
 import codec
 import file_details
 import io
+import system
+import unix { FileControl }
 import ./aside
 import ./chores { tidy }
+import ./delivery { Delay }
 import ./mailbox { Mailbox, Turn }
+import ./original { Original }
 import ./stamp { Stamp }
-import ./target { Target }
+import ./target { Refusal, Target }
 import ./usage { Need }
 
 // Other programs' files in tmp are none of our business, so ours are marked.

@@ -40,7 +40,8 @@ data Delivery {
 }
 
 data Saving {
-  size: Size?,  // the message's exact size, to get an answer before it's read
+  size: Size?,     // the message's exact size, to get an answer before it's read
+  replace: Text?,  // the message that this one takes the place of
 }
 
 data ByteCount { value: Size }
@@ -58,7 +59,7 @@ ByteCount is Shown, FromText {
 Options is cli.Cli { command as "COMMAND" }
 Limits is cli.Cli { bytes as "--bytes SIZE" }
 Delivery is cli.Cli { size as "--size BYTES" }
-Saving is cli.Cli { size as "--size BYTES" }
+Saving is cli.Cli { size as "--size BYTES", replace as "--replace OLD" }
 
 // These are from sysexits.h. A mail server keeps a message after the first, and bounces it after
 // the second.
@@ -85,10 +86,11 @@ fn deliver(path: Path, declared_size: Size?, patience: Duration) -> u8 {
 
 fn save(path: Path, message: Str, options: Saving, patience: Duration) -> u8 {
   answer = tasks.isolated(
-    () => saving.save(mailbox.open(path, patience), message, options.size)
+    () => saving.save(mailbox.open(path, patience), message, options.replace, options.size)
   ) catch e {
     if e is Refusal(reason) {
-      return io.report(cannot_create, "mailquota: can't save {message}: {reason}")
+      code = if reason is :no_original { no_such_message } else { cannot_create }
+      return io.report(code, "mailquota: can't save {message}: {reason}")
     }
 
     return answer_with(try_later, "try later: {e}")

@@ -37,3 +37,92 @@ fn sync_move(mailbox: Mailbox, from: Str, to: Str) {
 fn Draft.is_at(self, mailbox: Mailbox, path: Str) -> Bool {
   stamp.id_at(mailbox.top, path) == @stamp.id
 }
+
+// Puts the message in the original's place, and then moves it to the wanted path, durably. So the
+// folders never have both or neither. The original is left aside, for `remove_replaced`.
+pub fn Draft.replace(
+  edit self,
+  mailbox: Mailbox,
+  turn: Turn,
+  wanted: Target,
+  replaced: Original,
+  freed: Size?,
+) {
+  proved require has_room(turn, @name, Need { size: @size, freed })
+
+  name = @aside_name(replaced)
+  mailbox.top.rename_new(tmp_path(@name), "tmp/{name}", durable: false)
+  @may_be_placed = true
+  {
+    @swap_in(mailbox, replaced, name, freed)
+    if wanted.path != replaced.path { @move_on(mailbox, replaced, wanted) }
+  } catch e {
+    tidy(() => @swap_back(mailbox, replaced, name))
+    tidy(() => aside.rescue(mailbox, name))
+
+    // A refusal would say that no message has changed.
+    if @may_be_placed and e is Refusal(_) { fail Delay.disturbed }
+    fail e
+  }
+}
+
+pub fn Draft.remove_replaced(self, mailbox: Mailbox, replaced: Original) {
+  aside.clear(mailbox, @aside_name(replaced))
+}
+
+fn Draft.aside_name(self, replaced: Original) -> Text {
+  aside.name_for(file_name_of(@name), [@stamp.id, replaced.id])
+}
+
+// Only once the original is aside can we be sure which file it was, and that it has no other link.
+fn Draft.swap_in(self, mailbox: Mailbox, replaced: Original, name: Str, freed: Size?) {
+  swap_with(mailbox, replaced, name) catch e { original.fail_to_find(e) }
+  if stamp.id_at(mailbox.top, "tmp/{name}") != replaced.id { fail Refusal.no_original }
+  if freed is not none and not has_one_link(replaced.file) { fail Delay.disturbed }
+  sync_move(mailbox, from: "tmp", to: replaced.folder)
+}
+
+fn Draft.move_on(self, mailbox: Mailbox, replaced: Original, wanted: Target) {
+  if not @is_at(mailbox, replaced.path) { fail Delay.disturbed }
+  mailbox.top.rename_new(replaced.path, wanted.path, durable: false) catch e {
+    target.fail_to_reach(e)
+  }
+
+  // Another program's message may have taken that name since we looked.
+  if stamp.id_at(mailbox.top, wanted.path) is some(moved) and moved != @stamp.id {
+    mailbox.top.rename_new(wanted.path, replaced.path)
+    fail Delay.disturbed
+  }
+
+  sync_move(mailbox, from: replaced.folder, to: wanted.folder)
+}
+
+// Undoes a replacement, unless the message has moved on or been given another link.
+fn Draft.swap_back(edit self, mailbox: Mailbox, replaced: Original, name: Str) {
+  if @is_at(mailbox, replaced.path) {
+    swap_with(mailbox, replaced, name)
+    sync_move(mailbox, from: "tmp", to: replaced.folder)
+  }
+
+  if @is_at(mailbox, "tmp/{name}") and has_one_link(@file) {
+    mailbox.top.rename_new("tmp/{name}", tmp_path(@name), durable: false)
+    @may_be_placed = false
+  }
+}
+
+// `Folder.swap` won't do. It refuses a file that's open for writing, as one that was just saved is.
+fn swap_with(mailbox: Mailbox, replaced: Original, name: Str) {
+  (tmp, folder) = (mailbox.top.subfolder("tmp"), mailbox.top.subfolder(replaced.folder))
+  match FileControl.swap_in(
+    tmp.handle,
+    name,
+    folder.handle,
+    system.raw_name_bytes(replaced.file_name),
+  ) {
+    :done => {}
+    :unsupported => fail folder.error(replaced.file_name, :unsupported)
+    :failed(reason) => fail folder.error(replaced.file_name, reason)
+  }
+}
+
+fn has_one_link(file: io.File) -> Bool { file_details.metadata_of(file).links == 1 }

@@ -116,6 +116,9 @@ fn attempt(mailbox: Mailbox, lock: RecountLock) -> Recount {
   Recount { turn, baseline, files, index_writer, replaced, abandoned, scan: counting }
 }
 
+// Returns the size that it counted a file at. The index can't tell until `finish` has written it.
+pub fn Recount.size_of(self, id: FileId) -> Size? { @files.get(id)?.size }
+
 // Recounts if the tally is long, unless another process is already doing so.
 pub fn compact(mailbox: Mailbox) {
   tidy(() => {

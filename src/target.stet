@@ -1,12 +1,15 @@
-// Where a save is to put its message.
+// Where a save is to put its message, and what that is to replace.
 import io
+import system
 import ./mailbox { Mailbox }
 import ./maildir
+import ./original { Original }
 
 // After any of these, no message has changed.
 pub table Refusal | message: LogLine {
   not_counted     | "a message at that path wouldn't be counted"
   taken           | "something else is at that path"
+  no_original     | "the message to replace isn't there"
 }
 
 pub Refusal is Shown {
@@ -14,23 +17,40 @@ pub Refusal is Shown {
 }
 
 // `path` is `folder` and then `file_name`, and is relative to the mailbox.
-pub type Target { pub readonly path: Text, pub readonly folder: Text, pub readonly file_name: Text }
+pub type Target {
+  pub readonly path: Text,
+  pub readonly folder: Text,
+  pub readonly file_name: Text,
+  pub readonly replaced: Original?,
+}
 
-pub fn find(mailbox: Mailbox, path: Str) -> Target {
+pub fn find(mailbox: Mailbox, path: Str, replaced_path: Str?) -> Target {
   (folder, file_name) = maildir.split_message_path(path) else fail Refusal.not_counted
-  target = Target { path, folder, file_name }
-  target.check(mailbox)
-  target
+  if kind_at(mailbox, folder, file_name) is some(kind)
+      and not (replaced_path == path and kind is :file) {
+    fail Refusal.taken
+  }
+
+  replaced = if replaced_path is some(old_path) { original.open(mailbox, old_path) } else { none }
+  Target { path, folder, file_name, replaced }
 }
 
 // Fails if the message couldn't be placed now. Other programs take no lock, so that can change.
 pub fn Target.check(self, mailbox: Mailbox) {
-  found = mailbox.top.subfolder(@folder).stat(@file_name) catch e {
-    if e.reason is :missing { return }
+  if @replaced?.path != @path and kind_at(mailbox, @folder, @file_name) is not none {
+    fail Refusal.taken
+  }
+
+  if @replaced is some(replaced) { replaced.check(mailbox) }
+}
+
+fn kind_at(mailbox: Mailbox, folder: Str, file_name: Str) -> system.FileKind? {
+  found = mailbox.top.subfolder(folder).stat(file_name) catch e {
+    if e.reason is :missing { return none }
     fail_to_reach(e)
   }
 
-  if found is not none { fail Refusal.taken }
+  found?.kind
 }
 
 pub fn fail_to_reach(e: io.Error) -> never {

@@ -1,0 +1,61 @@
+// The message that a save is to replace. It's kept open, so that no other file can get its inode.
+import file_details
+import io
+import ./chores { leave_for_recount }
+import ./charge { Charge }
+import ./deletion
+import ./mailbox { Mailbox, Turn }
+import ./maildir
+import ./stamp { FileId }
+import ./target { Refusal }
+
+// `path` is `folder` and then `file_name`, and is relative to the mailbox.
+pub type Original {
+  pub readonly path: Text,
+  pub readonly folder: Text,
+  pub readonly file_name: Text,
+  pub readonly file: io.File,
+  pub readonly id: FileId,
+}
+
+pub fn open(mailbox: Mailbox, path: Str) -> Original {
+  (folder, file_name) = maildir.split_message_path(path) else fail Refusal.no_original
+  file = mailbox.top.open(path) catch e { fail_to_find(e) }
+  Original { path, folder, file_name, id: stamp.of_file(file).id, file }
+}
+
+// Fails if it has been moved, deleted or replaced.
+pub fn Original.check(self, mailbox: Mailbox) {
+  found = stamp.id_at(mailbox.top, @path) catch e { fail_to_find(e) }
+  if found != @id { fail Refusal.no_original }
+}
+
+pub fn fail_to_find(e: io.Error) -> never {
+  if deletion.is_no_message(e) or e.reason is :invalid { fail Refusal.no_original }
+  fail e
+}
+
+// Returns what deleting it would give back, if it has no other link.
+pub fn Original.charge(self, mailbox: Mailbox, turn: Turn) -> Charge? {
+  deletion.charge_for(mailbox, turn, @file) catch io.Error(e) {
+    leave_for_recount(e)
+    none
+  }
+}
+
+// The room that a message can count on from the one that it replaces.
+pub type Gain =
+  | nothing
+  | room(Size)
+  | after_recount  // There's none yet, since the tally has no charge for it, or a wrong one.
+
+pub fn Gain.freed(self) -> Size? {
+  if self is :room(size) { size } else { none }
+}
+
+// `charged` is the size that the tally has for it.
+pub fn Original.gain(self, charged: Size?) -> Gain {
+  now = file_details.metadata_of(@file)
+  if now.links != 1 { return :nothing }
+  if charged is some(size) and size == now.size { :room(size) } else { :after_recount }
+}

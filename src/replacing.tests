@@ -1,0 +1,180 @@
+// Tests save --replace.
+import file_details
+import server/scenarios { CommandResult, read_file, remove_file, run_command, wait, write_file }
+import ./scenes {
+  as_other_program, expect_no_drift, expect_nothing_held, finish_delivery, forget_last_entries,
+  last_recount, messages, plant, send, send_to, start_delivery, start_save, stored, with_mailbox,
+}
+
+const bounced = CommandResult { exit_code: 77, stdout: "over quota\n" }
+
+// Leaves 90 bytes in the mailbox. The charge for the 30 at cur/old is in the tally or in the index.
+fn save_old() {
+  plant("cur/kept", 60)
+  expect send_to("cur/old", 30).exit_code == 0
+  if each(false, true) { expect run_command("recount box").exit_code == 0 }
+}
+
+fn set_limits(bytes: Size, count: Size) {
+  expect run_command("limit box --bytes {bytes} --messages {count}").exit_code == 0
+}
+
+test "a draft is stripped, saved and sent in a full mailbox" with scenarios {
+  with_mailbox(() => {
+    plant("cur/kept:2,S", 60)
+    plant("cur/big:2,S", 70)
+    set_limits(100, 2)
+    expect send_to("cur/lean:2,S --replace cur/big:2,S", 50).stdout == "accept cur/lean:2,S\n"
+    expect send_to("cur/lean:2,S --replace cur/lean:2,S", 51) == bounced
+    expect run_command("delete box cur/lean:2,S") == CommandResult {}
+    expect send_to(".Drafts/cur/d1:2,D", 30).stdout == "accept .Drafts/cur/d1:2,D\n"
+    expect send_to(".Sent/cur/s1:2,S --size 40 --replace .Drafts/cur/d1:2,D", 40)
+      == CommandResult { stdout: "accept .Sent/cur/s1:2,S\n" }
+    expect send_to(".Sent/cur/s1:2,S --replace .Drafts/cur/d1:2,D", 41)
+      is CommandResult { exit_code: 73, stdout: "", .. }
+    expect run_command("recount box").stdout == "counted: 100 bytes in 2 messages\ndrift: none\n"
+  })
+}
+
+test "a replacement is judged without the old message, and takes no recount if it fits"
+    with scenarios {
+  with_mailbox(() => {
+    save_old()
+    set_limits(100, 2)
+    (path, before) = (each("cur/old", "cur/old:2,S", ".Sent/new/a"), last_recount())
+    expect send_to("{path} --replace cur/old {each("", "--size 40")}", 40).exit_code == 0
+    expect last_recount() == before and stored() == "100 bytes in 2 messages"
+    expect messages() == [40, 60] and read_file("box/{path}")?.size == 40
+    expect_nothing_held()
+    expect_no_drift()
+    expect send_to("cur/b --replace {path}", 41) == bounced and messages() == [40, 60]
+  })
+}
+
+test "one that's no larger is accepted over the limits, even if the tally can't tell its charge"
+    with scenarios {
+  with_mailbox(() => {
+    save_old()
+    (bytes, count) = each((10, 4), (100, 1))
+    set_limits(bytes, count)
+    wait(1m)
+    expect send_to("cur/old --replace cur/old", 31) == bounced  // This leaves the tally verified.
+    match each(0..4) {
+      0 => {}
+      1 => remove_file("box/quota/index")
+      2 => write_file("box/quota/tally", "damage")
+      else => as_other_program(box => box.save("cur/old", "y".repeat(30)))
+    }
+
+    size = each(30, 0)
+    expect send_to("cur/old --replace cur/old", size).exit_code == 0
+    expect messages() == [size, 60] and stored() == "{60 + size} bytes in 2 messages"
+  })
+}
+
+test "an old message that was never counted frees nothing, and bounces nothing that fits"
+    with scenarios {
+  with_mailbox(() => {
+    expect send(60).exit_code == 0
+    plant("cur/old", 30)
+    before = last_recount()
+    if each(false, true) {
+      expect send_to("cur/a --replace cur/old", 40).exit_code == 0 and last_recount() == before
+    } else {
+      slow = start_delivery(10)
+      if each(false, true) {
+        expect send_to("cur/a --replace cur/old", 41).exit_code == 77
+      }
+
+      expect send_to("cur/a --replace cur/old", 30).exit_code == 0
+      expect finish_delivery(slow, 10) == 0
+    }
+
+    expect stored().starts_with("100 bytes") and send(1) == bounced
+  })
+}
+
+test "one with another link frees nothing, even if it gets that while the input is read"
+    with scenarios {
+  with_mailbox(() => {
+    save_old()
+    (size, code, after) = each((10, 0, [10, 30, 60]), (11, 77, [30, 60]))
+    options = if each(false, true) { "--size {size}" } else { "" }
+    slow = start_save("cur/a --replace cur/old {options}")
+    as_other_program(box => file_details.make_hard_link_in(box, "cur/old", "new/link"))
+    expect finish_delivery(slow, size) == code and messages() == after
+    expect_nothing_held()
+    expect_no_drift()
+  })
+}
+
+test "one that's first counted while the input is read is credited" with scenarios {
+  with_mailbox(() => {
+    expect send(60).exit_code == 0
+    plant("cur/old", 30)
+    slow = start_save("cur/a --replace cur/old --size 40")
+    expect run_command("recount box").exit_code == 0
+    expect finish_delivery(slow, 40) == 0 and stored() == "100 bytes in 2 messages"
+    expect_no_drift()
+  })
+}
+
+test "one whose save died before confirming it can be replaced in turn" with scenarios {
+  with_mailbox(() => {
+    plant("cur/kept", 60)
+    expect send_to("cur/old", 30).exit_code == 0
+    if each(false, true) {
+      expect send_to("cur/old --replace cur/old", 35).exit_code == 0
+      forget_last_entries(1)
+    }
+
+    forget_last_entries(1)
+    expect send_to("cur/old --replace cur/old", 40).exit_code == 0
+    expect stored() == "100 bytes in 2 messages"
+    expect_no_drift()
+  })
+}
+
+test "a running replacement keeps the old message's room, and holds only what it adds"
+    with scenarios {
+  with_mailbox(() => {
+    save_old()
+    (size, spare) = each((5, 10), (34, 6))
+    slow = start_save("cur/old --replace cur/old --size {size}")
+    if each(false, true) { expect_no_drift() }
+    expect send(11) == bounced and send(spare + 1).exit_code != 0 and send(spare).exit_code == 0
+    expect finish_delivery(slow, size) == 0 and messages() == [size, spare, 60].sorted()
+    expect_no_drift()
+  })
+}
+
+test "a missing old message is refused after a bad path, and before the quota" with scenarios {
+  with_mailbox(() => {
+    save_old()
+    for path in ["cur/.a", "cur/d/a", "x/cur/a"] { plant(path, 0) }
+    old_path =
+      each("cur/none", "cur/.a", "cur/d", "x/cur/a", "../cur/a", ".No/cur/a", "quota/limits")
+    (path, code) = each(("cur/a", 66), ("cur/kept", 73), ("tmp/a", 73))
+    result = send_to("{path} --replace {old_path}", 101)
+    expect result.exit_code == code and result.stdout == "" and result.stderr != ""
+    expect_nothing_held()
+  })
+}
+
+test "so is one that's moved, deleted or replaced while the input is read" with scenarios {
+  with_mailbox(() => {
+    save_old()
+    (options, size) = each(("", 35), ("", 101), ("--size 35", 35))
+    slow = start_save("{each("cur/old", ".Sent/cur/a")} --replace cur/old {options}")
+    match each(0..4) {
+      0 => as_other_program(box => box.rename("cur/old", "cur/old:2,S"))
+      1 => as_other_program(box => box.save("cur/old", "y".repeat(30)))
+      2 => expect run_command("delete box cur/old").exit_code == 0
+      else => expect send_to("cur/old --replace cur/old", 30).exit_code == 0
+    }
+
+    before = messages()
+    expect finish_delivery(slow, size) == 66 and slow.stdout() == "" and messages() == before
+    expect_nothing_held()
+  })
+}
