@@ -125,13 +125,17 @@ pub fn expect_nothing_held() {
 
 // After any trouble, the mailbox must take a message that fills it exactly, and nothing larger. The
 // larger one goes first, so that it meets the tally as the trouble left it.
-pub fn expect_exact_room() {
+pub fn expect_to_fill_exactly() {
   used = real_usage()
-  (tally, drafts) = (read_file("box/quota/tally") else "", sizes_in("/tmp/"))
   expect used.bytes <= 100 and used.messages <= 4
   expect send(Size(101 - used.bytes)).exit_code == 77
   expect send(Size(100 - used.bytes)).exit_code == if used.messages < 4 { 0 } else { 77 }
   expect stored() == "{real_usage()}"
+}
+
+pub fn expect_exact_room() {
+  (tally, drafts) = (read_file("box/quota/tally") else "", sizes_in("/tmp/"))
+  expect_to_fill_exactly()
 
   // Only a recount sweeps a dead delivery's draft, and a verified tally needs none.
   has_recounted = not tally.starts_with(last_recount())
