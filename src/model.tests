@@ -3,7 +3,7 @@ import file_details
 import server/scenarios { CommandResult, run_command }
 import ./drift { Difference }
 import ./inodes { InodeTable, Inodes, tick, with_reusing_disk }
-import ./scenes { as_other_program, messages, plant, send, stored, with_mailbox }
+import ./scenes { as_other_program, messages, plant, send, send_to, stored, with_mailbox }
 import ./usage { Usage }
 
 table Bulk | size: Size {
@@ -28,7 +28,13 @@ fn Target.path_for(self, path: Str) -> Text {
 type Fate = delete | remove | grow | move(Target) | link(Target) | duplicate(Target)
 
 // `pick` chooses among the messages that are there.
-type Step = deliver(Bulk) | save_draft(Bulk) | recount | befall(pick: u8, Fate)
+type Step =
+  | deliver(Bulk)
+  | save(Bulk)
+  | save_draft(Bulk)
+  | recount
+  | befall(pick: u8, Fate)
+  | replace(pick: u8, Bulk, in_place: Bool)
 
 // `charge` is what the tally has for this file, if anything.
 data File { size: Size, charge: Size? = none, was_edited: Bool = false }
@@ -74,14 +80,43 @@ fn Model.recount(edit self) {
   }
 }
 
-fn Model.deliver(edit self, size: Size) {
+// With a path, it's a save.
+fn Model.deliver(edit self, size: Size, at: Str? = none) {
   if not fits(@charged(), size) { @recount() }
-  result = send(size)
+  result = if at is some(path) { send_to(path, size) } else { send(size) }
   if result.stdout.trim().strip_prefix("accept ") is some(path) {
     expect result.exit_code == 0 and fits(@counted_and_there(), size)
     @add(path, File { size, charge: size })
   } else {
     expect result.exit_code == 77 and not fits(usage_of(messages().map(each => Size(each))), size)
+  }
+}
+
+// Takes away one name of a file, as mailquota does.
+fn Model.delete(edit self, path: Str) {
+  file = @paths.swap_remove(path) else panic("a path that was picked is there")
+
+  // With no birth times, an edited file can't be told from a new one.
+  is_known = @keeps_births or not @files[file].was_edited
+  if not @is_there(file) and is_known { @files[file].charge = none }
+}
+
+// It's judged as if the old one had been deleted, if that would give back just its size.
+fn Model.has_room_to_replace(self, path: Str, size: Size) -> Bool {
+  replaced = @files[@paths.get(path) else panic("a path that was picked is there")]
+  var without = copy self
+  without.delete(path)
+  if without.charged().bytes + replaced.size != @charged().bytes { return fits(@charged(), size) }
+  size <= replaced.size or fits(without.charged(), size)
+}
+
+fn Model.replace(edit self, path: Str, size: Size, to: Str) {
+  if not @has_room_to_replace(path, size) { @recount() }
+  has_room = @has_room_to_replace(path, size)
+  expect send_to("{to} --replace {path}", size).exit_code == if has_room { 0 } else { 77 }
+  if has_room {
+    @delete(path)
+    @add(to, File { size, charge: size })
   }
 }
 
@@ -97,11 +132,7 @@ fn Model.befall(edit self, path: Str, fate: Fate) {
   match fate {
     :delete => {
       expect run_command("delete box {path}") == CommandResult {}
-      _ = @paths.swap_remove(path)
-
-      // With no birth times, an edited file can't be told from a new one.
-      is_known = @keeps_births or not @files[file].was_edited
-      if not @is_there(file) and is_known { @files[file].charge = none }
+      @delete(path)
     }
     :remove => {
       as_other_program(box => box.remove(path))
@@ -135,6 +166,11 @@ fn Model.befall(edit self, path: Str, fate: Fate) {
 fn Model.step(edit self, step: Step) {
   match step {
     :deliver(bulk) => @deliver(bulk.size)
+    :save(bulk) => @deliver(bulk.size, at: ".Sent/cur/saved{@files.size}")
+    :replace(pick, bulk, in_place) => if not @paths.is_empty() {
+      path = copy @paths.keys()[Int(pick) % @paths.size]
+      @replace(path, bulk.size, if in_place { copy path } else { "new/saved{@files.size}" })
+    }
     :save_draft(bulk) => {
       path = ".Drafts/cur/draft{@files.size}:2,DS"
       plant(path, bulk.size)
