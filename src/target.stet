@@ -45,12 +45,16 @@ pub fn Target.check(self, mailbox: Mailbox) {
 }
 
 fn kind_at(mailbox: Mailbox, folder: Str, file_name: Str) -> system.FileKind? {
-  found = mailbox.top.subfolder(folder).stat(file_name) catch e {
-    if e.reason is :missing { return none }
+  {
+    opened = mailbox.top.subfolder(folder) catch io.Error { reason: :missing, .. } {
+      _ = mailbox.top.stat(file_name)  // This fails if the name is too long for the disk.
+      return none
+    }
+
+    opened.stat(file_name)?.kind
+  } catch e {
     fail_to_reach(e)
   }
-
-  found?.kind
 }
 
 pub fn fail_to_reach(e: io.Error) -> never {

@@ -1,0 +1,190 @@
+#!/usr/bin/env python3
+"""Saves and replaces messages on a real disk, with real processes."""
+import collections
+import concurrent.futures
+import os
+import random
+import subprocess
+import threading
+import time
+
+PROGRAM = os.environ["PROGRAM"]
+
+
+def run(*args, message=b""):
+    command = [PROGRAM, "--wait", "60s", *args]
+    return subprocess.run(command, input=message, capture_output=True, timeout=200)
+
+
+def save(box, path, message, *options):
+    return run("save", box, path, *options, message=message).returncode
+
+
+def make_mailbox(box, max_bytes, max_messages=1000):
+    assert run("limit", box, "--bytes", str(max_bytes), "--messages", str(max_messages)).returncode == 0
+    assert run("recount", box).returncode == 0
+
+
+def messages(box):
+    found = {}
+    for folder, _, names in os.walk(box):
+        for name in names if folder.endswith(("/cur", "/new")) else []:
+            with open(f"{folder}/{name}", "rb") as file:
+                found[os.path.relpath(file.name, box)] = file.read()
+    return found
+
+
+def has_no_drift(box):
+    return run("recount", box).stdout.endswith(b"drift: none\n")
+
+
+def in_parallel(job, count):
+    with concurrent.futures.ThreadPoolExecutor(16) as pool:
+        return list(pool.map(job, range(count)))
+
+
+def test_odd_paths(box):
+    make_mailbox(box, 100)
+    os.makedirs("elsewhere/cur")
+    os.makedirs(f"{box}/.Half")
+    os.symlink("../elsewhere", f"{box}/.Linked")
+    os.symlink("../../elsewhere/cur", f"{box}/.Half/cur")
+    os.symlink("nowhere", f"{box}/.Dangling")
+    os.symlink("nowhere", f"{box}/cur/link")
+    os.mkfifo(f"{box}/cur/pipe")
+    too_long = "n" * 256
+    for path in [".Linked/cur/a", ".Linked/new/a", ".Half/cur/a", ".Dangling/cur/a", "cur/link",
+                 "cur/pipe", f"cur/{too_long}", f".{too_long}/cur/a"]:
+        assert save(box, path, b"x") == 73, path
+        assert save(box, path, b"x", "--replace", path) == 73, path
+        assert save(box, "cur/a", b"x", "--replace", path) == 66, path
+    assert os.listdir("elsewhere") == ["cur"] and not os.listdir("elsewhere/cur")
+
+    odd, longest = b".Caf\xe9/cur/\xe9 1,S=1:2,D", "cur/" + "n" * 255
+    assert run("save", box, odd, message=b"x").stdout == b"accept " + odd + b"\n"
+    assert save(box, f".New/cur/{too_long}", b"y", "--replace", odd) == 73
+    assert not os.path.exists(f"{box}/.New")
+    assert save(box, longest, b"y", "--replace", odd) == 0
+    for path in [b".Caf\xe9", b".Caf\xe9/tmp", longest.encode()]:
+        assert os.stat(box.encode() + b"/" + path).st_mode & 0o077 == 0
+    assert has_no_drift(box) and not os.listdir(f"{box}/tmp")
+
+
+def test_a_link_outside_the_mailbox_frees_nothing(box):
+    make_mailbox(box, 100)
+    assert save(box, "cur/a", b"x" * 60) == 0
+    os.link(f"{box}/cur/a", "backup")
+    assert save(box, "cur/a", b"y" * 41, "--replace", "cur/a") == 77
+    assert save(box, "cur/a", b"y" * 40, "--replace", "cur/a") == 0
+    assert os.path.getsize("backup") == 60
+
+
+def test_a_rush_of_saves_and_deliveries_fills_the_mailbox_exactly(box):
+    make_mailbox(box, 10 * 2**20)
+
+    def send(index):
+        if index % 2:
+            return run("deliver", box, message=b"x" * 2**20).returncode
+        return save(box, f".Sent/cur/m{index}", b"x" * 2**20)
+
+    codes = collections.Counter(in_parallel(send, 40))
+    assert codes[0] == len(messages(box)) == 10 and set(codes) <= {0, 75, 77}, codes
+    assert has_no_drift(box)
+
+
+def test_drafts_are_saved_over_and_over_in_a_full_mailbox_beside_recounts(box):
+    make_mailbox(box, 800, 8)
+    for index in range(8):
+        assert save(box, f".Drafts/cur/d{index}.0", b"x" * 100) == 0
+
+    def work(index):
+        for version in range(30):
+            if index < 8:
+                old, new = (f".Drafts/cur/d{index}.{step // 2}" for step in (version, version + 1))
+                assert save(box, new, b"%100d" % version, "--replace", old) == 0
+            else:
+                assert has_no_drift(box)
+
+    in_parallel(work, 9)
+    assert messages(box) == {f".Drafts/cur/d{index}.15": b"%100d" % 29 for index in range(8)}
+    assert has_no_drift(box) and not os.listdir(f"{box}/tmp")
+
+
+def test_one_of_many_replacements_is_accepted(box):
+    make_mailbox(box, 100)
+    assert save(box, "cur/old", b"x" * 100) == 0
+    codes = in_parallel(lambda index: save(box, f"cur/m{index}", b"y", "--replace", "cur/old"), 16)
+    assert messages(box) == {f"cur/m{codes.index(0)}": b"y"} and codes.count(0) == 1, codes
+    assert has_no_drift(box)
+
+
+def test_a_killed_replacement_leaves_one_version(box):
+    make_mailbox(box, 2000, 1)
+    assert save(box, "cur/first", b"x" * 1000) == 0
+    for index in range(200):
+        [(old, before)] = messages(box).items()
+        new = b"%d " % index * random.randrange(1, 500)
+        command = [PROGRAM, "save", box, random.choice([old, f".A/cur/{index}"]), "--replace", old]
+        quiet = subprocess.DEVNULL
+        process = subprocess.Popen(command, stdin=subprocess.PIPE, stdout=quiet, stderr=quiet)
+        killer = threading.Timer(random.random() * 0.02, process.kill)
+        killer.start()
+        process.communicate(new)
+        killer.join()
+        [after] = messages(box).values()
+        assert process.returncode in (0, -9) and (after == new or (after == before and process.returncode))
+    assert run("recount", box).returncode == 0 and not os.listdir(f"{box}/tmp")
+
+
+def can_trace():
+    return subprocess.run("strace -o trace true", shell=True, capture_output=True).returncode == 0
+
+
+def test_a_save_that_fits_lists_no_folder(box):
+    make_mailbox(box, 100, 1)
+    for options in [["cur/a"], [".Sent/cur/b", "--replace", "cur/a"]]:
+        tracer = ["strace", "-f", "-y", "-o", "trace", "-e", "trace=getdents64"]
+        subprocess.run([*tracer, PROGRAM, "save", box, *options], input=b"x" * 90, check=True, capture_output=True)
+        with open("trace") as trace:
+            assert f"/{box}" not in trace.read()
+
+
+def test_a_message_that_a_killed_save_took_by_mistake_comes_back(box):
+    """It's put at the old one's path just before the swap, and the save dies just after."""
+    make_mailbox(box, 100)
+    assert save(box, "cur/a", b"old") == 0
+    delay = "inject=renameat2:delay_enter=2s:delay_exit=60s:when=2"
+    command = ["strace", "-f", "-o", "trace", "-e", delay, PROGRAM, "save", box, "cur/a"]
+    tracer = subprocess.Popen([*command, "--replace", "cur/a"], stdin=subprocess.DEVNULL, start_new_session=True)
+    try:
+        wait_until(lambda: any("," in name for name in os.listdir(f"{box}/tmp")))
+        with open("other", "wb") as file:
+            file.write(b"other")
+        os.rename("other", f"{box}/cur/a")
+        wait_until(lambda: os.path.getsize(f"{box}/cur/a") == 0)
+    finally:
+        os.killpg(tracer.pid, 9)
+        tracer.wait()
+    assert run("recount", box).returncode == 0
+    assert sorted(messages(box).values()) == [b"", b"other"] and not os.listdir(f"{box}/tmp")
+
+
+def wait_until(is_done):
+    deadline = time.monotonic() + 30
+    while not is_done():
+        assert time.monotonic() < deadline
+        time.sleep(0.005)
+
+
+if __name__ == "__main__":
+    test_odd_paths("odd")
+    test_a_link_outside_the_mailbox_frees_nothing("linked")
+    test_a_rush_of_saves_and_deliveries_fills_the_mailbox_exactly("rush")
+    test_drafts_are_saved_over_and_over_in_a_full_mailbox_beside_recounts("drafts")
+    test_one_of_many_replacements_is_accepted("rivals")
+    test_a_killed_replacement_leaves_one_version("killed")
+    if can_trace():
+        test_a_save_that_fits_lists_no_folder("fitting")
+        test_a_message_that_a_killed_save_took_by_mistake_comes_back("mistaken")
+    else:
+        print("strace can't run here, so its tests were skipped.")
