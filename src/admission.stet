@@ -38,6 +38,12 @@ pub fn decide(tally: Tally, standing: Standing, limits: Usage, need: Need) -> De
   claim (result is :over_quota)
     == (standing is :verified and not fits(need, tally.stored.bytes, tally.stored.messages, limits))
 
+  // Whatever is accepted leaves the mailbox within each limit, or no further over it.
+  claim if result is :accept {
+    tally.charged.bytes + need.size - (need.freed else 0) <= max(limits.bytes, tally.charged.bytes)
+      and (need.freed is not none or tally.charged.messages < limits.messages)
+  }
+
   // A dead delivery never holds mail up without a recount, and one recount is enough.
   claim if standing is :doubtful { result is :accept | :recount }
   claim if standing is :verified { result is not :recount }

@@ -8,6 +8,7 @@
 //     tmp/DRAFT-NAME,INODE[,INODE]
 //
 // Use these names only during a turn.
+import io
 import ./mailbox { Mailbox }
 import ./stamp { FileId }
 
@@ -31,6 +32,12 @@ pub fn rescue(mailbox: Mailbox, name: Str) {
 }
 
 pub fn clear(mailbox: Mailbox, name: Str) {
+  // A file that the name doesn't list is moved out first.
+  claim before io.Folder.remove(_, _, _) {
+    io.Folder.rename_new returned _
+      or (last stamp.id_at returned found and if found is some(id) { is_removable(name, id) })
+  }
+
   rescue(mailbox, name)
   mailbox.top.remove("tmp/{name}")
 }

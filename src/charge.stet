@@ -7,6 +7,12 @@ import ./usage { Need }
 // `reservation` is the name that it's still reserved under, if its delivery never confirmed it.
 pub data Charge { size: Size, stamp: Stamp, reservation: Text? = none }
 
+pub spec fn Charge.is_held_in_full(self, journal: Journal) -> Bool {
+  if @reservation is some(name) and journal.tally.reserved.get(name) is some(held) {
+    held.freed is none
+  }
+}
+
 // Returns none if the tally has no charge for `file`, or if that can't be told.
 // - `born`: when the file was made, if its disk keeps that.
 // - `counted`: the stamp with its ID that the last recount took, if there is one.
@@ -24,6 +30,9 @@ pub fn find(journal: Journal, counted: Stamp?, file: Stamp, born: Moment?) -> Ch
         and entry.size == charge.size
     }
   }
+
+  // It's never a replacement's reservation, which holds less than that.
+  claim if result is some(charge) { charge.is_held_in_full(journal) }
 
   // Nothing is found again once it has been credited, unless a later entry is about that ID.
   claim every at in 0..journal.entries.size {

@@ -140,6 +140,10 @@ pub fn charge_for(mailbox: Mailbox, turn: Turn, file: io.File) -> Charge? {
     last charge.find returned found and result == found
   }
 
+  claim if succeeds and result is some(found) {
+    turn.reading is :sound(current) and found.is_held_in_full(current)
+  }
+
   :sound(journal) = turn.reading else return none
   now = stamp.of_file(file)
   counted = index.look_up(mailbox, journal.baseline, now.id)
@@ -147,6 +151,8 @@ pub fn charge_for(mailbox: Mailbox, turn: Turn, file: io.File) -> Charge? {
 }
 
 pub fn credit(edit turn: Turn, name: Str, found: Charge) {
+  proved require if turn.reading is :sound(journal) { found.is_held_in_full(journal) }
+
   // The tally ends up charging just that much less, provided that it had so much.
   claim if succeeds
       and (old turn.reading) is :sound(was)

@@ -71,7 +71,7 @@ pub fn deliver(mailbox: Mailbox, declared_size: Size?) -> Answer {
   answer
 }
 
-spec fn has_reason_to_list() -> Bool {
+pub spec fn has_reason_to_list() -> Bool {
   journal.parse returned :missing | :damaged(_, _)
     or Reading.is_long returned true
     or admission.decide returned :recount
@@ -117,12 +117,30 @@ pub fn reserve(mailbox: Mailbox, message: Draft, size: Size, replaced: read Orig
   // Each decision is about this size, and the limits that were read in the current turn.
   claim before admission.decide(_, _, limits, asked) { asked.size == size and are_current(limits) }
 
+  // It counts on no room but what the message that it replaces was just found to free.
+  claim before admission.decide(_, _, _, asked) {
+    if replaced is none {
+      asked.freed is none
+    } else {
+      last Original.gain returned gain and asked.freed == gain.freed()
+    }
+  }
+
+  // It isn't bounced while that message might free more after a recount.
+  claim if succeeds and result is :over_quota and replaced is not none {
+    recount.run returned _ or last Original.gain returned :nothing | :room(_)
+  }
+
   // That size is reserved, under the message's name, whenever it's accepted.
   claim before Turn.record(_, entry) {
     entry.action is :reserve and entry.name == message.name and entry.size == size
   }
 
   claim if succeeds and result is :accept { Turn.record returned _ }
+
+  claim if succeeds and result is :over_quota {
+    last admission.decide(standing: :verified) returned :over_quota
+  }
 
   // The answer is that of the latest turn.
   claim if succeeds {
@@ -285,6 +303,8 @@ fn place_and_confirm(mailbox: Mailbox, edit message: Draft) {
 }
 
 pub fn give_up(mailbox: Mailbox, message: Draft) {
+  claim before release(_, _) { not message.may_be_placed }
+
   // If the message may be in a folder, its reservation has to stay until a recount has looked.
   if not message.may_be_placed { tidy(() => release(mailbox, message.name)) }
   tidy(() => message.discard(mailbox))

@@ -2,7 +2,7 @@
 // entry. Each line also has a checksum in front.
 //
 //     counted BYTES MESSAGES RECOUNT-ID FINGERPRINT|-
-//     reserve|confirm|release|credit SIZE NAME [DEVICE INODE SIZE MODIFIED CHANGED] [FREED]
+//     [freeing SIZE] reserve|confirm|release|credit SIZE NAME [DEVICE INODE SIZE MODIFIED CHANGED]
 import ./checked_lines { Chain, escape, is_word, parse_size, unescape }
 import ./stamp { Stamp }
 import ./tally { Action, Entry, Tally }
@@ -80,6 +80,10 @@ pub fn Journal.add(edit self, entry: Entry) -> Text? {
       and every name, need in old @tally.reserved { @tally.reserved.get(name) == need }
   }
 
+  claim if entry.action is :confirm {
+    every name, need in @tally.reserved { (old @tally.reserved).get(name) == need }
+  }
+
   // It returns one line, which holds this entry.
   claim if result is some(line) {
     last Chain.line(_, content) returned written
@@ -100,11 +104,12 @@ fn entry_text(entry: Entry) -> Text {
 
   text = text_without_freed(entry)
   freed = entry.freed else return text
-  "{text} {freed}"
+  "freeing {freed} {text}"
 }
 
 fn text_without_freed(entry: Entry) -> Text {
-  claim parse_words(result.split(' ').list()) == Entry { ..entry, freed: none }
+  claim parse_without_freed(result) == Entry { ..entry, freed: none }
+  claim not result.starts_with("freeing ")
   claim not result.has('\n')
 
   head = "{entry.action.name} {entry.size} {escape(entry.name)}"
@@ -171,13 +176,13 @@ fn parse_baseline(line: Str) -> Baseline? {
 }
 
 fn parse_entry(line: Str) -> Entry? {
-  words = line.split(' ').list()
-  if words.size is not 4 | 9 { return parse_words(words) }
-  last = words.size - 1
-  Entry { ..try parse_words(words[..last]), freed: try parse_size(words[last]) }
+  rest = line.strip_prefix("freeing ") else return parse_without_freed(line)
+  (freed, text) = rest.cut(' ')
+  Entry { ..try parse_without_freed(try text), freed: try parse_size(freed) }
 }
 
-fn parse_words(words: [Str]) -> Entry? {
+fn parse_without_freed(line: Str) -> Entry? {
+  words = line.split(' ').list()
   [action, size, name, ..] = words else return none
   Entry {
     action: try Action.from_name(action),

@@ -116,6 +116,13 @@ pub fn Turn.record(edit self, entry: Entry) {
       and now.entries == was.entries + [entry]
   }
 
+  // A confirmation opens no reservation, and changes no other.
+  claim if succeeds and entry.action is :confirm {
+    (old @reading) is :sound(was)
+      and @reading is :sound(now)
+      and every name, need in now.tally.reserved { was.tally.reserved.get(name) == need }
+  }
+
   :sound(before) = @reading else panic("entries are only added to a sound tally")
   var after = copy before
   line = after.add(entry) else panic("an entry is checked against the tally before it's recorded")

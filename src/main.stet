@@ -85,6 +85,13 @@ fn deliver(path: Path, declared_size: Size?, patience: Duration) -> u8 {
 }
 
 fn save(path: Path, message: Str, options: Saving, patience: Duration) -> u8 {
+  // No failure is ever reported as an acceptance or a bounce, nor any other as a refusal.
+  claim result == try_later
+    or (result == 0 and saving.save returned :accept(_))
+    or (result == over_quota and saving.save returned :over_quota)
+    or (result == no_such_message and saving.save failed Refusal(:no_original))
+    or (result == cannot_create and saving.save failed Refusal(:not_counted | :taken))
+
   answer = tasks.isolated(
     () => saving.save(mailbox.open(path, patience), message, options.replace, options.size)
   ) catch e {

@@ -37,6 +37,10 @@ pub fn fail_to_find(e: io.Error) -> never {
 
 // Returns what deleting it would give back, if it has no other link.
 pub fn Original.charge(self, mailbox: Mailbox, turn: Turn) -> Charge? {
+  claim if succeeds and result is some(found) {
+    turn.reading is :sound(current) and found.is_held_in_full(current)
+  }
+
   deletion.charge_for(mailbox, turn, @file) catch io.Error(e) {
     leave_for_recount(e)
     none
@@ -55,6 +59,12 @@ pub fn Gain.freed(self) -> Size? {
 
 // `charged` is the size that the tally has for it.
 pub fn Original.gain(self, charged: Size?) -> Gain {
+  // It frees room just if it has one link and is charged at its size, and then frees that much.
+  claim if succeeds {
+    last file_details.metadata_of returned now
+      and result.freed() == if now.links == 1 and charged == now.size { charged } else { none }
+  }
+
   now = file_details.metadata_of(@file)
   if now.links != 1 { return :nothing }
   if charged is some(size) and size == now.size { :room(size) } else { :after_recount }

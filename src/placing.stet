@@ -5,6 +5,15 @@ part of draft
 pub fn Draft.place_at(edit self, mailbox: Mailbox, turn: Turn, wanted: Target) {
   proved require has_room(turn, @name, Need { size: @size })
 
+  claim if succeeds {
+    io.Folder.rename_new returned _ and io.Folder.sync returned _
+  }
+
+  claim before io.Folder.sync(_, _) { io.Folder.rename_new called }
+
+  // It counts as not placed only if the rename failed.
+  claim @may_be_placed or io.Folder.rename_new never returned _
+
   @may_be_placed = true
   mailbox.top.rename_new(tmp_path(@name), wanted.path, durable: false) catch e {
     @may_be_placed = e.reason is :other  // Only a failing disk leaves that in doubt.
@@ -50,6 +59,22 @@ pub fn Draft.replace(
 ) {
   proved require has_room(turn, @name, Need { size: @size, freed })
 
+  // It succeeds only if the file that it took out was the original, and a folder was synced.
+  claim if succeeds {
+    FileControl.swap_in returned :done
+      and stamp.id_at returned some(replaced.id)
+      and io.Folder.sync returned _
+  }
+
+  // The message moves on only after the swap was synced, or a power cut could leave both versions.
+  claim before Draft.move_on(_, _, _, _) {
+    after FileControl.swap_in(_, _, _, _) returned _ { io.Folder.sync returned _ }
+      and FileControl.swap_in returned :done
+  }
+
+  // It counts on the original's room only if that still had one link once it was out.
+  claim if succeeds and freed is not none { has_one_link returned true }
+
   name = @aside_name(replaced)
   mailbox.top.rename_new(tmp_path(@name), "tmp/{name}", durable: false)
   @may_be_placed = true
@@ -76,6 +101,11 @@ fn Draft.aside_name(self, replaced: Original) -> Text {
 
 // Only once the original is aside can we be sure which file it was, and that it has no other link.
 fn Draft.swap_in(self, mailbox: Mailbox, replaced: Original, name: Str, freed: Size?) {
+  claim before stamp.id_at(_, _) { FileControl.swap_in returned :done }
+  claim before has_one_link(file) {
+    FileControl.swap_in returned :done and file.name == replaced.file.name
+  }
+
   swap_with(mailbox, replaced, name) catch e { original.fail_to_find(e) }
   if stamp.id_at(mailbox.top, "tmp/{name}") != replaced.id { fail Refusal.no_original }
   if freed is not none and not has_one_link(replaced.file) { fail Delay.disturbed }

@@ -1,5 +1,7 @@
 // Saves one message at a path that the caller chose. It gets its room just as a delivery does.
+import io
 import ./admission
+import ./aside
 import ./charge { Charge }
 import ./chores { tidy }
 import ./deletion
@@ -7,14 +9,55 @@ import ./delivery { Answer, Delay }
 import ./draft { Draft }
 import ./mailbox { Mailbox, Turn }
 import ./maildir
-import ./original { Gain }
+import ./original { Gain, Original }
+import ./recount
 import ./tally { Entry }
-import ./target { Target }
+import ./target { Refusal, Target }
 import ./usage { Need }
 
 // Reads the message from standard input. The paths are relative to the mailbox, as in
 // .Sent/cur/NAME.
 pub fn save(mailbox: Mailbox, path: Str, replaced_path: Str?, declared_size: Size?) -> Answer {
+  // A message is accepted only once it has been synced and placed, and it isn't taken back.
+  claim before Draft.place_at(_, _, _, _) { Draft.sync returned _ }
+  claim before Draft.replace(_, _, _, _, _, _) { Draft.sync returned _ }
+  claim if succeeds and result is :accept(placed) {
+    placed == path and was_placed(replaced_path is not none)
+  }
+
+  // It's bounced only by the latest decision, which was made on a verified tally. Then no folder
+  // has been made, and no message touched.
+  claim if succeeds and result is :over_quota { was_bounced() and is_untouched() }
+
+  // The file is written once, from its start. All else that's written is the quota's own files.
+  claim never uses Disk.write_at except [
+    Draft.fill,
+    Turn.record,
+    recount.run,
+    recount.Recount.finish,
+  ]
+  claim before Draft.fill(filled, _) { filled.size == 0 and Draft.fill never called }
+
+  // It never renames over a file, or removes one but from tmp. A recount does both in quota.
+  claim never uses Fs.rename except [
+    io.Folder.rename_new,
+    draft.swap_with,
+    recount.run,
+    recount.Recount.finish,
+  ]
+  claim never uses Fs.remove except [
+    io.Folder.rename_new,
+    aside.clear,
+    Draft.discard,
+    recount.run,
+    recount.Recount.finish,
+  ]
+
+  // No folder is listed for a message that fits a sound, short tally.
+  claim never uses Fs.list except [recount.run, maildir.fingerprint]
+  claim before recount.run(_, _) { delivery.has_reason_to_list() }
+  claim before maildir.fingerprint(_) { delivery.has_reason_to_list() }
+
   wanted = target.find(mailbox, path, replaced_path)
   var message = draft.create(mailbox, saved_as: maildir.unique_name(wanted.file_name))
   answer = offer(mailbox, edit message, wanted, declared_size) catch e {
@@ -26,7 +69,36 @@ pub fn save(mailbox: Mailbox, path: Str, replaced_path: Str?, declared_size: Siz
   answer
 }
 
+spec fn was_placed(is_replacement: Bool) -> Bool {
+  (if is_replacement { Draft.replace returned _ } else { Draft.place_at returned _ })
+    and Draft.take_back never called
+    and Draft.swap_back never called
+}
+
+spec fn was_bounced() -> Bool {
+  last admission.decide(standing: :verified) returned :over_quota
+}
+
+spec fn is_untouched() -> Bool {
+  Target.make_folder never called and Draft.place_at never called and Draft.replace never called
+}
+
 fn offer(mailbox: Mailbox, edit message: Draft, wanted: Target, declared_size: Size?) -> Answer {
+  // All of the message is written before it's synced.
+  claim before Draft.sync(_) { Draft.fill returned _ }
+
+  claim if succeeds and result is :accept(placed) {
+    placed == wanted.path and was_placed(wanted.replaced is not none)
+  }
+
+  claim if succeeds and result is :over_quota { was_bounced() and is_untouched() }
+
+  // After a refusal or a bounce it's known to be in no folder, so its room can be released.
+  claim if not old message.may_be_placed
+      and (fails Refusal(_) or (succeeds and result is :over_quota)) {
+    not message.may_be_placed
+  }
+
   if declared_size is none { message.fill(none) }
   if not get_room(mailbox, message, wanted, declared_size else message.size) { return :over_quota }
   if declared_size is not none { message.fill(declared_size) }
@@ -42,6 +114,8 @@ fn offer(mailbox: Mailbox, edit message: Draft, wanted: Target, declared_size: S
 
 // Returns false if the message is over quota.
 fn get_room(mailbox: Mailbox, message: Draft, wanted: Target, size: Size) -> Bool {
+  claim if succeeds and not result { was_bounced() }
+
   decision = delivery.reserve(mailbox, message, size, wanted.replaced)
   wanted.check(mailbox)  // A refusal comes before the quota's answer.
   match decision {
@@ -54,6 +128,29 @@ fn get_room(mailbox: Mailbox, message: Draft, wanted: Target, size: Size) -> Boo
 
 // Returns false, and releases the room, if the message has to be judged again.
 fn place_and_confirm(mailbox: Mailbox, edit message: Draft, wanted: Target) -> Bool {
+  // A replacement counts only on the room that its original was found to free in this turn.
+  claim before Draft.replace(_, _, _, _, _, freed) {
+    last Original.gain returned gain and freed == gain.freed()
+  }
+
+  claim before Original.gain(_, size) {
+    last Original.charge returned found and size == found?.size
+  }
+
+  // Nothing is confirmed, and the original isn't removed, until the message has been placed.
+  claim before confirm(_, _, _, _, _) { Draft.place_at returned _ or Draft.replace returned _ }
+  claim if succeeds {
+    if result { confirm called and was_placed(wanted.replaced is not none) } else { is_untouched() }
+  }
+
+  // Only the original's own charge is credited, and only once that file has no name left.
+  claim before deletion.credit(_, _, credited) {
+    last Original.charge returned some(found)
+      and credited == found
+      and Draft.remove_replaced returned _
+      and last deletion.is_unlinked returned true
+  }
+
   var turn = mailbox.take_turn()
   wanted.check(mailbox)
   var charged: Charge? = none, gain = Gain.nothing
@@ -71,6 +168,7 @@ fn place_and_confirm(mailbox: Mailbox, edit message: Draft, wanted: Target) -> B
     return false
   }
 
+  prove if charged is some(found) { found.is_held_in_full(journal) }
   wanted.make_folder(mailbox)
   if wanted.replaced is some(replaced) {
     message.replace(mailbox, turn, wanted, replaced, need.freed)
@@ -86,6 +184,10 @@ fn place_and_confirm(mailbox: Mailbox, edit message: Draft, wanted: Target) -> B
 // Until the confirmation, the original's charge covers the new message. So the original is kept
 // that long, or a file that got its inode might be credited with that charge.
 fn confirm(mailbox: Mailbox, edit turn: Turn, message: Draft, wanted: Target, charged: Charge?) {
+  proved require if charged is some(found) and turn.reading is :sound(journal) {
+    found.is_held_in_full(journal)
+  }
+
   turn.record(Entry {
     action: :confirm,
     name: message.name,
