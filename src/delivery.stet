@@ -131,6 +131,10 @@ pub fn reserve(mailbox: Mailbox, message: Draft, size: Size, replaced: read Orig
     recount.run returned _ or last Original.gain returned :nothing | :room(_)
   }
 
+  // No folder is listed for a message that fits a sound, short tally.
+  claim before recount.run(_, _) { has_reason_to_list() }
+  claim before maildir.fingerprint(_) { has_reason_to_list() }
+
   // That size is reserved, under the message's name, whenever it's accepted.
   claim before Turn.record(_, entry) {
     entry.action is :reserve and entry.name == message.name and entry.size == size

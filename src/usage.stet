@@ -34,7 +34,12 @@ pub fn Usage.has_room_for(self, need: Need, limits: Usage) -> Bool {
 // one's size. That one stays charged until it's gone, so this needs only what it adds.
 pub data Need { size: Size, freed: Size? = none }
 
-pub fn Need.bytes(self) -> Size { Size(max(@size - (@freed else 0), 0)) }
+pub fn Need.bytes(self) -> Size {
+  // With what it frees, it covers whichever of the two messages is there, and no more.
+  claim result + (@freed else 0) == max(@size, @freed else 0)
+
+  Size(max(@size - (@freed else 0), 0))
+}
 
 pub fn Need.messages(self) -> Size {
   if @freed is none { 1 } else { 0 }
