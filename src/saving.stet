@@ -168,7 +168,6 @@ fn place_and_confirm(mailbox: Mailbox, edit message: Draft, wanted: Target) -> B
     return false
   }
 
-  prove if charged is some(found) { found.is_held_in_full(journal) }
   wanted.make_folder(mailbox)
   if wanted.replaced is some(replaced) {
     message.replace(mailbox, turn, wanted, replaced, need.freed)
