@@ -19,7 +19,8 @@ pub fn name_for(draft_name: Str, removable: [FileId]) -> Text {
 
 // Returns none if this isn't such a name.
 pub fn draft_name_of(name: Str) -> Str? {
-  if name.cut(',') is (draft_name, some(_)) { draft_name } else { none }
+  (draft_name, some(inodes)) = name.cut(',') else return none
+  if inodes.split(',').all(inode => inode.to_int() is not none) { draft_name } else { none }
 }
 
 fn is_removable(name: Str, id: FileId) -> Bool { name.split(',').has("{id.inode}") }

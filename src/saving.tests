@@ -185,7 +185,7 @@ test "a save that answers try later after a failed sync leaves no message" with 
 test "a recount removes what a dead save set aside, unless that's another message" with scenarios {
   with_mailbox(() => {
     plant("tmp/file", 30)
-    plant("tmp/someone-elses,S=3", 3)
+    plant("tmp/{each("someone-elses,3", "1.R3.mailquota,S=3")}", 3)
     is_own = each(false, true)
     as_other_program(box => {
       id = stamp.id_at(box, if is_own { "tmp/file" } else { "tmp" }) else panic("it's there")
