@@ -67,7 +67,7 @@
   edited, or whose `--size` delivery died before confirming it, shows as one gone and one added.
 - What a damaged tally's lost lines had recorded shows in the drift as other programs' doing, below
   the line that reports the damage.
-- A recount removes dead deliveries' files from `tmp`, and no other program's.
+- A recount removes dead deliveries' files and replaced versions from `tmp`, and no other program's.
 - A deletion works on a full disk or with a damaged tally. A later recount finds its room.
 - A counted message that's deleted with no credit shows in the next recount's drift as removed by
   another program or by a deletion that was cut short.
@@ -88,7 +88,9 @@
 - A replacement holds only the bytes by which it's larger than OLD, and `status` shows those. A second
   one of the same OLD isn't held up by the first, and whichever finishes first is accepted.
 - If OLD gains or loses a link while the input is read, or is first counted then, the save is judged
-  again.
+  again. If another program moves or changes the new version on its way from OLD to PATH, the answer
+  is try later.
+- A power cut during a replacement can leave the new version under both names, as one message.
 - An OLD that's replaced with no credit, as when it has a link outside the folders, shows in the next
   recount's drift as a deletion with no credit does.
 - A replacement that's killed before it's confirmed is settled only by a recount. Deleting or

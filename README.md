@@ -1,7 +1,7 @@
 # mailquota
 
-Keeps a Maildir++ mailbox within a byte limit and a message limit while deliveries, deletions, moves
-and a recount run together, without scanning the folders for every message. It needs Linux and a
+Keeps a Maildir++ mailbox within a byte limit and a message limit while deliveries, saves, deletions,
+moves and a recount run together, without scanning the folders for every message. It needs Linux and a
 local disk. Run it as the mailbox's owner.
 
 Build it with `stet release -o out/mailquota`, and put `out` on your PATH.
@@ -20,22 +20,48 @@ Build it with `stet release -o out/mailquota`, and put `out` on your PATH.
     $ mailquota status box
     limit: 20 bytes in 100 messages
     stored: 15 bytes in 1 message
+    $ echo 'Hi' | mailquota save box .Drafts/cur/d1:2,D
+    accept .Drafts/cur/d1:2,D
+    $ echo 'Hi B' | mailquota save box .Sent/cur/s1:2,S --replace .Drafts/cur/d1:2,D
+    accept .Sent/cur/s1:2,S
 
 | Exit code | Meaning |
 |-|-|
 | 0 | Accept, or done |
 | 75 | Try later. This is every failure, and for `deliver` even a wrong command line |
 | 77 | Over quota |
-| 66 | `delete` found no such message |
+| 73 | `save` was given a path that's taken, or where a message wouldn't be counted |
+| 66 | `delete` or `save --replace` found no such message |
 | 2 | A wrong command line for any other command |
 
 `deliver --size BYTES` answers before it reads a message that doesn't fit, and notices one that was
 cut short. `--wait TIME` sets how long to wait for each lock, which is 10s by default. There's no
 command to move a message: any program may just rename it.
 
+**Have your mail server give the mailbox's full path,** as in `mailquota deliver /var/mail/ann`. A bare
+name such as `-h` or `--help` is read as an option. That exits with 0, which the server takes for
+accept, and the mail is lost.
+
+## Saving drafts and sent mail
+
+`save MAILBOX PATH` stores standard input at PATH, within the same quota and with the same answers,
+`--size` and `--wait` as `deliver`. It makes a missing folder, and never overwrites what's at PATH.
+
+With `--replace OLD`, the new message takes the place of OLD, which may be at PATH or in any folder.
+
+- It's judged as if OLD had been deleted. One that's no larger is accepted even over the limits.
+- An OLD with another hard link frees nothing. One that the tally hasn't counted frees nothing until a
+  recount, which the save starts if it needs that room.
+- If OLD is moved, deleted or replaced before the new one is placed, the answer is 66.
+- After try later, a kill or a power cut, either version may be left, and the new one may be at OLD.
+- The disk has to be able to swap two names, as ext4, XFS, Btrfs and tmpfs can.
+
+At the start, 73 comes before 66, and both before the quota's answer. After any of 73, 66 and 77, no
+message has changed.
+
 ## What a deletion gives back
 
-Deleting a message that was delivered or recounted gives back at once just what was charged for it,
+Deleting a message that was delivered, saved or recounted gives back at once just what was charged for it,
 even if it has been moved, renamed or edited since. Deleting one that the tally never counted, such
 as another program's draft or copy, leaves the tally as it was.
 
@@ -46,13 +72,14 @@ comes back at the next recount. That's so when:
 - The message was last counted by a recount, and `quota/index` is missing or damaged, or that recount
   was stopped or ran out of disk space before writing it.
 - The message was last counted by a version of mailquota that kept no index.
+- The message replaced another, and its save was killed before confirming it.
 - The file's device or inode number has changed, as after a restore from a backup, or the clock was
   set back between its creation and its count.
 - The disk keeps no birth times, or Linux is older than 5.8, and the file's size or modification time
   has changed since it was charged.
 
 The next recount comes when you run `recount`, when a message doesn't seem to fit, when a delivery
-finds the tally missing or damaged, or after 1,000 finished entries. So that room is always found
+or a save finds the tally missing or damaged, or after 1,000 finished entries. So that room is always found
 before any mail is bounced.
 
 Run `recount` once on each mailbox after upgrading from a version with no index. Those credited every
@@ -63,6 +90,9 @@ deletion, and may have left the tally too low.
 - **A delivery** appends a reservation to `quota/tally`, syncs the message in `tmp`, renames it into
   `new`, and appends a confirmation. It keeps its file locked, so a reservation whose file isn't
   locked belongs to a dead process. That entry is doubtful, and stays charged until a recount.
+- **A save** does the same, with a rename that can't overwrite. **A replacement** reserves only what it
+  adds to OLD, which stays charged. It swaps its file with OLD in one step, checks that it got the right
+  one, and renames the new one to PATH. Then it confirms that, and removes and credits the old one.
 - **A deletion** looks up the file's charge in the tally and in `quota/index`, removes the message,
   and then appends a credit. It knows a file by its inode and its birth time, and not by its name.
 - **A recount** lists the folders while inotify reports what changes, and locks the tally only for
@@ -74,7 +104,10 @@ deletion, and may have left the tally too low.
 On one test machine, a delivery to a mailbox of a million messages took 3 ms. A recount of it took
 about 5 s and 500 MB, and held other deliveries up for about 0.1 s, or 0.3 s with 20,000 renames a
 second. Much faster renaming can make a recount give up with try later. A deletion took 5 ms, or up to
-about 0.2 s more while a recount wrote its 44 MB index.
+about 0.2 s more while a recount wrote its 44 MB index. A save took about a tenth longer than a delivery,
+and a replacement about 40% longer.
+
+An earlier version takes a tally that has a replacement in it for damaged, and recounts.
 
 ## What's proved
 
@@ -88,8 +121,8 @@ at once, or about what a crash leaves on the disk.
   the lock.
 - The size that's judged, reserved and confirmed for a placed message is that of the bytes that were
   written to its file. Those are all of the input, each piece once and in order.
-- Each entry changes the tally by exactly its own size, and leaves other reservations alone. Only one
-  that can't follow the earlier ones is refused.
+- Each entry changes the tally by exactly its own size, or for a replacement's reservation by what it
+  adds, and leaves other reservations alone. Only one that can't follow the earlier ones is refused.
 - A delivery answers over quota only if it took the tally as verified, and the message wouldn't fit
   even with no reservations. That message is never placed.
 - A tally is taken as verified only if it stores just what a recount found. Either that count was
@@ -100,6 +133,26 @@ at once, or about what a crash leaves on the disk.
   later.
 - A delivery lists no folder unless it found the tally missing, damaged or long, or the message didn't
   seem to fit.
+
+**Saves**
+
+- A message is given room exactly when it fits beside all that the tally has as stored or reserved, less
+  what it frees, or when it's no larger than what it frees. It's placed only while the tally holds that
+  room, and is within both limits unless the message is no larger than what it frees.
+- A replacement counts on OLD's room only if OLD was found in that turn to have one link and to be
+  charged at its size. It's accepted on that basis only if OLD still had one link after the swap.
+- A save answers accept only after its message was written, synced and placed, and a folder was synced.
+  A replacement has also swapped, and found a name to hold OLD's file. It moves the message on only
+  after a folder was synced since the swap. That these are the right names and folders is only tested.
+- It answers over quota only on a tally that it took as verified, and after a recount if OLD's charge
+  was in doubt. It has then made no folder and placed nothing. It answers 73 or 66 only for those
+  refusals, and any other failure gives try later. Finding when a refusal applies is only tested.
+- Outside a recount, it uses no rename that can overwrite, but for the swap. It removes files only in
+  clearing away its draft or what it has set aside, and a file that's aside is moved out first unless its
+  name lists its inode. That those are in `tmp`, and list just the two versions, is only tested.
+- It credits only the charge that was found for OLD, after removing that and finding no link left.
+- It lists no folder unless it found the tally missing, damaged or long, or the message didn't seem to
+  fit.
 
 **Recounts**
 
@@ -157,6 +210,9 @@ each file operation, and most of them with real processes too:
 
 - That the locks keep processes apart, and tell a dead delivery from a running one.
 - That the right folders are synced, and that the tally never has less than the folders hold.
+- That a replacement leaves exactly one whole version, and harms no message that another program moves,
+  links or puts in its way. NOTES.md has the one exception, which takes such a race and a kill at once.
+- That a refused save changes no message and holds no room, and that an accepted one is no drift.
 - That a scan lists every folder, passes on every event and starts again when the folders change, so
   that a whole recount is exact. That reading a folder waits out a rename there is assumed of Linux.
 - That the fingerprint changes whenever the folders do.
@@ -169,5 +225,5 @@ each file operation, and most of them with real processes too:
 - That each drift is traced to the right message and cause, and printed.
 
 These are tested only on a real disk: that new files are private, that symbolic links aren't followed,
-that a recount finds an arrival that Linux has hidden, and that the fingerprint tells apart two folders with the
-same change time.
+that a name that's too long is refused, that a recount finds an arrival that Linux has hidden, and that
+the fingerprint tells apart two folders with the same change time.
