@@ -2,19 +2,10 @@
 
 ## Open questions about the spec
 
-1. **Is it 66 or 73 when PATH is OLD, and another message takes its place during the input?** Both
-   rules fit. We answer 66, as for any other lost race to replace a file. If what's there at the start
-   is no message, such as a folder, it's 73.
-2. **Is another hard link to OLD "something other than OLD" at PATH?** We take it to be, and answer 73.
-   The alternative is to replace both names, which removes one that wasn't asked for.
-3. **Must `--replace` work on a disk that can't swap two names in one step?** It answers try later
-   there. The alternative is to rename over OLD, which breaks rule 11 if another program has just put
-   a message there.
-4. **May another program put a message at OLD just as a save swaps, and the save then be killed?** Linux
-   can't replace a name only if it's still a given file, so a save swaps, looks, and swaps back. If it
-   can't finish that, the other message waits in `tmp`, and the next recount puts it in the inbox. The
-   new version stays at OLD, even if the old one was moved elsewhere, which breaks rule 10. The
-   alternative is for every program to take our lock.
+1. **What does a repeat with `--replace OLD` get while another message is still at OLD?** We answer 73,
+   as before, and change nothing. To accept it and leave OLD would break rule 10. The alternative is
+   to accept it and remove OLD. But a replacement takes OLD away as it places its message, so what's
+   there may be a newer draft that was given the same name.
 
 ## Rules that must always hold
 
@@ -35,8 +26,11 @@
 8. Deleting one message never frees the room that another one takes up.
 9. A deletion that's given no credit never gets mail bounced that fits.
 10. Replacing a message leaves exactly one whole version in my folders, whenever it's stopped, and the
-    new one once it's accepted.
+    new one once it's accepted. The one exception is a race with another program and a kill at once,
+    which README.md describes.
 11. A save never overwrites or removes any message but the one I asked to replace.
+12. A repeat, which is a save whose very bytes are already at its PATH, takes no more of my quota.
+13. A save is never taken for a repeat of a message that differs from it by even one byte.
 
 ## Other rules
 
@@ -58,7 +52,8 @@
   as long as it lives, even if its sender stalls.
 - A delivery whose room is lost to lowered limits or a rebuilt tally gets try later.
 - A delivery that's killed after placing its message leaves it there, so a retry makes a second copy.
-- The tally is compacted after 1,000 finished entries, by the command that finds it so.
+- The tally is compacted after 1,000 finished entries, by the command that finds it so. A repeat
+  leaves that, and a missing or damaged tally, to the next one.
 - One recount runs at a time. It starts again if a folder is made, renamed or removed, or if the
   kernel drops events. It fails with try later after five starts, or if inotify has no room for it.
 - A recount that another command starts writes any drift to standard error. Names in a
@@ -81,12 +76,24 @@
   mail that that program added.
 - `deliver --help` exits with 0, which a mail server takes for accept.
 - What's said here of a delivery goes for a save too, and a drift's reasons call both deliveries. But
-  a retry of a save that was killed after placing its message gets 73, unless it replaces that one.
+  a retry of a save that was killed after placing its message is a repeat, and makes no second copy.
+- A repeat is accepted whoever put the message at PATH, even while the input was read, and leaves that
+  file as it is. It syncs the file and its folders, and waits for the tally's lock as any save does.
+- A save that may be a repeat holds no room while it reads its input, but does copy that to `tmp`. So
+  on a full disk it gets try later, even if it would have been a repeat or a clash.
+- If the same message was at PATH and is moved or deleted during the input, it's an ordinary save. If a
+  different one was, that's still 73. So is a message that can't be opened for lack of permission.
+- A save that finds PATH taken late, and then vacant when it comes to compare, gets try later.
 - A save's PATH that's too long for the disk gets 73, and such an OLD gets 66.
+- If PATH is OLD and a different message takes its place during the input, the answer is 66. If what's
+  there at the start is no message, such as a folder, it's 73.
+- Another hard link to OLD at PATH gets 73. If it's a repeat, it's accepted and both names stay.
+- On a disk that can't swap two names, `--replace` answers try later, unless it's a repeat.
 - A save makes whichever of its folder's `cur`, `new` and `tmp` are missing, just before it places the
   message.
 - A replacement holds only the bytes by which it's larger than OLD, and `status` shows those. A second
-  one of the same OLD isn't held up by the first, and whichever finishes first is accepted.
+  one of the same OLD isn't held up by the first, and whichever finishes first is accepted. The other is
+  too if it's then a repeat.
 - If OLD gains or loses a link while the input is read, or is first counted then, the save is judged
   again. If another program moves or changes the new version on its way from OLD to PATH, the answer
   is try later.
