@@ -63,6 +63,7 @@
 - What a damaged tally's lost lines had recorded shows in the drift as other programs' doing, below
   the line that reports the damage.
 - A recount removes dead deliveries' files and replaced versions from `tmp`, and no other program's.
+  A power cut can bring one back, until the next recount.
 - A deletion works on a full disk or with a damaged tally. A later recount finds its room.
 - A counted message that's deleted with no credit shows in the next recount's drift as removed by
   another program or by a deletion that was cut short.

@@ -135,9 +135,16 @@ pub fn expect_to_fill_exactly() {
 
 pub fn expect_exact_room() {
   (tally, drafts) = (read_file("box/quota/tally") else "", sizes_in("/tmp/"))
+  as_other_program(box => box.save("quota/unsynced", "no power cut", durable: false))
   expect_to_fill_exactly()
 
   // Only a recount sweeps a dead delivery's draft, and a verified tally needs none.
   has_recounted = not tally.starts_with(last_recount())
+
+  // `simulate` may have cut the power since, which can bring a draft back until the next recount.
+  if has_recounted and read_file("box/quota/unsynced") != "no power cut" {
+    expect run_command("recount box").exit_code == 0
+  }
+
   expect sizes_in("/tmp/") == if has_recounted { [] } else { drafts }
 }
