@@ -11,6 +11,7 @@ import system
 import unix { FileControl }
 import ./aside
 import ./chores { tidy }
+import ./contents
 import ./delivery { Delay }
 import ./mailbox { Mailbox, Turn }
 import ./original { Original }
@@ -26,6 +27,7 @@ const suffix = ".mailquota"
 pub type Draft {
   pub readonly name: Text,
   pub readonly size: Size = 0,
+  pub readonly is_filled: Bool = false,
   pub readonly stamp: Stamp,
   pub readonly may_be_placed: Bool = false,
   file: io.File,
@@ -94,6 +96,7 @@ pub fn Draft.fill(edit self, declared_size: Size?) {
 
   if declared_size is some(declared) and @size != declared { fail WrongSize { declared } }
   @stamp = stamp.of_file(@file)
+  @is_filled = true
 }
 
 // Returns true if the latest write ended at `end`, or there has been none since `start`.
@@ -104,6 +107,8 @@ spec fn ends_at(start: Int, end: Int) -> Bool {
     start == end
   }
 }
+
+pub fn Draft.has_bytes_of(self, other: io.File) -> Bool { contents.are_equal(@file, other) }
 
 pub fn Draft.sync(self) {
   claim if succeeds { io.File.sync returned _ }

@@ -11,6 +11,7 @@ import ./mailbox { Mailbox, Turn }
 import ./maildir
 import ./original { Gain, Original }
 import ./recount
+import ./repeat
 import ./tally { Entry }
 import ./target { Refusal, Target }
 import ./usage { Need }
@@ -58,8 +59,18 @@ pub fn save(mailbox: Mailbox, path: Str, replaced_path: Str?, declared_size: Siz
   claim before recount.run(_, _) { delivery.has_reason_to_list() }
   claim before maildir.fingerprint(_) { delivery.has_reason_to_list() }
 
-  wanted = target.find(mailbox, path, replaced_path)
+  wanted = target.find(mailbox, path, replaced_path, declared_size)
   var message = draft.create(mailbox, saved_as: maildir.unique_name(wanted.file_name))
+  is_repeat = starts_as_repeat(mailbox, edit message, wanted, declared_size) catch e {
+    tidy(() => message.discard(mailbox))
+    fail e
+  }
+
+  if is_repeat {
+    tidy(() => message.discard(mailbox))
+    return :accept(wanted.path)
+  }
+
   answer = offer(mailbox, edit message, wanted, declared_size) catch e {
     delivery.give_up(mailbox, message)
     fail e
@@ -83,6 +94,23 @@ spec fn is_untouched() -> Bool {
   Target.make_folder never called and Draft.place_at never called and Draft.replace never called
 }
 
+// This comes before any room is asked for. It leaves the input unread if its size is known, and no
+// message of that size is at the path.
+fn starts_as_repeat(
+  mailbox: Mailbox,
+  edit message: Draft,
+  wanted: Target,
+  declared_size: Size?,
+) -> Bool {
+  if declared_size is not none and wanted.occupant is none { return false }
+  message.fill(declared_size)
+  if wanted.replaced is none and repeat.is_in_place(mailbox, message, wanted) { return true }
+
+  // A different message at the start is a clash, even if it has gone since.
+  if wanted.occupant is some(file) and not message.has_bytes_of(file) { fail Refusal.taken }
+  false
+}
+
 fn offer(mailbox: Mailbox, edit message: Draft, wanted: Target, declared_size: Size?) -> Answer {
   // All of the message is written before it's synced.
   claim before Draft.sync(_) { Draft.fill returned _ }
@@ -99,9 +127,8 @@ fn offer(mailbox: Mailbox, edit message: Draft, wanted: Target, declared_size: S
     not message.may_be_placed
   }
 
-  if declared_size is none { message.fill(none) }
   if not get_room(mailbox, message, wanted, declared_size else message.size) { return :over_quota }
-  if declared_size is not none { message.fill(declared_size) }
+  if not message.is_filled { message.fill(declared_size) }
   message.sync()
   if not place_and_confirm(mailbox, edit message, wanted) {
     // What the original frees may have changed, as when it has just been linked or counted.

@@ -35,6 +35,11 @@ pub fn id_at(folder: io.Folder, path: Str) -> FileId? {
   FileId { device: found.device, inode: found.inode }
 }
 
+// Like `id_at`, for the whole stamp.
+pub fn at(folder: io.Folder, path: Str) -> Stamp? {
+  Stamp.of(try file_details.metadata_in(folder, path))
+}
+
 // Returns when the file was made, or none if its disk doesn't keep that.
 pub fn birth_of(file: io.File) -> Moment? {
   match FileInfo.id_of(file.handle) {

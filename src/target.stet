@@ -1,6 +1,7 @@
 // Where a save is to put its message, and what that is to replace.
 import io
 import system
+import ./deletion
 import ./mailbox { Mailbox }
 import ./maildir
 import ./original { Original }
@@ -16,23 +17,41 @@ pub Refusal is Shown {
   fn text(self) -> LogLine { @message }
 }
 
-// `path` is `folder` and then `file_name`, and is relative to the mailbox.
+// `path` is `folder` and then `file_name`, and is relative to the mailbox. `occupant` is the
+// message that was there at the start, which the save may turn out to repeat.
 pub type Target {
   pub readonly path: Text,
   pub readonly folder: Text,
   pub readonly file_name: Text,
+  pub readonly occupant: io.File?,
   pub readonly replaced: Original?,
 }
 
-pub fn find(mailbox: Mailbox, path: Str, replaced_path: Str?) -> Target {
+pub fn find(mailbox: Mailbox, path: Str, replaced_path: Str?, declared_size: Size?) -> Target {
   (folder, file_name) = maildir.split_message_path(path) else fail Refusal.not_counted
+  var occupant: io.File? = none
   if kind_at(mailbox, folder, file_name) is some(kind)
       and not (replaced_path == path and kind is :file) {
-    fail Refusal.taken
+    if replaced_path is not none { fail Refusal.taken }
+    occupant = open_match(mailbox, path, declared_size)
+
+    // It may have just been moved away.
+    if occupant is none and kind_at(mailbox, folder, file_name) is not none { fail Refusal.taken }
   }
 
   replaced = if replaced_path is some(old_path) { original.open(mailbox, old_path) } else { none }
-  Target { path, folder, file_name, replaced }
+  Target { path, folder, file_name, occupant, replaced }
+}
+
+// Opens the message at this path, if there's one that we may read and that an input of this size
+// could match. A symbolic link is no message.
+pub fn open_match(mailbox: Mailbox, path: Str, size: Size?) -> io.File? {
+  file = mailbox.top.open(path) catch e {
+    if deletion.is_no_message(e) or e.reason is :denied { return none }
+    fail e
+  }
+
+  if size is none or size == file.size() { file } else { none }
 }
 
 // Fails if the message couldn't be placed now. Other programs take no lock, so that can change.
@@ -65,13 +84,29 @@ pub fn fail_to_reach(e: io.Error) -> never {
 
 // Makes whatever is missing of the mail folder, durably.
 pub fn Target.make_folder(self, mailbox: Mailbox) {
-  subfolder = if @folder.cut('/') is (name, some(_)) { name } else { "" }
+  subfolder = @subfolder()
   for name in ["cur", "new", "tmp"] {
     path = if subfolder.is_empty() { copy name } else { "{subfolder}/{name}" }
     if mailbox.top.stat(path) is none { mailbox.top.make_folders(path, durable: false) }
   }
 
-  // Even if it was there, whoever made it may not have synced it.
+  @sync_parents(mailbox)
+}
+
+// Makes the path durable, for a message that's already there.
+pub fn Target.sync_folder(self, mailbox: Mailbox) {
+  mailbox.top.sync(@folder)
+  @sync_parents(mailbox)
+}
+
+// Even if a folder was there, whoever made it may not have synced it.
+fn Target.sync_parents(self, mailbox: Mailbox) {
+  subfolder = @subfolder()
   if not subfolder.is_empty() { mailbox.top.sync(subfolder) }
   mailbox.top.sync()
+}
+
+// This is empty for the inbox.
+fn Target.subfolder(self) -> Str {
+  if @folder.cut('/') is (name, some(_)) { name } else { "" }
 }
