@@ -35,6 +35,7 @@ type Step =
   | recount
   | befall(pick: u8, Fate)
   | replace(pick: u8, Bulk, in_place: Bool)
+  | resend(pick: u8, replaced: u8?, is_altered: Bool)
 
 // `charge` is what the tally has for this file, if anything.
 data File { size: Size, charge: Size? = none, was_edited: Bool = false }
@@ -113,11 +114,37 @@ fn Model.has_room_to_replace(self, path: Str, size: Size) -> Bool {
 fn Model.replace(edit self, path: Str, size: Size, to: Str) {
   if not @has_room_to_replace(path, size) { @recount() }
   has_room = @has_room_to_replace(path, size)
-  expect send_to("{to} --replace {path}", size).exit_code == if has_room { 0 } else { 77 }
+  text = "{@files.size}".pad_start(size, 'x')  // No other file has this, so it's no repeat.
+  expect run_command("save box {to} --replace {path}", input: text).exit_code
+    == if has_room { 0 } else { 77 }
   if has_room {
     @delete(path)
     @add(to, File { size, charge: size })
   }
+}
+
+// Sends a message's own bytes to its path, or else those with the last one changed. `replaced` may
+// pick an old path that's vacant. No charge changes, as `step` checks.
+fn Model.resend(self, path: Str, replaced: u8?, is_altered: Bool) {
+  old_path =
+    replaced.map(pick => copy (@paths.keys() + ["cur/gone"])[Int(pick) % (@paths.size + 1)])
+  if is_altered and old_path == path { return }  // That's an ordinary replacement.
+
+  var text = read_text_at(path)
+  if is_altered { text = "{text[..text.size - 1]}!" }
+  leaves_two =
+    old_path is some(other) and @paths.has(other) and @paths.get(other) != @paths.get(path)
+  options = if old_path is some(other) { "--replace {other}" } else { "" }
+  before = messages()
+  expect run_command("save box {path} {options}", input: text).exit_code
+    == if is_altered or leaves_two { 73 } else { 0 }
+  expect messages() == before
+}
+
+fn read_text_at(path: Str) -> Text {
+  var text = ""
+  as_other_program(box => { text = box.read_text(path) })
+  text
 }
 
 fn Model.befall(edit self, path: Str, fate: Fate) {
@@ -170,6 +197,9 @@ fn Model.step(edit self, step: Step) {
     :replace(pick, bulk, in_place) => if not @paths.is_empty() {
       path = copy @paths.keys()[Int(pick) % @paths.size]
       @replace(path, bulk.size, if in_place { copy path } else { "new/saved{@files.size}" })
+    }
+    :resend(pick, replaced, is_altered) => if not @paths.is_empty() {
+      @resend(@paths.keys()[Int(pick) % @paths.size], replaced, is_altered)
     }
     :save_draft(bulk) => {
       path = ".Drafts/cur/draft{@files.size}:2,DS"

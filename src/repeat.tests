@@ -132,3 +132,73 @@ test "a repeat makes the message durable, even if whoever put it there didn't" w
     expect read_file("box/.Sent/cur/a") == "xxx"
   })
 }
+
+test "a draft is sent twice in a full mailbox, and is there once" with scenarios {
+  with_mailbox(() => {
+    (draft_path, sent) = (".Drafts/cur/d1:2,D", ".Sent/cur/s1:2,S")
+    text = "Dear Ann, see you on Tuesday.\n"
+    expect run_command("limit box --bytes 30 --messages 1") == CommandResult {}
+    expect run_command("save box {draft_path}", input: "Dear Ann,\n") == accepted(draft_path)
+    for _ in 0..2 {
+      expect run_command("save box {sent} --replace {draft_path}", input: text) == accepted(sent)
+    }
+
+    expect run_command("save box {sent} --size 30", input: text) == accepted(sent)
+    expect run_command("save box {sent} --size 30", input: "Dear Ann, see you on Tuesday.!")
+      is CommandResult { exit_code: 73, stdout: "", .. }
+    expect run_command("save box {sent}", input: "Dear Ann, see you on Tuesday.")
+      is CommandResult { exit_code: 73, stdout: "", .. }
+    expect run_command("recount box").stdout == "counted: 30 bytes in 1 message\ndrift: none\n"
+  })
+}
+
+test "a repeat is accepted if the old message has gone, or is the very same file" with scenarios {
+  with_mailbox(() => {
+    expect send_to("cur/a", 60).exit_code == 0
+    plant("cur/d/a", 0)
+    as_other_program(box => file_details.make_hard_link_in(box, "cur/a", "new/link"))
+    (file, tally) = (stamp_at("cur/a"), read_file("box/quota/tally"))
+    wait(1m)
+    old_path = each("cur/a", "new/link", "cur/gone", ".Gone/cur/a", "cur/d", "quota/limits")
+    expect send_to("cur/a --replace {old_path} {each("", "--size 60")}", 60) == accepted("cur/a")
+    expect stamp_at("cur/a") == file and stamp_at("new/link") == file
+    expect read_file("box/quota/tally") == tally
+    expect_nothing_held()
+  })
+}
+
+test "it's refused while another message is at the old path, which would be a second version"
+    with scenarios {
+  with_mailbox(() => {
+    (old_size, size) = (each(10, 30), each(30, 31))
+    expect send_to("cur/a", 30).exit_code == 0 and send_to("cur/old", old_size).exit_code == 0
+    if each(false, true) {
+      as_other_program(box => file_details.set_metadata(box, "cur/old", mode: 0))
+    }
+
+    expect send_to("cur/a --replace cur/old", size).exit_code == 73
+    expect messages() == [old_size, 30]
+    expect_nothing_held()
+  })
+}
+
+test "a message is still replaced by one of its size that differs" with scenarios {
+  with_mailbox(() => {
+    expect send_to("cur/a", 100).exit_code == 0
+    text = "{"x".repeat(99)}y"
+    expect run_command("save box cur/a --replace cur/a {each("", "--size 100")}", input: text)
+      == accepted("cur/a")
+    expect read_file("box/cur/a") == text
+    expect_no_drift()
+  })
+}
+
+test "a replacement whose message has been moved finds no old one" with scenarios {
+  with_mailbox(() => {
+    expect send_to("cur/a", 30).exit_code == 0
+    slow = start_save("cur/a --replace {each("cur/a", "cur/gone")} {each("", "--size 30")}")
+    as_other_program(box => box.rename("cur/a", "cur/a:2,S"))
+    expect finish_delivery(slow, 30) == 66 and messages() == [30]
+    expect_nothing_held()
+  })
+}

@@ -67,7 +67,7 @@ test "one that's no larger is accepted over the limits, even if the tally can't 
     }
 
     size = each(30, 0)
-    expect send_to("cur/old --replace cur/old", size).exit_code == 0
+    expect run_command("save box cur/old --replace cur/old", input: "z".repeat(size)).exit_code == 0
     expect messages() == [size, 60] and stored() == "{60 + size} bytes in 2 messages"
   })
 }
@@ -170,7 +170,10 @@ test "so is one that's moved, deleted or replaced while the input is read" with 
       0 => as_other_program(box => box.rename("cur/old", "cur/old:2,S"))
       1 => as_other_program(box => box.save("cur/old", "y".repeat(30)))
       2 => expect run_command("delete box cur/old").exit_code == 0
-      else => expect send_to("cur/old --replace cur/old", 30).exit_code == 0
+      else => expect run_command(
+        "save box cur/old --replace cur/old",
+        input: "z".repeat(30),
+      ).exit_code == 0
     }
 
     before = messages()

@@ -104,10 +104,15 @@ fn starts_as_repeat(
 ) -> Bool {
   if declared_size is not none and wanted.occupant is none { return false }
   message.fill(declared_size)
-  if wanted.replaced is none and repeat.is_in_place(mailbox, message, wanted) { return true }
+  if repeat.is_in_place(mailbox, message, wanted) { return true }
 
   // A different message at the start is a clash, even if it has gone since.
-  if wanted.occupant is some(file) and not message.has_bytes_of(file) { fail Refusal.taken }
+  if wanted.replaced_path != wanted.path
+      and wanted.occupant is some(file)
+      and not message.has_bytes_of(file) {
+    fail Refusal.taken
+  }
+
   false
 }
 

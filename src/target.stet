@@ -17,30 +17,48 @@ pub Refusal is Shown {
   fn text(self) -> LogLine { @message }
 }
 
-// `path` is `folder` and then `file_name`, and is relative to the mailbox. `occupant` is the
-// message that was there at the start, which the save may turn out to repeat.
+// `path` is `folder` and then `file_name`, and is relative to the mailbox.
+// - `occupant`: the message that was there at the start, if the save may turn out to repeat it.
+// - `replaced`: the message that was at `replaced_path` at the start. A repeat needs none.
 pub type Target {
   pub readonly path: Text,
   pub readonly folder: Text,
   pub readonly file_name: Text,
   pub readonly occupant: io.File?,
+  pub readonly replaced_path: Text?,
   pub readonly replaced: Original?,
 }
 
 pub fn find(mailbox: Mailbox, path: Str, replaced_path: Str?, declared_size: Size?) -> Target {
   (folder, file_name) = maildir.split_message_path(path) else fail Refusal.not_counted
   var occupant: io.File? = none
-  if kind_at(mailbox, folder, file_name) is some(kind)
-      and not (replaced_path == path and kind is :file) {
-    if replaced_path is not none { fail Refusal.taken }
+  if kind_at(mailbox, folder, file_name) is some(kind) {
+    if kind is not :file { fail Refusal.taken }
     occupant = open_match(mailbox, path, declared_size)
 
-    // It may have just been moved away.
-    if occupant is none and kind_at(mailbox, folder, file_name) is not none { fail Refusal.taken }
+    // It's looked for again, since it may have just been moved away.
+    if occupant is none
+        and replaced_path != path
+        and kind_at(mailbox, folder, file_name) is not none {
+      fail Refusal.taken
+    }
   }
 
-  replaced = if replaced_path is some(old_path) { original.open(mailbox, old_path) } else { none }
-  Target { path, folder, file_name, occupant, replaced }
+  var replaced: Original? = none
+  if replaced_path is some(old_path) {
+    replaced = original.open(mailbox, old_path) catch e {
+      // One that we may not read is still there, so this is no repeat.
+      if occupant is not none and e is io.Error { reason: :denied, .. } { fail Refusal.taken }
+      if e is not Refusal(_) { fail e }
+
+      // The same replacement may have finished since we looked at the path.
+      if occupant is none { occupant = open_match(mailbox, path, declared_size) }
+      if occupant is none { fail e }
+      none
+    }
+  }
+
+  Target { path, folder, file_name, occupant, replaced_path, replaced }
 }
 
 // Opens the message at this path, if there's one that we may read and that an input of this size
@@ -56,11 +74,13 @@ pub fn open_match(mailbox: Mailbox, path: Str, size: Size?) -> io.File? {
 
 // Fails if the message couldn't be placed now. Other programs take no lock, so that can change.
 pub fn Target.check(self, mailbox: Mailbox) {
-  if @replaced?.path != @path and kind_at(mailbox, @folder, @file_name) is not none {
+  if @replaced_path != @path and kind_at(mailbox, @folder, @file_name) is not none {
     fail Refusal.taken
   }
 
-  if @replaced is some(replaced) { replaced.check(mailbox) }
+  if @replaced_path is none { return }
+  replaced = @replaced else fail Refusal.no_original
+  replaced.check(mailbox)
 }
 
 fn kind_at(mailbox: Mailbox, folder: Str, file_name: Str) -> system.FileKind? {
