@@ -38,7 +38,7 @@ test "a command that runs in the middle of another leaves the tally exact" with 
     } else if first is :delete and second is :delete {
       expect codes is (0, 66 | 75) | (66, 0)
     } else if first is :save and second is :save {
-      expect codes is (0, 0 | 75) | (73, 0) and messages() == [10, 15, 30]
+      expect codes is (0, 0 | 75) and messages() == [10, 15, 30]
     } else {
       expect codes is (0, 0 | 75)
     }

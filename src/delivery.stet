@@ -22,6 +22,7 @@ pub table Delay | message: LogLine {
   room_is_held  | "the room is reserved for other deliveries"
   lost_room     | "the tally or the limits changed during the delivery"
   disturbed     | "another program changed the message while it was being replaced"
+  path_changed  | "what took the path has gone again, and may have been the same message"
 }
 
 pub Delay is Shown {

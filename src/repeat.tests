@@ -1,10 +1,12 @@
 import file_details
+import io
+import tasks
 import server/scenarios {
-  CommandResult, power_loss, read_file, remove_file, run_command, wait, write_file,
+  CommandResult, HostProcess, main_host, read_file, run_command, start_command, wait, write_file,
 }
 import ./scenes {
-  as_other_program, expect_no_drift, expect_nothing_held, finish_delivery, messages, plant, send,
-  send_to, start_save, with_mailbox,
+  as_other_program, expect_no_drift, expect_nothing_held, finish_delivery, interrupted_by, messages,
+  plant, send, send_to, sizes_in, start_save, stored, with_mailbox,
 }
 import ./stamp { Stamp }
 
@@ -33,7 +35,7 @@ test "a repeat is accepted whatever the limits, and leaves the file and the tall
     wait(1m)
     expect send_to("cur/a {each("", "--size {size}")}", size) == accepted("cur/a")
     expect stamp_at("cur/a") == file and read_file("box/quota/tally") == tally
-    expect messages() == [size] and scenes.sizes_in("/tmp/").is_empty()
+    expect messages() == [size] and sizes_in("/tmp/").is_empty()
   })
 }
 
@@ -75,7 +77,7 @@ test "another size is refused before the input, and input of another length mean
     with scenarios {
   with_mailbox(() => {
     expect send_to("cur/a", 5).exit_code == 0
-    expect scenarios.start_command("save box cur/a --size {each(4, 6)}").wait_for_exit(1m) == 73
+    expect start_command("save box cur/a --size {each(4, 6)}").wait_for_exit(1m) == 73
     expect send_to("cur/a --size 5", each(4, 6)).exit_code == 75
     expect_nothing_held()
   })
@@ -128,7 +130,7 @@ test "a repeat makes the message durable, even if whoever put it there didn't" w
     })
 
     expect send_to(".Sent/cur/a", 3) == accepted(".Sent/cur/a")
-    scenarios.main_host().edit_disk(disk => disk.restart(each(0..10)))
+    main_host().edit_disk(disk => disk.restart(each(0..10)))
     expect read_file("box/.Sent/cur/a") == "xxx"
   })
 }
@@ -200,5 +202,121 @@ test "a replacement whose message has been moved finds no old one" with scenario
     as_other_program(box => box.rename("cur/a", "cur/a:2,S"))
     expect finish_delivery(slow, 30) == 66 and messages() == [30]
     expect_nothing_held()
+  })
+}
+
+test "a message that comes while the input is read is repeated, and the room is given back"
+    with scenarios {
+  with_mailbox(() => {
+    expect send_to("cur/old", 10).exit_code == 0
+    (path, options) =
+      each(("cur/a", ""), ("cur/a", "--replace cur/old"), ("cur/old", "--replace cur/old"))
+    slow = start_save("{path} {options} {each("", "--size 40")}")
+    (text, code) = each(("x", 0), ("y", if path == "cur/old" { 66 } else { 73 }))
+    if each(false, true) {
+      expect run_command("save box {path} {options}", input: text.repeat(40)).exit_code == 0
+    } else {
+      as_other_program(box => {
+        if options != "" { box.remove("cur/old") }
+        box.save_new(path, text.repeat(40))
+      })
+    }
+
+    expect run_command("limit box --bytes {each(0, 100)} --messages 4").exit_code == 0
+    (file, charged) = (stamp_at(path), stored())
+    expect finish_delivery(slow, 40) == code and stamp_at(path) == file
+    if code == 0 { expect stored() == charged }
+    expect_nothing_held()
+  })
+}
+
+test "so is one that another program puts there at any point" with scenarios {
+  set_time_limit(120s)
+  with_mailbox(() => {
+    expect send(10).exit_code == 0
+    (result, file) = interrupted_by("save box cur/a {each("", "--size 5")}", "hello", () => {
+      as_other_program(box => {
+        if not box.exists("cur/a") { box.save_new("cur/a", "hello") }
+      })
+
+      stamp_at("cur/a").id
+    })
+
+    expect result == accepted("cur/a") and stamp_at("cur/a").id == file and messages() == [5, 10]
+    expect_nothing_held()
+  })
+}
+
+// Starts a save of 5 bytes, and acts while it waits for its first turn.
+fn start_before_turn(input: [u8]?, act: fn(io.Folder) fails io.Error) -> HostProcess {
+  var process: HostProcess? = none
+  as_other_program(box => {
+    _turn = box.subfolder("quota").lock()
+    process = start_command("save box cur/a --size 5", piped_input: input)
+    wait(1s)
+    act(box)
+  })
+
+  wait(1s)
+  process else panic("it was started")
+}
+
+test "one that changes after it was compared is compared again" with scenarios {
+  with_mailbox(() => {
+    expect run_command("save box cur/a", input: "hello").exit_code == 0
+    (change, code, text) =
+      each((0, 73, "hellp"), (1, 73, "hellp"), (2, 0, "hello"), (3, 0, "hello"))
+    process = start_before_turn("hello".bytes, box => match change {
+      0 => box.open_to_write("cur/a").write_at(4, "p")
+      1 | 2 => box.save("cur/a", text)
+      else => box.remove("cur/a")
+    })
+
+    expect process.exit_code() == code and read_file("box/cur/a") == text
+    expect_nothing_held()
+  })
+}
+
+test "a save that finds its path taken, and then vacant, isn't told of a clash" with scenarios {
+  with_mailbox(() => {
+    expect send(10).exit_code == 0
+    slow = start_before_turn(none, box => box.save_new("cur/a", "xxxxx"))
+    as_other_program(box => box.rename("cur/a", "cur/a:2,S"))
+    expect finish_delivery(slow, 5) == 75
+    expect_nothing_held()
+  })
+}
+
+test "a replacement that's sent again at any point of the first is accepted, or made to wait"
+    with scenarios {
+  set_time_limit(120s)
+  with_mailbox(() => {
+    expect send_to("cur/old", 10).exit_code == 0
+    path = each("cur/old", ".Sent/cur/a")
+    command = "save box {path} --replace cur/old {each("", "--size 5")}"
+    (first, second) = interrupted_by(command, "hello", () => {
+      process = start_command(command, piped_input: "hello".bytes)
+      wait(1s)
+      process
+    })
+
+    expect first == accepted(path) and second.wait_for_exit(1m) == 0
+    expect messages() == [5] and stored() == "5 bytes in 1 message"
+    expect_nothing_held()
+    expect_no_drift()
+  })
+}
+
+test "identical saves at once are all accepted, and charged once" with scenarios {
+  with_mailbox(() => {
+    expect send_to("cur/old", 10).exit_code == 0
+    (options, after) = each(("cur/a", [10, 20]), ("cur/a --replace cur/old", [20]))
+    codes = simulate(only: [], () => tasks.map_index(3, i => {
+      send_to("{options} {if i == 0 { "--size 20" } else { "" }}", 20).exit_code
+    }))
+
+    expect codes == [0, 0, 0] and messages() == after
+    expect_nothing_held()
+    expect_no_drift()
   })
 }

@@ -72,7 +72,13 @@ pub fn save(mailbox: Mailbox, path: Str, replaced_path: Str?, declared_size: Siz
   }
 
   answer = offer(mailbox, edit message, wanted, declared_size) catch e {
+    // This takes a turn, so another save that was halfway through placing its message has finished.
     delivery.give_up(mailbox, message)
+    if e is Refusal(reason)
+        and ends_as_repeat(mailbox, edit message, wanted, declared_size, reason) {
+      return :accept(wanted.path)
+    }
+
     fail e
   }
 
@@ -113,6 +119,24 @@ fn starts_as_repeat(
     fail Refusal.taken
   }
 
+  false
+}
+
+// A save that was refused on its way may have lost a race to its own bytes.
+fn ends_as_repeat(
+  mailbox: Mailbox,
+  edit message: Draft,
+  wanted: Target,
+  declared_size: Size?,
+  refusal: Refusal,
+) -> Bool {
+  if refusal is :not_counted { return false }
+  if not message.is_filled and target.open_match(mailbox, wanted.path, declared_size) is not none {
+    message.fill(declared_size)
+  }
+
+  if message.is_filled and repeat.is_in_place(mailbox, message, wanted) { return true }
+  if refusal is :taken and wanted.is_vacant(mailbox) { fail Delay.path_changed }
   false
 }
 

@@ -74,13 +74,15 @@ pub fn open_match(mailbox: Mailbox, path: Str, size: Size?) -> io.File? {
 
 // Fails if the message couldn't be placed now. Other programs take no lock, so that can change.
 pub fn Target.check(self, mailbox: Mailbox) {
-  if @replaced_path != @path and kind_at(mailbox, @folder, @file_name) is not none {
-    fail Refusal.taken
-  }
+  if @replaced_path != @path and not @is_vacant(mailbox) { fail Refusal.taken }
 
   if @replaced_path is none { return }
   replaced = @replaced else fail Refusal.no_original
   replaced.check(mailbox)
+}
+
+pub fn Target.is_vacant(self, mailbox: Mailbox) -> Bool {
+  kind_at(mailbox, @folder, @file_name) is none
 }
 
 fn kind_at(mailbox: Mailbox, folder: Str, file_name: Str) -> system.FileKind? {
