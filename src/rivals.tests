@@ -207,3 +207,34 @@ test "of replacements of one message at once, one at most is accepted" with scen
     expect_exact_room()
   })
 }
+
+test "whatever became of a save, sending it again leaves one copy, even after a power cut"
+    with scenarios {
+  set_time_limit(120s)
+  with_mailbox(() => {
+    save_old()
+    (path, is_replacement) =
+      each((".Sent/cur/a", false), (".Sent/cur/a", true), (".Drafts/cur/old", true))
+    command = if is_replacement { replace_at(path) } else { "save box {path}" }
+    text = if is_replacement { new_text } else { "sent" }
+    _ = simulate(() => run_command(command, input: text))
+    expect run_command(command, input: text).stdout == "accept {path}\n"
+    power_loss()
+    expect read_file("box/{path}") == text
+      and texts() == if is_replacement { [text] } else { [text, old_text] }
+    expect_to_fill_exactly()
+  })
+}
+
+test "whatever fails in a repeat, it's never refused, and the message and the tally stay"
+    with scenarios {
+  with_mailbox(() => {
+    save_old()
+    command = replace_at(each(".Drafts/cur/old", ".Sent/cur/a"))
+    expect run_command(command, input: new_text).exit_code == 0
+    tally = read_file("box/quota/tally")
+    result = simulate(() => run_command(command, input: new_text))
+    expect result.exit_code is 0 | 75 | 137 | 143  // The last two are SIGKILL and SIGTERM.
+    expect texts() == [new_text] and read_file("box/quota/tally") == tally
+  })
+}

@@ -136,6 +136,41 @@ def test_a_killed_replacement_leaves_one_version(box):
     assert run("recount", box).returncode == 0 and not os.listdir(f"{box}/tmp")
 
 
+def test_a_repeat_leaves_a_large_message_as_it_is(box):
+    message = random.randbytes(64 * 2**20 + 1)
+    make_mailbox(box, len(message), 1)
+    assert save(box, "cur/a", message) == 0
+    before = os.stat(f"{box}/cur/a")
+    for options in [[], ["--size", str(len(message))], ["--replace", "cur/a"], ["--replace", "cur/gone"]]:
+        assert save(box, "cur/a", message, *options) == 0
+    assert save(box, "cur/a", message[:-1] + bytes([message[-1] ^ 1])) == 73
+    after = os.stat(f"{box}/cur/a")
+    assert (after.st_ino, after.st_mtime_ns) == (before.st_ino, before.st_mtime_ns)
+    assert has_no_drift(box) and not os.listdir(f"{box}/tmp")
+
+
+def test_no_link_is_followed_to_find_a_repeat(box):
+    make_mailbox(box, 100)
+    assert save(box, ".Real/cur/a", b"x") == 0
+    os.symlink(".Real", f"{box}/.Linked")
+    os.symlink("../.Real/cur/a", f"{box}/cur/link")
+    for path in [".Linked/cur/a", "cur/link"]:
+        assert save(box, path, b"x") == save(box, path, b"x", "--replace", path) == 73, path
+    for old in [".Linked/cur/a", "cur/link", "cur/" + "n" * 256, "." + "n" * 256 + "/cur/a"]:
+        assert save(box, ".Real/cur/a", b"x", "--replace", old) == 0, old
+
+
+def test_identical_replacements_at_once_are_all_accepted(box):
+    make_mailbox(box, 100, 1)
+    assert save(box, "cur/m0", b"x" * 100) == 0
+    for version in range(20):
+        old, new = (f"cur/m{step // 2}" for step in (version, version + 1))
+        message = b"%100d" % version
+        codes = in_parallel(lambda i: save(box, new, message, "--replace", old, *["--size", "100"] * (i % 2)), 16)
+        assert codes == [0] * 16 and messages(box) == {new: message}, codes
+    assert has_no_drift(box) and not os.listdir(f"{box}/tmp")
+
+
 def can_trace():
     return subprocess.run("strace -o trace true", shell=True, capture_output=True).returncode == 0
 
@@ -147,6 +182,29 @@ def test_a_save_that_fits_lists_no_folder(box):
         subprocess.run([*tracer, PROGRAM, "save", box, *options], input=b"x" * 90, check=True, capture_output=True)
         with open("trace") as trace:
             assert f"/{box}" not in trace.read()
+
+
+def test_a_repeat_lists_no_folder(box):
+    make_mailbox(box, 90, 1)
+    assert save(box, "cur/a", b"x" * 90) == 0
+    assert run("limit", box, "--bytes", "1", "--messages", "0").returncode == 0
+    for options in [[], ["--size", "90"], ["--replace", "cur/a"], ["--replace", "cur/gone"]]:
+        command = ["strace", "-f", "-y", "-o", "trace", "-e", "trace=getdents64", PROGRAM, "save", box, "cur/a"]
+        subprocess.run([*command, *options], input=b"x" * 90, check=True, capture_output=True)
+        with open("trace") as trace:
+            assert f"/{box}" not in trace.read()
+
+
+def test_a_message_that_is_taken_back_is_not_repeated(box):
+    """The first save places it, and then can't sync its folder."""
+    make_mailbox(box, 100)
+    fault = ["-P", os.path.abspath(f"{box}/cur"), "-e", "inject=fsync,fdatasync:error=EIO:delay_enter=1s:when=1"]
+    command = ["strace", "-f", "-o", "trace", *fault, PROGRAM, "save", box, "cur/a"]
+    quiet = subprocess.DEVNULL
+    with subprocess.Popen(command, stdin=quiet, stdout=quiet, stderr=quiet) as first:
+        wait_until(lambda: os.path.exists(f"{box}/cur/a"))
+        assert save(box, "cur/a", b"") == 0
+    assert first.returncode == 75 and messages(box) == {"cur/a": b""}
 
 
 def test_a_message_that_a_killed_save_took_by_mistake_comes_back(box):
@@ -183,7 +241,12 @@ if __name__ == "__main__":
     test_drafts_are_saved_over_and_over_in_a_full_mailbox_beside_recounts("drafts")
     test_one_of_many_replacements_is_accepted("rivals")
     test_a_killed_replacement_leaves_one_version("killed")
+    test_a_repeat_leaves_a_large_message_as_it_is("large")
+    test_no_link_is_followed_to_find_a_repeat("links")
+    test_identical_replacements_at_once_are_all_accepted("twins")
     if can_trace():
+        test_a_repeat_lists_no_folder("repeated")
+        test_a_message_that_is_taken_back_is_not_repeated("withdrawn")
         test_a_save_that_fits_lists_no_folder("fitting")
         test_a_message_that_a_killed_save_took_by_mistake_comes_back("mistaken")
     else:
