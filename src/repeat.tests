@@ -307,6 +307,24 @@ test "a replacement that's sent again at any point of the first is accepted, or 
   })
 }
 
+test "one that's overtaken at any point by the same replacement leaves that one's file"
+    with scenarios {
+  set_time_limit(120s)
+  with_mailbox(() => {
+    expect send_to("cur/old", 10).exit_code == 0
+    path = each("cur/old", "cur/a")
+    command = "save box {path} --replace cur/old {each("", "--size 5")}"
+    (slow, placed) = interrupted_by(command, "hello", () => {
+      is_accepted = run_command("--wait 1s {command}", input: "hello").exit_code == 0
+      if is_accepted { stamp_at(path).id } else { none }
+    })
+
+    expect slow == accepted(path) and messages() == [5]
+    if placed is some(id) { expect stamp_at(path).id == id }
+    expect_no_drift()
+  })
+}
+
 test "identical saves at once are all accepted, and charged once" with scenarios {
   with_mailbox(() => {
     expect send_to("cur/old", 10).exit_code == 0

@@ -32,16 +32,13 @@ pub type Target {
 pub fn find(mailbox: Mailbox, path: Str, replaced_path: Str?, declared_size: Size?) -> Target {
   (folder, file_name) = maildir.split_message_path(path) else fail Refusal.not_counted
   var occupant: io.File? = none
-  if kind_at(mailbox, folder, file_name) is some(kind) {
+  if kind_at(mailbox, folder, file_name) is some(kind)
+      and not (replaced_path == path and kind is :file) {
     if kind is not :file { fail Refusal.taken }
     occupant = open_match(mailbox, path, declared_size)
 
     // It's looked for again, since it may have just been moved away.
-    if occupant is none
-        and replaced_path != path
-        and kind_at(mailbox, folder, file_name) is not none {
-      fail Refusal.taken
-    }
+    if occupant is none and kind_at(mailbox, folder, file_name) is not none { fail Refusal.taken }
   }
 
   var replaced: Original? = none
@@ -50,12 +47,15 @@ pub fn find(mailbox: Mailbox, path: Str, replaced_path: Str?, declared_size: Siz
       // One that we may not read is still there, so this is no repeat.
       if occupant is not none and e is io.Error { reason: :denied, .. } { fail Refusal.taken }
       if e is not Refusal(_) { fail e }
-
-      // The same replacement may have finished since we looked at the path.
-      if occupant is none { occupant = open_match(mailbox, path, declared_size) }
-      if occupant is none { fail e }
       none
     }
+
+    // This comes second, since the same replacement may have just finished.
+    if occupant is none and (replaced is none or old_path == path) {
+      occupant = open_match(mailbox, path, declared_size)
+    }
+
+    if occupant is none and replaced is none { fail Refusal.no_original }
   }
 
   Target { path, folder, file_name, occupant, replaced_path, replaced }
