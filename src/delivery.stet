@@ -309,6 +309,7 @@ fn place_and_confirm(mailbox: Mailbox, edit message: Draft) {
 
 pub fn give_up(mailbox: Mailbox, message: Draft) {
   claim before release(_, _) { not message.may_be_placed }
+  claim message.may_be_placed or release called
 
   // If the message may be in a folder, its reservation has to stay until a recount has looked.
   if not message.may_be_placed { tidy(() => release(mailbox, message.name)) }

@@ -32,7 +32,7 @@ pub type Draft {
   pub readonly may_be_placed: Bool = false,
   file: io.File,
 }
-  claim every method except [fill] { @size == old @size }
+  claim every method except [fill] { @size == old @size and @is_filled == old @is_filled }
 
 pub data WrongSize { declared: Size }
 
@@ -44,7 +44,13 @@ pub WrongSize is Shown {
 // file's own, since two saves may want the same one.
 pub fn create(mailbox: Mailbox, saved_as: Str? = none) -> Draft {
   // It starts as a new and empty file.
-  claim if succeeds { result.size == 0 and io.Folder.create_new returned _ }
+  claim if succeeds {
+    result.size == 0
+      and not result.is_filled
+      and not result.may_be_placed
+      and io.Folder.create_new returned _
+  }
+
   claim io.File.write_at never called
 
   loop {
@@ -87,6 +93,8 @@ pub fn Draft.fill(edit self, declared_size: Size?) {
       and if declared_size is some(declared) { @size == declared }
   }
 
+  claim @is_filled == (succeeds or old @is_filled)
+
   while io.read_stdin_chunk() is some(chunk) {
     size = Size.of(@size + chunk.size) else fail @file.error(:too_large)
     if declared_size is some(declared) and size > declared { fail WrongSize { declared } }
@@ -108,7 +116,16 @@ spec fn ends_at(start: Int, end: Int) -> Bool {
   }
 }
 
-pub fn Draft.has_bytes_of(self, other: io.File) -> Bool { contents.are_equal(@file, other) }
+pub fn Draft.has_bytes_of(self, other: io.File) -> Bool {
+  claim if succeeds {
+    last contents.are_equal(own, compared) returned answer
+      and own.name == @file.name
+      and compared.name == other.name
+      and result == answer
+  }
+
+  contents.are_equal(@file, other)
+}
 
 pub fn Draft.sync(self) {
   claim if succeeds { io.File.sync returned _ }

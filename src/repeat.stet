@@ -10,6 +10,40 @@ import ./target { Refusal, Target }
 
 // Returns true if the message that's at the path now has the draft's bytes, and is there durably.
 pub fn is_in_place(mailbox: Mailbox, message: Draft, wanted: Target) -> Bool {
+  // The file that's compared with the draft was opened by the wanted path, and had the same bytes.
+  claim before Draft.has_bytes_of(draft, file) {
+    draft.name == message.name and file.name == mailbox.top.name_of(wanted.path)
+  }
+
+  claim if succeeds and result { last Draft.has_bytes_of returned true }
+
+  // In a turn after that, the path still had the stamp that was taken before they were compared.
+  claim before stamp.at(_, path) {
+    path == wanted.path
+      and after Draft.has_bytes_of(_, _) returned _ { Mailbox.take_turn returned _ }
+  }
+
+  claim if succeeds and result {
+    last stamp.of_file returned compared
+      and last stamp.at returned now
+      and now == compared
+      and after stamp.of_file(_) returned _ { Draft.has_bytes_of returned true }
+  }
+
+  // The file was synced, and then a folder.
+  claim if succeeds and result { io.File.sync returned _ and io.Folder.sync returned _ }
+
+  // It says no only if it found no message of that size, or other bytes.
+  claim if succeeds and not result {
+    target.open_match returned none or last Draft.has_bytes_of returned false
+  }
+
+  // It writes, renames, removes and lists nothing.
+  claim never uses Disk.write_at
+  claim never uses Fs.rename
+  claim never uses Fs.remove
+  claim never uses Fs.list
+
   loop {
     file = target.open_match(mailbox, wanted.path, message.size) else return false
     compared = stamp.of_file(file)

@@ -19,12 +19,26 @@ import ./usage { Need }
 // Reads the message from standard input. The paths are relative to the mailbox, as in
 // .Sent/cur/NAME.
 pub fn save(mailbox: Mailbox, path: Str, replaced_path: Str?, declared_size: Size?) -> Answer {
-  // A message is accepted only once it has been synced and placed, and it isn't taken back.
+  // A message is accepted only once it has been synced and placed, and it isn't taken back. The
+  // one other way is as a repeat.
+  claim before Draft.sync(_) { Draft.fill returned _ }
   claim before Draft.place_at(_, _, _, _) { Draft.sync returned _ }
   claim before Draft.replace(_, _, _, _, _, _) { Draft.sync returned _ }
   claim if succeeds and result is :accept(placed) {
-    placed == path and was_placed(replaced_path is not none)
+    placed == path and (was_placed(replaced_path is not none) or was_repeat())
   }
+
+  // A repeat is looked for only with all of the input, and one that's found is accepted.
+  claim before repeat.is_in_place(_, _, sought) { Draft.fill returned _ and sought.path == path }
+  claim if repeat.is_in_place returned true { succeeds and result is :accept(_) }
+
+  // It's never charged. If it's found before room is asked for, it leaves the tally alone and lists
+  // no folder. If it's found later, the release of its room has been tried.
+  claim not repeat.is_in_place returned true or confirm never called
+  claim not starts_as_repeat returned true
+    or (Turn.record never called and recount.run never called and maildir.fingerprint never called)
+  claim not ends_as_repeat returned true or delivery.release called
+  claim before delivery.reserve(_, _, _, _) { starts_as_repeat returned false }
 
   // It's bounced only by the latest decision, which was made on a verified tally. Then no folder
   // has been made, and no message touched.
@@ -92,6 +106,12 @@ spec fn was_placed(is_replacement: Bool) -> Bool {
     and Draft.swap_back never called
 }
 
+spec fn was_repeat() -> Bool {
+  last repeat.is_in_place returned true
+    and Draft.place_at never returned _
+    and Draft.replace never returned _
+}
+
 spec fn was_bounced() -> Bool {
   last admission.decide(standing: :verified) returned :over_quota
 }
@@ -108,6 +128,10 @@ fn starts_as_repeat(
   wanted: Target,
   declared_size: Size?,
 ) -> Bool {
+  claim (repeat.is_in_place returned true) == (succeeds and result)
+  claim if succeeds and result { last repeat.is_in_place returned true }
+  claim message.may_be_placed == old message.may_be_placed
+
   if declared_size is not none and wanted.occupant is none { return false }
   message.fill(declared_size)
   if repeat.is_in_place(mailbox, message, wanted) { return true }
@@ -130,6 +154,9 @@ fn ends_as_repeat(
   declared_size: Size?,
   refusal: Refusal,
 ) -> Bool {
+  claim (repeat.is_in_place returned true) == (succeeds and result)
+  claim if succeeds and result { last repeat.is_in_place returned true }
+
   if refusal is :not_counted { return false }
   if not message.is_filled and target.open_match(mailbox, wanted.path, declared_size) is not none {
     message.fill(declared_size)
@@ -142,10 +169,14 @@ fn ends_as_repeat(
 
 fn offer(mailbox: Mailbox, edit message: Draft, wanted: Target, declared_size: Size?) -> Answer {
   // All of the message is written before it's synced.
-  claim before Draft.sync(_) { Draft.fill returned _ }
+  claim before Draft.sync(_) { old message.is_filled or Draft.fill returned _ }
 
   claim if succeeds and result is :accept(placed) {
-    placed == wanted.path and was_placed(wanted.replaced is not none)
+    placed == wanted.path and was_placed(wanted.replaced_path is not none)
+  }
+
+  claim if fails Refusal(_) {
+    confirm never called and Draft.place_at never returned _ and Draft.replace never returned _
   }
 
   claim if succeeds and result is :over_quota { was_bounced() and is_untouched() }

@@ -28,8 +28,13 @@ pub type Target {
   pub readonly replaced_path: Text?,
   pub readonly replaced: Original?,
 }
+  claim if @replaced is not none { @replaced_path is not none }
 
 pub fn find(mailbox: Mailbox, path: Str, replaced_path: Str?, declared_size: Size?) -> Target {
+  claim if succeeds {
+    result.path == path and result.replaced_path == replaced_path
+  }
+
   (folder, file_name) = maildir.split_message_path(path) else fail Refusal.not_counted
   var occupant: io.File? = none
   if kind_at(mailbox, folder, file_name) is some(kind)
