@@ -84,6 +84,7 @@
   on a full disk it gets try later, even if it would have been a repeat or a clash.
 - If the same message was at PATH and is moved or deleted during the input, it's an ordinary save. If a
   different one was, that's still 73. So is a message that can't be opened for lack of permission.
+- For a repeat, OLD has gone if no message has that name, even if it was only moved elsewhere.
 - A save that finds PATH taken late, and then vacant when it comes to compare, gets try later.
 - A save's PATH that's too long for the disk gets 73, and such an OLD gets 66.
 - If PATH is OLD and a different message takes its place during the input, the answer is 66. If what's

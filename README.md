@@ -30,7 +30,7 @@ Build it with `stet release -o out/mailquota`, and put `out` on your PATH.
 | 0 | Accept, or done |
 | 75 | Try later. This is every failure, and for `deliver` even a wrong command line |
 | 77 | Over quota |
-| 73 | `save` was given a path that's taken, or where a message wouldn't be counted |
+| 73 | `save` was given a path that something else has, or where a message wouldn't be counted |
 | 66 | `delete` or `save --replace` found no such message |
 | 2 | A wrong command line for any other command |
 
@@ -52,12 +52,34 @@ With `--replace OLD`, the new message takes the place of OLD, which may be at PA
 - It's judged as if OLD had been deleted. One that's no larger is accepted even over the limits.
 - An OLD with another hard link frees nothing. One that the tally hasn't counted frees nothing until a
   recount, which the save starts if it needs that room.
-- If OLD is moved, deleted or replaced before the new one is placed, the answer is 66.
+- If OLD is moved, deleted or replaced before the new one is placed, the answer is 66, unless the save
+  is then a repeat.
 - After try later, a kill or a power cut, either version may be left, and the new one may be at OLD.
 - The disk has to be able to swap two names, as ext4, XFS, Btrfs and tmpfs can.
 
 At the start, 73 comes before 66, and both before the quota's answer. After any of 73, 66 and 77, no
 message has changed.
+
+**One case can leave two versions.** Linux can't replace a name only if it's still a given file, so a
+save swaps, looks at what it got, and swaps back if that's not OLD. Suppose that another program puts
+its own message at OLD just before the swap, and the save is killed just after. That message waits in
+`tmp` until the next recount puts it in the inbox. The new version stays at OLD, and if the old one was
+moved elsewhere, both remain.
+
+### Sending a save again
+
+If you don't know how a save ended, send it again. It's a *repeat* if the message at PATH has exactly
+the bytes of its input, whoever put it there and even if it came while the input was read. The answer is
+`accept PATH`.
+
+- The file stays as it is, and is synced. A repeat needs no room and isn't charged, so it's accepted
+  even over the limits. It does need disk space for a copy of its input in `tmp`.
+- With `--replace OLD`, it's accepted if OLD has gone, or is the very file that's at PATH. While another
+  message is at OLD, the answer is still 73, since there would be two versions.
+- If `--size` isn't the size of what's at PATH, a 73 comes before the input is read. Otherwise all of
+  the input is read first, and with `--size`, input of another length gets try later.
+- A symbolic link is never a repeat.
+- Only PATH is looked at. If the message has since been moved, it's an ordinary save.
 
 ## What a deletion gives back
 
@@ -78,9 +100,9 @@ comes back at the next recount. That's so when:
 - The disk keeps no birth times, or Linux is older than 5.8, and the file's size or modification time
   has changed since it was charged.
 
-The next recount comes when you run `recount`, when a message doesn't seem to fit, when a delivery
-or a save finds the tally missing or damaged, or after 1,000 finished entries. So that room is always found
-before any mail is bounced.
+The next recount comes when you run `recount`, when a message doesn't seem to fit, when a delivery or a
+save that's no repeat finds the tally missing or damaged, or after 1,000 finished entries. So that room
+is always found before any mail is bounced.
 
 Run `recount` once on each mailbox after upgrading from a version with no index. Those credited every
 deletion, and may have left the tally too low.
@@ -93,6 +115,8 @@ deletion, and may have left the tally too low.
 - **A save** does the same, with a rename that can't overwrite. **A replacement** reserves only what it
   adds to OLD, which stays charged. It swaps its file with OLD in one step, checks that it got the right
   one, and renames the new one to PATH. Then it confirms that, and removes and credits the old one.
+- **A repeat** compares its input with the file at PATH, and then takes the tally's lock to check that
+  the file is still there, since a save that can't sync its message takes it back.
 - **A deletion** looks up the file's charge in the tally and in `quota/index`, removes the message,
   and then appends a credit. It knows a file by its inode and its birth time, and not by its name.
 - **A recount** lists the folders while inotify reports what changes, and locks the tally only for
@@ -105,7 +129,7 @@ On one test machine, a delivery to a mailbox of a million messages took 3 ms. A 
 about 5 s and 500 MB, and held other deliveries up for about 0.1 s, or 0.3 s with 20,000 renames a
 second. Much faster renaming can make a recount give up with try later. A deletion took 5 ms, or up to
 about 0.2 s more while a recount wrote its 44 MB index. A save took about a tenth longer than a delivery,
-and a replacement about 40% longer.
+and a replacement about 40% longer. A repeat took about 60% as long as a save, or 1 to 3 s for 2 GB.
 
 An earlier version takes a tally that has a replacement in it for damaged, and recounts.
 
@@ -141,9 +165,10 @@ at once, or about what a crash leaves on the disk.
   room, and is within both limits unless the message is no larger than what it frees.
 - A replacement counts on OLD's room only if OLD was found in that turn to have one link and to be
   charged at its size. It's accepted on that basis only if OLD still had one link after the swap.
-- A save answers accept only after its message was written, synced and placed, and a folder was synced.
-  A replacement has also swapped, and found a name to hold OLD's file. It moves the message on only
-  after a folder was synced since the swap. That these are the right names and folders is only tested.
+- Unless it's a repeat, a save answers accept only after its message was written, synced and placed, and
+  a folder was synced. A replacement has also swapped, and found a name to hold OLD's file. It moves the
+  message on only after a folder was synced since the swap. That these are the right names and folders
+  is only tested.
 - It answers over quota only on a tally that it took as verified, and after a recount if OLD's charge
   was in doubt. It has then made no folder and placed nothing. It answers 73 or 66 only for those
   refusals, and any other failure gives try later. Finding when a refusal applies is only tested.
@@ -153,6 +178,17 @@ at once, or about what a crash leaves on the disk.
 - It credits only the charge that was found for OLD, after removing that and finding no link left.
 - It lists no folder unless it found the tally missing, damaged or long, or the message didn't seem to
   fit.
+
+**Repeats**
+
+- Two files are found equal exactly when they hold the same bytes, if neither changes meanwhile.
+- A save is taken for a repeat only after all of its input was written, and that file was found equal to
+  the one opened at PATH. In a turn after that, PATH still had the inode, size and times that were read
+  before the comparison. A file and a folder were synced.
+- A repeat that's found is accepted, and the save has placed and confirmed nothing. That a save looks
+  for one whenever it should, and refuses one whose OLD is still there, is only tested.
+- A save that's found to be a repeat before it asks for room adds nothing to the tally and lists no
+  folder. One that's found later has tried to release its room.
 
 **Recounts**
 
@@ -211,7 +247,9 @@ each file operation, and most of them with real processes too:
 - That the locks keep processes apart, and tell a dead delivery from a running one.
 - That the right folders are synced, and that the tally never has less than the folders hold.
 - That a replacement leaves exactly one whole version, and harms no message that another program moves,
-  links or puts in its way. NOTES.md has the one exception, which takes such a race and a kill at once.
+  links or puts in its way. The one exception, above, takes such a race and a kill at once.
+- That sending a save again leaves one copy, wherever the first was stopped, and that identical saves at
+  once are charged once.
 - That a refused save changes no message and holds no room, and that an accepted one is no drift.
 - That a scan lists every folder, passes on every event and starts again when the folders change, so
   that a whole recount is exact. That reading a folder waits out a rename there is assumed of Linux.
@@ -225,5 +263,6 @@ each file operation, and most of them with real processes too:
 - That each drift is traced to the right message and cause, and printed.
 
 These are tested only on a real disk: that new files are private, that symbolic links aren't followed,
-that a name that's too long is refused, that a recount finds an arrival that Linux has hidden, and that
-the fingerprint tells apart two folders with the same change time.
+that a message that's being taken back isn't taken for a repeat, that a name that's too long is refused,
+that a recount finds an arrival that Linux has hidden, and that the fingerprint tells apart two folders
+with the same change time.
