@@ -222,6 +222,7 @@ test "whatever became of a save, sending it again leaves one copy, even after a 
     power_loss()
     expect read_file("box/{path}") == text
       and texts() == if is_replacement { [text] } else { [text, old_text] }
+    drop_second_name(path)
     expect_to_fill_exactly()
   })
 }
