@@ -136,46 +136,57 @@ An earlier version takes a tally that has a replacement in it for damaged, and r
 ## What's proved
 
 Each proof is about one process, and the answers that the system gave it. None is about two processes
-at once, or about what a crash leaves on the disk.
+at once, or about what a crash leaves on the disk. So it's only tested that commands running together
+stay within the limits. The rules below share three more gaps:
+
+- The proofs say when a command may accept or refuse. It's only tested that it then gives that answer,
+  and not try later.
+- Where a rule says that "a folder" or "a file" was synced, it's only tested that it's the right one.
+- Nothing is proved about which files a recount removes from `tmp`. It can remove a delivered message
+  that another program has parked there: see REVIEWS.md.
+
+Below, a *turn* is one holding of the tally's lock. A *sound* tally is one that's there and shows no
+damage. The *fingerprint* sums up when each folder last changed.
 
 **Deliveries**
 
-- A message is given room exactly when it fits beside all that the tally has as stored or reserved.
+- A message is given room exactly when it fits beside all that a sound tally has as stored or reserved.
   It's placed only while the tally holds that room and is within both limits, as they were read under
   the lock.
 - The size that's judged, reserved and confirmed for a placed message is that of the bytes that were
   written to its file. Those are all of the input, each piece once and in order.
-- Each entry changes the tally by exactly its own size, or for a replacement's reservation by what it
-  adds, and leaves other reservations alone. Only one that can't follow the earlier ones is refused.
+- Each entry changes the tally by exactly its own size, and leaves other reservations alone. A
+  replacement's reservation holds only what it adds to OLD. An entry is refused only if it can't follow
+  the earlier ones, as when it confirms what nobody reserved.
 - A delivery answers over quota only if it took the tally as verified, and the message wouldn't fit
   even with no reservations. That message is never placed.
 - A tally is taken as verified only if it stores just what a recount found. Either that count was
   brought up to date in the same turn, or the folders' fingerprint, taken in this turn, is the one that
   was recorded with it. That the fingerprint changes with the folders is only tested.
 - A delivery answers accept only after the message was written, synced and renamed, and a folder was
-  synced. Once it has tried to place the message, it doesn't release the room. Any failure gives try
-  later.
+  synced. Once it has tried to place the message, it doesn't release the room. A delivery that fails
+  answers try later.
 - A delivery lists no folder unless it found the tally missing, damaged or long, or the message didn't
   seem to fit.
 
 **Saves**
 
-- A message is given room exactly when it fits beside all that the tally has as stored or reserved, less
-  what it frees, or when it's no larger than what it frees. It's placed only while the tally holds that
-  room, and is within both limits unless the message is no larger than what it frees.
+- A message is given room and placed as a delivery's is, but may count on the room that OLD frees. One
+  that's no larger than what it frees needn't be within the limits.
 - A replacement counts on OLD's room only if OLD was found in that turn to have one link and to be
   charged at its size. It's accepted on that basis only if OLD still had one link after the swap.
 - Unless it's a repeat, a save answers accept only after its message was written, synced and placed, and
-  a folder was synced. A replacement has also swapped, and found a name to hold OLD's file. It moves the
-  message on only after a folder was synced since the swap. That these are the right names and folders
-  is only tested.
+  a folder was synced. A replacement has also made its swap and checked for OLD's file, and it syncs a
+  folder before it moves the message on to PATH. That it uses the right names is only tested.
 - It answers over quota only on a tally that it took as verified, and after a recount if OLD's charge
-  was in doubt. It has then made no folder and placed nothing. It answers 73 or 66 only for those
-  refusals, and any other failure gives try later. Finding when a refusal applies is only tested.
-- Outside a recount, it uses no rename that can overwrite, but for the swap. It removes files only in
-  clearing away its draft or what it has set aside, and a file that's aside is moved out first unless its
-  name lists its inode. That those are in `tmp`, and list just the two versions, is only tested.
-- It credits only the charge that was found for OLD, after removing that and finding no link left.
+  was in doubt. It has then made no folder and placed nothing.
+- It answers 73 only if it took PATH to be taken or unusable, and 66 only if it took OLD to be missing.
+  A save that fails in any other way answers try later. That it judges PATH and OLD rightly is only
+  tested.
+- Outside a recount, it uses no rename that can overwrite, but for the swap. It removes files only
+  when it clears up after itself, and keeps one that it took from a folder unless it had marked that file
+  for removal. That it clears up only in `tmp`, and marks only OLD and the new version, is only tested.
+- It credits only the charge that was found for OLD, after removing OLD and finding no link to it left.
 - It lists no folder unless it found the tally missing, damaged or long, or the message didn't seem to
   fit.
 
@@ -185,25 +196,24 @@ at once, or about what a crash leaves on the disk.
 - A save is taken for a repeat only after all of its input was written, and that file was found equal to
   the one opened at PATH. In a turn after that, PATH still had the inode, size and times that were read
   before the comparison. A file and a folder were synced.
-- A repeat that's found is accepted, and the save has placed and confirmed nothing. That a save looks
-  for one whenever it should, and refuses one whose OLD is still there, is only tested.
+- A save that's taken for a repeat isn't refused, and has placed and confirmed nothing. That a save looks
+  for a repeat whenever it should, and refuses one whose OLD is still there, is only tested.
 - A save that's found to be a repeat before it asks for room adds nothing to the tally and lists no
   folder. One that's found later has tried to release its room.
 
 **Recounts**
 
-- However messages are moved, swapped, added or removed between a scan's lookups, its census takes none
-  to be where it isn't, and misses none at a name that it has looked up or had an event for. Once that's
-  true of every name and the census has settled, it has each file once, at its size, and no other. This
-  assumes that the events tell of the changes, in order, as `src/folders.stet` sets out. That the scan
-  gives it every name and every event is only tested.
-- Linux can hide a file's arrival behind the one before it at that name. The census allows for that
-  until the recount has its turn and has collected the events from before it. One that's hidden during
-  the turn is missed, as if it had come just after the recount.
-- After looking names up, the scan reads their folder before it collects their events.
-- The census doesn't settle on a batch of events that has only the first half of a new rename. The
-  scan reads that folder, to wait for the other half, before it collects more. It goes no further if
-  the kernel says that it dropped any.
+A recount's *scan* looks up names and collects Linux's events. From those, its *census* works out what's
+in the folders. It has *settled* once no name is left to look up and no move is half seen.
+
+- A settled census has each message once, at its size, and no other, however messages were moved,
+  swapped, added or removed meanwhile. This assumes that it was given every name, and events that tell of
+  every change in order, as `src/folders.stet` sets out. That the scan does give it those is only tested.
+- If two files arrive at one name in a row, Linux may report only the first. The census allows for that
+  up to the recount's turn. One that's hidden during the turn is missed, as if it had come just after.
+- The census doesn't settle just after a file is seen to leave a folder, since it may yet arrive in
+  another. To wait out such moves, the scan reads that folder before it collects more events, and does
+  the same after looking names up. It goes no further if Linux says that it dropped any events.
 - A recount replaces the tally only with the total of a settled census that was brought up to date in
   that turn. It drops a sound tally's reservation only if it took that delivery to have ended.
 - A drift is what was found, less what the tally had stored or held for dead deliveries. Its reasons
@@ -215,15 +225,14 @@ at once, or about what a crash leaves on the disk.
 - A deletion succeeds only if the message was removed and a folder was synced.
 - A credit comes only after the message was removed and a folder was synced, and only if the file then
   had no other link.
-- A deletion looks up the file that it opened by the name that it removes, and records only the charge
-  that it found. That's the size in a reservation, a confirmation or the index's answer, for the same
-  device and inode. If the file's birth time is known, the charge isn't for a file that was last seen
-  to change before then.
+- A deletion credits only a charge that the tally or the index has for the device and inode of the file
+  that it opened. If the file's birth time is known, that's never the charge of a file that was last seen
+  to change before this one was made.
 - A charge that's found is credited once, and the tally then charges just that much less. The
   exceptions are a file with another link, a step that fails, and a tally that has less than that.
 - No charge is found for a file whose latest entry is a credit. One is always found if that entry is
-  a confirmation, or if it has no entry and the index gave it, provided that it's taken for the same
-  file.
+  a confirmation, or if the file has no entry and the index gave one. Either has to be taken for the same
+  file, and not an earlier one with its inode.
 
 **The tally's file**
 
@@ -234,7 +243,8 @@ at once, or about what a crash leaves on the disk.
 ## What's checked as it runs
 
 - The checksum of each line of the tally, the limits and the list of messages, and of each record of
-  the index that a lookup reads.
+  the index that a lookup reads. A tally that has lost whole lines from its end still passes, and can
+  be too low until the next recount.
 - That each entry can follow the ones above it.
 - That the last recount's list of messages adds up to what that recount counted. The proof about a
   drift's reasons rests on this.
@@ -259,7 +269,7 @@ each file operation, and most of them with real processes too:
   For this the simulated disk is made to reuse inodes and keep birth times. It reuses them only between
   commands.
 - That a deletion with no credit gets no mail bounced that fits.
-- That a whole tally reads back as it was written, and that damage is noticed.
+- That a whole tally reads back as it was written, and that a torn or changed line is noticed.
 - That each drift is traced to the right message and cause, and printed.
 
 These are tested only on a real disk: that new files are private, that symbolic links aren't followed,
