@@ -5,17 +5,11 @@ import ./aside
 import ./stamp
 import ./scenes {
   real_usage, sizes_in, as_other_program, expect_no_drift, expect_nothing_held, finish_delivery,
-  forget_last_entries, interrupted_by, last_recount, messages, plant, send, send_to, start_save,
-  stored, with_mailbox,
+  forget_last_entries, interrupted_by, last_recount, messages, names_in, plant, send, send_to,
+  start_save, stored, with_mailbox,
 }
 
 const bounced = CommandResult { exit_code: 77, stdout: "over quota\n" }
-
-fn names_in(folder: Str) -> List<Text> {
-  var names = List<Text>()
-  as_other_program(box => { names = box.list_names(folder) })
-  names
-}
 
 test "a save shares the quota with deliveries, up to each limit exactly" with scenarios {
   with_mailbox(() => {

@@ -25,6 +25,15 @@ pub fn as_other_program(act: fn(io.Folder) fails io.Error) {
   main_host().run_function(() => act(io.Folder.open_to_edit("box")) catch e { panic("{e}") })
 }
 
+pub fn names_in(folder: Str, of: Str = "box") -> List<Text> {
+  var names = List<Text>()
+  main_host().run_function(() => {
+    names = io.Folder.open_to_read("./{of}").list_names(folder) catch e { panic("{e}") }
+  })
+
+  names
+}
+
 // Runs the command once for each of its file operations, with `meanwhile` just before that one, and
 // once with it after the end.
 pub fn interrupted_by<T>(

@@ -1,6 +1,8 @@
 // Tests what a recount does with the files in tmp.
-import server/scenarios { read_file, run_command, write_file }
-import ./scenes { as_other_program, with_mailbox }
+import server/scenarios { read_file, remove_file, run_command, write_file }
+import ./scenes {
+  as_other_program, interrupted_by, messages, names_in, send, send_to, with_mailbox,
+}
 
 // Moves the message that a command accepted to tmp, and returns its path there.
 fn park(answer: Str) -> Text {
@@ -16,5 +18,36 @@ test "a parked message stays in tmp, and so does another program's file" with sc
     write_file("box/tmp/notes.mailquota", "notes\n")
     expect run_command("recount box").stdout.starts_with("counted: 0 bytes in 0 messages\n")
     expect read_file(parked) == "precious\n" and read_file("box/tmp/notes.mailquota") == "notes\n"
+  })
+}
+
+// Has each kind of command start a recount, and adds no message.
+fn recount_somehow() {
+  if each(false, true) { remove_file("box/quota/tally") }
+  (command, code) = each(("recount box", 0), ("deliver box", 77), ("save box cur/large", 77))
+  expect run_command(command, input: "x".repeat(101)).exit_code == code
+}
+
+// The names come from the program, so that this holds however it comes to name its files.
+test "a parked message stays, even if it's named after a file that a command ever has in tmp"
+    with scenarios {
+  set_time_limit(120s)
+  with_mailbox(() => {
+    expect run_command("limit other --bytes 100 --messages 4").exit_code == 0
+    expect run_command("save other cur/a", input: "old").exit_code == 0
+    command = each("deliver other", "save other cur/b", "save other cur/b --replace cur/a")
+    (_, names) = interrupted_by(command, "new", () => names_in("tmp", of: "other"))
+
+    var parked = List<Text>()
+    for name in names {
+      for visible in Set.of([copy name, copy name.trim_prefix(".")]) {
+        result = run_command("save box cur/{visible}", input: "precious")
+        if result.exit_code != 73 { parked.push(park(result.stdout)) }
+      }
+    }
+
+    if parked.is_empty() { return }
+    recount_somehow()
+    expect parked.all(path => read_file(path) == "precious") and messages().is_empty()
   })
 }
