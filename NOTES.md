@@ -31,6 +31,7 @@
 11. A save never overwrites or removes any message but the one I asked to replace.
 12. A repeat, which is a save whose very bytes are already at its PATH, takes no more of my quota.
 13. A save is never taken for a repeat of a message that differs from it by even one byte.
+14. A recount never destroys an accepted message that I haven't deleted or replaced.
 
 ## Other rules
 
@@ -62,8 +63,7 @@
   edited, or whose `--size` delivery died before confirming it, shows as one gone and one added.
 - What a damaged tally's lost lines had recorded shows in the drift as other programs' doing, below
   the line that reports the damage.
-- A recount removes dead deliveries' files and replaced versions from `tmp`, and no other program's.
-  A power cut can bring one back, until the next recount.
+- A power cut can bring back a file that a recount removed from `tmp`, until the next recount.
 - A deletion works on a full disk or with a damaged tally. A later recount finds its room.
 - A counted message that's deleted with no credit shows in the next recount's drift as removed by
   another program or by a deletion that was cut short.

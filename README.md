@@ -107,6 +107,15 @@ is always found before any mail is bounced.
 Run `recount` once on each mailbox after upgrading from a version with no index. Those credited every
 deletion, and may have left the tally too low.
 
+## What a recount does in `tmp`
+
+It removes the files of dead deliveries and saves. Their names begin with `.draft.`, which no message's
+can, so use `ls -A` to see them. A message that's parked in `tmp` stays there, uncounted, and so does any
+other program's file.
+
+Earlier versions gave a draft its message's name, which ends in `.mailquota`. What they left can't be
+told from a parked message, so it stays too, until you remove it.
+
 ## How it works
 
 - **A delivery** appends a reservation to `quota/tally`, syncs the message in `tmp`, renames it into
@@ -137,13 +146,11 @@ An earlier version takes a tally that has a replacement in it for damaged, and r
 
 Each proof is about one process, and the answers that the system gave it. None is about two processes
 at once, or about what a crash leaves on the disk. So it's only tested that commands running together
-stay within the limits. The rules below share three more gaps:
+stay within the limits. The rules below share two more gaps:
 
 - The proofs say when a command may accept or refuse. It's only tested that it then gives that answer,
   and not try later.
 - Where a rule says that "a folder" or "a file" was synced, it's only tested that it's the right one.
-- Nothing is proved about which files a recount removes from `tmp`. It can remove a delivered message
-  that another program has parked there: see REVIEWS.md.
 
 Below, a *turn* is one holding of the tally's lock. A *sound* tally is one that's there and shows no
 damage. The *fingerprint* sums up when each folder last changed.
@@ -216,6 +223,7 @@ in the folders. It has *settled* once no name is left to look up and no move is 
   the same after looking names up. It goes no further if Linux says that it dropped any events.
 - A recount replaces the tally only with the total of a settled census that was brought up to date in
   that turn. It drops a sound tally's reservation only if it took that delivery to have ended.
+- When it clears up `tmp`, it removes or moves only files there whose names no message can have.
 - A drift is what was found, less what the tally had stored or held for dead deliveries. Its reasons
   add up to it, and none of it is left untraced unless the last recount's list of messages couldn't be
   read. Which message and cause each reason names is only tested.
@@ -263,6 +271,7 @@ each file operation, and most of them with real processes too:
 - That a refused save changes no message and holds no room, and that an accepted one is no drift.
 - That a scan lists every folder, passes on every event and starts again when the folders change, so
   that a whole recount is exact. That reading a folder waits out a rename there is assumed of Linux.
+- That a recount removes dead deliveries' files, and leaves other programs' hidden files.
 - That the fingerprint changes whenever the folders do.
 - That the index gives just the files that were counted.
 - That a moved or edited file is taken for the same one, and a new one with an old one's inode isn't.

@@ -5,22 +5,17 @@
 // got. The name lists the inodes that may be removed, so that a recount can finish the job if the
 // save dies.
 //
-//     tmp/DRAFT-NAME,INODE[,INODE]
+//     tmp/.draft.DRAFT-NAME,INODE[,INODE]
 //
 // Use these names only during a turn.
 import io
 import ./mailbox { Mailbox }
+import ./scratch
 import ./stamp { FileId }
 
 // Keep these files open until they've been moved, so that no other can get their inodes.
 pub fn name_for(draft_name: Str, removable: [FileId]) -> Text {
-  "{draft_name},{removable.map(id => "{id.inode}").join(",")}"
-}
-
-// Returns none if this isn't such a name.
-pub fn draft_name_of(name: Str) -> Str? {
-  (draft_name, some(inodes)) = name.cut(',') else return none
-  if inodes.split(',').all(inode => inode.to_int() is not none) { draft_name } else { none }
+  "{scratch.file_name(draft_name)},{removable.map(id => "{id.inode}").join(",")}"
 }
 
 fn is_removable(name: Str, id: FileId) -> Bool { name.split(',').has("{id.inode}") }
@@ -28,7 +23,8 @@ fn is_removable(name: Str, id: FileId) -> Bool { name.split(',').has("{id.inode}
 // Gives back a message that was taken by mistake. Its path may be taken again, so it goes in new.
 pub fn rescue(mailbox: Mailbox, name: Str) {
   if stamp.id_at(mailbox.top, "tmp/{name}") is some(id) and not is_removable(name, id) {
-    mailbox.top.rename_new("tmp/{name}", "new/{name.cut(',').0}")
+    draft_name = scratch.draft_name_of(name) else panic("it was set aside for a draft")
+    mailbox.top.rename_new("tmp/{name}", "new/{draft_name}")
   }
 }
 

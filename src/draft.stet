@@ -4,7 +4,6 @@
 // the others tell a slow delivery from a dead one, with no timeout and no process ID.
 part placing
 
-import codec
 import file_details
 import io
 import system
@@ -14,13 +13,12 @@ import ./chores { tidy }
 import ./contents
 import ./delivery { Delay }
 import ./mailbox { Mailbox, Turn }
+import ./maildir
 import ./original { Original }
+import ./scratch
 import ./stamp { Stamp }
 import ./target { Refusal, Target }
 import ./usage { Need }
-
-// Other programs' files in tmp are none of our business, so ours are marked.
-const suffix = ".mailquota"
 
 // `name` is what the tally calls it. `may_be_placed` is true once we've tried to move it to a
 // folder, unless it's known not to be there.
@@ -54,7 +52,7 @@ pub fn create(mailbox: Mailbox, saved_as: Str? = none) -> Draft {
   claim io.File.write_at never called
 
   loop {
-    own_name = "{Clock.now().seconds()}.R{codec.hex(Random.bytes(12))}{suffix}"
+    own_name = scratch.new_draft_name()
     name = if saved_as is some(prefix) { "{prefix}:{own_name}" } else { own_name }
     file = mailbox.top.create_new(tmp_path(name), replacing: none)
     file.lock(mailbox.patience)
@@ -70,7 +68,7 @@ pub fn is_save(name: Str) -> Bool { name.has(':') }
 
 fn file_name_of(name: Str) -> Str { name.cut(':').1 else name }
 
-fn tmp_path(name: Str) -> Text { "tmp/{file_name_of(name)}" }
+fn tmp_path(name: Str) -> Text { "tmp/{scratch.file_name(file_name_of(name))}" }
 
 // Copies the message from standard input. It never writes more than was declared.
 pub fn Draft.fill(edit self, declared_size: Size?) {
@@ -166,23 +164,39 @@ pub fn Draft.discard(self, mailbox: Mailbox) {
 
 // Returns true if the delivery with this name is running, and has yet to place its message.
 pub fn is_under_way(mailbox: Mailbox, name: Str) -> Bool {
-  file = mailbox.top.open(tmp_path(name)) catch io.Error { reason: :missing, .. } { return false }
+  // The second path is where an earlier version has its draft, if one runs on through an upgrade.
+  is_locked(mailbox, tmp_path(name)) or is_locked(mailbox, "tmp/{file_name_of(name)}")
+}
+
+fn is_locked(mailbox: Mailbox, path: Str) -> Bool {
+  file = mailbox.top.open(path) catch io.Error { reason: :missing, .. } { return false }
   not try_lock(file)
 }
 
 // Removes the drafts of deliveries that have died, and what dead saves had set aside.
 pub fn sweep(mailbox: Mailbox) {
+  // It removes or moves nothing that has a message's name, or that isn't in tmp.
+  claim before io.Folder.remove(_, path, _) { is_scratch(path) }
+  claim before io.Folder.rename_new(_, from, _, _, _) { is_scratch(from) }
+  claim never uses Fs.remove except [io.Folder.remove, io.Folder.rename_new]
+  claim never uses Fs.rename except [io.Folder.rename_new]
+
   for name in mailbox.top.list_names("tmp") {
-    if aside.draft_name_of(name)?.ends_with(suffix) == true {
+    if scratch.draft_name_of(name) is none { continue }
+    if name.has(',') {
       _turn = mailbox.take_turn()  // A save that's still running has finished with it by then.
       mailbox.top.sync("tmp")      // Or else a power cut could put the file back in its folder.
       aside.clear(mailbox, name)
+      continue
     }
 
-    if not name.ends_with(suffix) { continue }
     file = mailbox.top.open("tmp/{name}") catch io.Error { reason: :missing, .. } { continue }
     if try_lock(file) { mailbox.top.remove("tmp/{name}", durable: false) }
   }
+}
+
+spec fn is_scratch(path: Str) -> Bool {
+  path.strip_prefix("tmp/") is some(name) and not maildir.is_message_name(name)
 }
 
 // The lock is shared, so that two processes that ask at once don't take each other for the owner.

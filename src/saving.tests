@@ -2,6 +2,7 @@ import server/scenarios {
   CommandResult, power_loss, read_file, remove_file, run_command, set_disk_fault,
 }
 import ./aside
+import ./scratch
 import ./stamp
 import ./scenes {
   real_usage, sizes_in, as_other_program, expect_no_drift, expect_nothing_held, finish_delivery,
@@ -183,7 +184,7 @@ test "a recount removes what a dead save set aside, unless that's another messag
     is_own = each(false, true)
     as_other_program(box => {
       id = stamp.id_at(box, if is_own { "tmp/file" } else { "tmp" }) else panic("it's there")
-      box.rename("tmp/file", "tmp/{aside.name_for("1.R2.mailquota", [id])}")
+      box.rename("tmp/file", "tmp/{aside.name_for(scratch.new_draft_name(), [id])}")
     })
 
     expect run_command("recount box").exit_code == 0 and sizes_in("/tmp/") == [3]

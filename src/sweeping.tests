@@ -1,7 +1,7 @@
 // Tests what a recount does with the files in tmp.
 import server/scenarios { read_file, remove_file, run_command, write_file }
 import ./scenes {
-  as_other_program, interrupted_by, messages, names_in, send, send_to, with_mailbox,
+  as_other_program, interrupted_by, messages, names_in, send, start_delivery, with_mailbox,
 }
 
 // Moves the message that a command accepted to tmp, and returns its path there.
@@ -49,5 +49,27 @@ test "a parked message stays, even if it's named after a file that a command eve
     if parked.is_empty() { return }
     recount_somehow()
     expect parked.all(path => read_file(path) == "precious") and messages().is_empty()
+  })
+}
+
+const earlier_draft = "1799357327.R80ecae406c817d9b8f9939c1.mailquota"
+
+test "a dead delivery's file goes, but none that an earlier version or another program left"
+    with scenarios {
+  with_mailbox(() => {
+    start_delivery(60).signal(:kill)
+    name = each(earlier_draft, "{earlier_draft},1,2", ".{earlier_draft}", ".draft.notes.mailquota")
+    write_file("box/tmp/{name}", "precious")
+    recount_somehow()
+    expect names_in("tmp") == [name] and messages().is_empty()
+  })
+}
+
+test "an earlier version's delivery that's still running keeps its room" with scenarios {
+  with_mailbox(() => {
+    _running = start_delivery(60)
+    name = names_in("tmp")[0]
+    as_other_program(box => box.rename("tmp/{name}", "tmp/{name.trim_prefix(".draft.")}"))
+    expect run_command("recount box").exit_code == 0 and send(41).exit_code == 75
   })
 }
