@@ -181,3 +181,28 @@ test "so is one that's moved, deleted or replaced while the input is read" with 
     expect_nothing_held()
   })
 }
+
+const empty_input = CommandResult { exit_code: 75, stdout: "try later: the input is empty\n" }
+
+test "a webmail that dies leaves the draft, and only --size 0 empties it" with scenarios {
+  with_mailbox(() => {
+    accepted = CommandResult { stdout: "accept cur/d\n" }
+    parked = "box/tmp/1799357327.R80ecae406c817d9b8f9939c1.mailquota"
+    set_limits(20, 10)
+    write_file("box/cur/kept:2,S", "kept\n")
+    expect run_command("save box cur/d", input: "Dear Ann,\n") == accepted
+    expect run_command("save box cur/d --replace cur/d") == empty_input
+
+    write_file(parked, "precious\n")
+    write_file("box/tmp/notes.mailquota", "notes\n")
+    expect run_command("recount box").stdout == "counted: 15 bytes in 2 messages\ndrift: none\n"
+    expect run_command("save box .Sent/cur/s --replace cur/gone")
+      is CommandResult { exit_code: 66, stdout: "", .. }
+    expect run_command("save box cur/d --replace cur/d --size 0") == accepted
+    expect run_command("save box cur/d --replace cur/d") == accepted
+    expect run_command("save box cur/d --replace cur/kept:2,S")
+      is CommandResult { exit_code: 73, stdout: "", .. }
+    expect run_command("recount box").stdout == "counted: 5 bytes in 2 messages\ndrift: none\n"
+    expect read_file(parked) == "precious\n" and read_file("box/tmp/notes.mailquota") == "notes\n"
+  })
+}
