@@ -40,6 +40,15 @@ pub fn save(mailbox: Mailbox, path: Str, replaced_path: Str?, declared_size: Siz
   claim not ends_as_repeat returned true or delivery.release called
   claim before delivery.reserve(_, _, _, _) { starts_as_repeat returned false }
 
+  // A replacement is neither judged nor placed unless its size was given or it has a byte.
+  claim before delivery.reserve(_, _, size, _) {
+    replaced_path is none or declared_size is not none or size > 0
+  }
+
+  claim before Draft.replace(message, _, _, _, _, _) {
+    declared_size is not none or message.size > 0
+  }
+
   // It's bounced only by the latest decision, which was made on a verified tally. Then no folder
   // has been made, and no message touched.
   claim if succeeds and result is :over_quota { was_bounced() and is_untouched() }
