@@ -2,10 +2,7 @@
 
 ## Open questions about the spec
 
-1. **What does a repeat with `--replace OLD` get while another message is still at OLD?** We answer 73,
-   as before, and change nothing. To accept it and leave OLD would break rule 10. The alternative is
-   to accept it and remove OLD. But a replacement takes OLD away as it places its message, so what's
-   there may be a newer draft that was given the same name.
+None.
 
 ## Rules that must always hold
 

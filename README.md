@@ -60,6 +60,12 @@ With `--replace OLD`, the new message takes the place of OLD, which may be at PA
 At the start, 73 comes before 66, and both before the quota's answer. After any of 73, 66 and 77, no
 message has changed.
 
+**Give `--size` whenever you can.** Without it, input that's cut short, as when the webmail dies, can't
+be told from a whole message. It's accepted, and replaces OLD. Only an empty input is noticed: with
+`--replace` and no `--size`, it gets `try later: the input is empty`, changes no message and holds no room.
+That comes after 73, 66 and a repeat's accept, and before the quota's answer. `--size 0` saves an empty
+message.
+
 **One case can leave two versions.** Linux can't replace a name only if it's still a given file, so a
 save swaps, looks at what it got, and swaps back if that's not OLD. Suppose that another program puts
 its own message at OLD just before the swap, and the save is killed just after. That message waits in
@@ -182,6 +188,7 @@ damage. The *fingerprint* sums up when each folder last changed.
   that's no larger than what it frees needn't be within the limits.
 - A replacement counts on OLD's room only if OLD was found in that turn to have one link and to be
   charged at its size. It's accepted on that basis only if OLD still had one link after the swap.
+- With no `--size`, an empty replacement is never given room, bounced or placed.
 - Unless it's a repeat, a save answers accept only after its message was written, synced and placed, and
   a folder was synced. A replacement has also made its swap and checked for OLD's file, and it syncs a
   folder before it moves the message on to PATH. That it uses the right names is only tested.

@@ -23,6 +23,7 @@ pub table Delay | message: LogLine {
   lost_room     | "the tally or the limits changed during the delivery"
   disturbed     | "another program changed the message while it was being replaced"
   path_changed  | "what took the path has gone again, and may have been the same message"
+  empty_input   | "the input is empty"
 }
 
 pub Delay is Shown {

@@ -66,8 +66,9 @@ test "one that's no larger is accepted over the limits, even if the tally can't 
       else => as_other_program(box => box.save("cur/old", "y".repeat(30)))
     }
 
-    size = each(30, 0)
-    expect run_command("save box cur/old --replace cur/old", input: "z".repeat(size)).exit_code == 0
+    (size, options) = each((30, ""), (0, "--size 0"))
+    command = "save box cur/old --replace cur/old {options}"
+    expect run_command(command, input: "z".repeat(size)).exit_code == 0
     expect messages() == [size, 60] and stored() == "{60 + size} bytes in 2 messages"
   })
 }
@@ -164,7 +165,7 @@ test "a missing old message is refused after a bad path, and before the quota" w
 test "so is one that's moved, deleted or replaced while the input is read" with scenarios {
   with_mailbox(() => {
     save_old()
-    (options, size) = each(("", 35), ("", 101), ("--size 35", 35))
+    (options, size) = each(("", 0), ("", 35), ("", 101), ("--size 35", 35))
     slow = start_save("{each("cur/old", ".Sent/cur/a")} --replace cur/old {options}")
     match each(0..4) {
       0 => as_other_program(box => box.rename("cur/old", "cur/old:2,S"))
@@ -204,5 +205,32 @@ test "a webmail that dies leaves the draft, and only --size 0 empties it" with s
       is CommandResult { exit_code: 73, stdout: "", .. }
     expect run_command("recount box").stdout == "counted: 5 bytes in 2 messages\ndrift: none\n"
     expect read_file(parked) == "precious\n" and read_file("box/tmp/notes.mailquota") == "notes\n"
+  })
+}
+
+test "an empty input gets try later before the quota's answer, and changes nothing" with scenarios {
+  with_mailbox(() => {
+    save_old()
+    if each(false, true) {
+      set_limits(10, 1)
+      as_other_program(box => file_details.make_hard_link_in(box, "cur/old", "backup"))
+    }
+
+    tally = read_file("box/quota/tally")
+    expect send_to("{each("cur/old", ".Sent/cur/a")} --replace cur/old", 0) == empty_input
+    expect messages() == [30, 60] and read_file("box/quota/tally") == tally
+    expect_nothing_held()
+  })
+}
+
+test "it's a clash or a repeat if a message takes its path while it's read" with scenarios {
+  with_mailbox(() => {
+    save_old()
+    slow = start_save("cur/a --replace cur/old")
+    (size, has_old_gone, code) = each((1, false, 73), (1, true, 73), (0, false, 73), (0, true, 0))
+    plant("cur/a", size)
+    if has_old_gone { remove_file("box/cur/old") }
+    expect finish_delivery(slow, 0) == code
+    expect_nothing_held()
   })
 }

@@ -196,6 +196,12 @@ fn offer(mailbox: Mailbox, edit message: Draft, wanted: Target, declared_size: S
     not message.may_be_placed
   }
 
+  // This is what a sender that died leaves, and it would wipe out the original.
+  if wanted.replaced_path is not none and declared_size is none and message.size == 0 {
+    wanted.check(mailbox)  // A refusal comes first.
+    fail Delay.empty_input
+  }
+
   if not get_room(mailbox, message, wanted, declared_size else message.size) { return :over_quota }
   if not message.is_filled { message.fill(declared_size) }
   message.sync()

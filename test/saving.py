@@ -212,7 +212,7 @@ def test_a_message_that_a_killed_save_took_by_mistake_comes_back(box):
     make_mailbox(box, 100)
     assert save(box, "cur/a", b"old") == 0
     delay = "inject=renameat2:delay_enter=2s:delay_exit=60s:when=2"
-    command = ["strace", "-f", "-o", "trace", "-e", delay, PROGRAM, "save", box, "cur/a"]
+    command = ["strace", "-f", "-o", "trace", "-e", delay, PROGRAM, "save", box, "cur/a", "--size", "0"]
     tracer = subprocess.Popen([*command, "--replace", "cur/a"], stdin=subprocess.DEVNULL, start_new_session=True)
     try:
         wait_until(lambda: any("," in name for name in os.listdir(f"{box}/tmp")))
