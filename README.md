@@ -38,9 +38,14 @@ Build it with `stet release -o out/mailquota`, and put `out` on your PATH.
 cut short. `--wait TIME` sets how long to wait for each lock, which is 10s by default. There's no
 command to move a message: any program may just rename it.
 
-**Have your mail server give the mailbox's full path,** as in `mailquota deliver /var/mail/ann`. A bare
-name such as `-h` or `--help` is read as an option. That exits with 0, which the server takes for
-accept, and the mail is lost.
+## Setting up a mail server
+
+Have it run this:
+
+    mailquota deliver /var/mail/ann
+
+**Give the mailbox's full path.** A bare name such as `-h` or `--help` is read as an option. That exits
+with 0, which the server takes for accept, and the mail is lost.
 
 ## Saving drafts and sent mail
 

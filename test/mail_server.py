@@ -1,0 +1,35 @@
+#!/usr/bin/env python3
+"""Runs the command line that README.md gives for mail servers."""
+import os
+import pathlib
+import shlex
+import subprocess
+
+PROGRAM = os.environ["PROGRAM"]
+README = (pathlib.Path(__file__).parent.parent / "README.md").read_text()
+[COMMAND] = [shlex.split(line)[:-1] for line in README.splitlines() if line.endswith(" /var/mail/ann")]
+
+
+def deliver(box, message=b"hi\n", fault=None, programs="real"):
+    tracer = ["strace", "-f", "-o", "trace", "-e", f"inject={fault}"] if fault else []
+    env = {**os.environ, "PATH": f"{os.path.abspath(programs)}:{os.environ['PATH']}"}
+    command = [*tracer, *COMMAND, box]
+    return subprocess.run(command, input=message, capture_output=True, env=env, timeout=100).returncode
+
+
+def make_mailbox(box, max_bytes):
+    subprocess.run([PROGRAM, "limit", box, "--bytes", str(max_bytes), "--messages", "1000"], check=True)
+
+
+def test_a_delivery_that_cannot_start_a_thread_is_tried_later(box):
+    make_mailbox(box, 12)
+    assert deliver(box, fault="clone:error=EAGAIN") == 75 and not os.listdir(f"{box}/new")
+
+
+if __name__ == "__main__":
+    os.mkdir("real")
+    os.symlink(PROGRAM, "real/mailquota")
+    if subprocess.run("strace -o trace true", shell=True, capture_output=True).returncode == 0:
+        test_a_delivery_that_cannot_start_a_thread_is_tried_later("threadless")
+    else:
+        print("strace can't run here, so its tests were skipped.")
