@@ -26,10 +26,36 @@ def test_a_delivery_that_cannot_start_a_thread_is_tried_later(box):
     assert deliver(box, fault="clone:error=EAGAIN") == 75 and not os.listdir(f"{box}/new")
 
 
+def test_so_is_one_that_cannot_start_a_process(box):
+    make_mailbox(box, 12)
+    assert deliver(box, fault="/fork|clone:error=EAGAIN") == 75 and not os.listdir(f"{box}/new")
+
+
+def test_the_answers_get_through(box):
+    make_mailbox(box, 3)
+    assert [deliver(box), deliver(box), deliver("nowhere")] == [0, 77, 75]
+    assert [path.read_bytes() for path in pathlib.Path(box, "new").iterdir()] == [b"hi\n"]
+
+
+def test_every_other_ending_means_try_later():
+    """A stand-in for the program ends as its input says."""
+    os.mkdir("fake")
+    stand_in = pathlib.Path("fake/mailquota")
+    stand_in.write_text("#!/bin/sh\nexec sh\n")
+    stand_in.chmod(0o755)
+    for code in range(256):
+        assert deliver("box", b"exit %d" % code, programs="fake") == (code if code in (0, 77) else 75), code
+    for signal in [b"KILL", b"TERM", b"SEGV"]:
+        assert deliver("box", b"kill -%s $$" % signal, programs="fake") == 75, signal
+
+
 if __name__ == "__main__":
     os.mkdir("real")
     os.symlink(PROGRAM, "real/mailquota")
+    test_the_answers_get_through("Ann's box")
+    test_every_other_ending_means_try_later()
     if subprocess.run("strace -o trace true", shell=True, capture_output=True).returncode == 0:
         test_a_delivery_that_cannot_start_a_thread_is_tried_later("threadless")
+        test_so_is_one_that_cannot_start_a_process("crowded")
     else:
         print("strace can't run here, so its tests were skipped.")
