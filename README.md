@@ -28,11 +28,12 @@ Build it with `stet release -o out/mailquota`, and put `out` on your PATH.
 | Exit code | Meaning |
 |-|-|
 | 0 | Accept, or done |
-| 75 | Try later. This is every failure, and for `deliver` even a wrong command line |
+| 75 | Try later. This is every failure that the program can catch, and for `deliver` even a wrong command line |
 | 77 | Over quota |
 | 73 | `save` was given a path that something else has, or where a message wouldn't be counted |
 | 66 | `delete` or `save --replace` found no such message |
 | 2 | A wrong command line for any other command |
+| 102 | It ran out of memory or threads, and couldn't answer 75: see below |
 
 `deliver --size BYTES` answers before it reads a message that doesn't fit, and notices one that was
 cut short. `--wait TIME` sets how long to wait for each lock, which is 10s by default. There's no
@@ -42,7 +43,12 @@ command to move a message: any program may just rename it.
 
 Have it run this:
 
-    mailquota deliver /var/mail/ann
+    sh -c 'trap "exit 75" EXIT; mailquota deliver "$@"; c=$?; case $c in 0|77) trap - EXIT; exit $c; esac' sh /var/mail/ann
+
+It turns every exit code but 0 and 77 into 75, even if the shell can't start the program. **Without it, a
+busy server can bounce mail that fits.** mailquota can't choose its exit code when it's too short of memory
+or threads to get started, as under `ulimit -v 65536`. Stet's runtime then ends it with 102. Nor can it when
+a signal kills it. Callers of the other commands should take such an ending for try later too.
 
 **Give the mailbox's full path.** A bare name such as `-h` or `--help` is read as an option. That exits
 with 0, which the server takes for accept, and the mail is lost.
@@ -295,5 +301,5 @@ each file operation, and most of them with real processes too:
 
 These are tested only on a real disk: that new files are private, that symbolic links aren't followed,
 that a message that's being taken back isn't taken for a repeat, that a name that's too long is refused,
-that a recount finds an arrival that Linux has hidden, and that the fingerprint tells apart two folders
-with the same change time.
+that a recount finds an arrival that Linux has hidden, that the fingerprint tells apart two folders with
+the same change time, and that the command line for mail servers exits only with 0, 75 or 77.
