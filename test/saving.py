@@ -227,6 +227,24 @@ def test_a_message_that_a_killed_save_took_by_mistake_comes_back(box):
     assert sorted(messages(box).values()) == [b"", b"other"] and not os.listdir(f"{box}/tmp")
 
 
+def save_until_killed(box, path, message, fault):
+    command = ["strace", "-o", "trace", "-e", f"inject={fault}:signal=KILL", PROGRAM, "save", box, path]
+    return subprocess.run([*command, "--replace", "cur/d"], input=message, capture_output=True).returncode
+
+
+def test_a_replaced_draft_does_not_come_back_in_a_copy(box):
+    make_mailbox(box, 12, 10)
+    assert save(box, "cur/d", b"old draft\n") == 0
+    assert save_until_killed(box, "cur/d", b"new draft\n", "unlinkat") == -9
+    assert save(box, "cur/d", b"new draft\n", "--replace", "cur/d") == 0
+    subprocess.run(["cp", "-a", box, "moved"], check=True)
+    for each in ["moved", box]:
+        assert run("recount", each).stdout.startswith(b"counted: 10 bytes in 1 message\n")
+        assert messages(each) == {"cur/d": b"new draft\n"}
+        assert run("deliver", each, message=b"x\n").returncode == 0
+    assert not os.listdir(f"{box}/tmp")
+
+
 def wait_until(is_done):
     deadline = time.monotonic() + 30
     while not is_done():
@@ -249,5 +267,6 @@ if __name__ == "__main__":
         test_a_message_that_is_taken_back_is_not_repeated("withdrawn")
         test_a_save_that_fits_lists_no_folder("fitting")
         test_a_message_that_a_killed_save_took_by_mistake_comes_back("mistaken")
+        test_a_replaced_draft_does_not_come_back_in_a_copy("migrated")
     else:
         print("strace can't run here, so its tests were skipped.")
