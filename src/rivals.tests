@@ -78,6 +78,39 @@ test "a recount leaves nothing in tmp of a replacement that failed or was killed
   })
 }
 
+// Gives every file a new inode and new times, as a migration does, or a restore into the same
+// folders.
+fn copy_mailbox() {
+  keeps_folders = each(false, true)
+  as_other_program(box => {
+    entries = box.walk(enter: _ => true)
+    files = entries
+      .filter(entry => entry.stat.kind is :file)
+      .map(entry => (copy entry.name, box.read(entry.name)))
+    if not keeps_folders {
+      for name in box.list_names() { box.remove_tree(name) }
+      for entry in entries.filter(each => each.stat.kind is :folder) {
+        box.make_folders(entry.name)
+      }
+    }
+
+    for (path, contents) in files { box.save(path, contents) }
+  })
+}
+
+test "wherever a replacement stops, a recount of a copy adds nothing to the folders"
+    with scenarios {
+  set_time_limit(120s)
+  with_mailbox(() => {
+    save_old()
+    command = replace_at(each(".Drafts/cur/old", ".Sent/cur/a"))
+    _ = simulate(except: [:power_loss], () => run_command(command, input: new_text))
+    before = texts()
+    copy_mailbox()
+    expect run_command("recount box").exit_code == 0 and texts() == before and before.size == 1
+  })
+}
+
 // What another program does, if it still can.
 type Meddling = moves | removes | overwrites | moves_and_refills | links | takes_path
 
