@@ -29,6 +29,8 @@ None.
 12. A repeat, which is a save whose very bytes are already at its PATH, takes no more of my quota.
 13. A save is never taken for a repeat of a message that differs from it by even one byte.
 14. A recount never destroys an accepted message that I haven't deleted or replaced.
+15. A recount never puts a replaced version, or one that was never placed, into my folders, even in a
+    copy of my mailbox.
 
 ## Other rules
 

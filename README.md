@@ -126,9 +126,18 @@ deletion, and may have left the tally too low.
 
 ## What a recount does in `tmp`
 
-It removes the files of dead deliveries and saves. Their names begin with `.draft.`, which no message's
-can, so use `ls -A` to see them. A message that's parked in `tmp` stays there, uncounted, and so does any
-other program's file.
+It removes the files of dead deliveries and saves. Their names begin with `.draft.`, `.aside.` or `.seal.`,
+which no message's can, so use `ls -A` to see them. A message that's parked in `tmp` stays there,
+uncounted, and so does any other program's file.
+
+A save that's killed can leave an `.aside.` file. That's a spare version, which is removed, or rarely a
+message that was taken by mistake, which goes in the inbox. **In a copy of the mailbox,** as after a
+migration or a restore, a recount can't tell which. It leaves the file in `tmp`, uncounted, for you to look
+at and remove. To avoid that, run `recount` before you copy.
+
+A copy is known by the empty `.seal.` file that's made just before. So an `.aside.` file also stays if its
+seal is lost, as a power cut could do on a disk that reorders changes to a folder, or if the seal's owner,
+mode or links change on a disk that keeps no birth times.
 
 Earlier versions gave a draft its message's name, which ends in `.mailquota`. What they left can't be
 told from a parked message, so it stays too, until you remove it.
@@ -290,6 +299,7 @@ each file operation, and most of them with real processes too:
 - That a scan lists every folder, passes on every event and starts again when the folders change, so
   that a whole recount is exact. That reading a folder waits out a rename there is assumed of Linux.
 - That a recount removes dead deliveries' files, and leaves other programs' hidden files.
+- That a recount of a copy adds no version to the folders, wherever a replacement was stopped.
 - That the fingerprint changes whenever the folders do.
 - That the index gives just the files that were counted.
 - That a moved or edited file is taken for the same one, and a new one with an old one's inode isn't.

@@ -5,36 +5,80 @@
 // got. The name lists the inodes that may be removed, so that a recount can finish the job if the
 // save dies.
 //
-//     tmp/.draft.DRAFT-NAME,INODE[,INODE]
+// Those inodes mean nothing in a copy of the mailbox. So the name also has the mark of a seal,
+// which is an empty file beside it. No copy of the seal has that mark.
+//
+//     tmp/.aside.DRAFT-NAME,MARK,INODE[,INODE]
+//     tmp/.seal.DRAFT-NAME
 //
 // Use these names only during a turn.
 import io
 import ./mailbox { Mailbox }
-import ./scratch
+import ./scratch { Role }
 import ./stamp { FileId }
 
-// Keep these files open until they've been moved, so that no other can get their inodes.
-pub fn name_for(draft_name: Str, removable: [FileId]) -> Text {
-  "{scratch.file_name(draft_name)},{removable.map(id => "{id.inode}").join(",")}"
+// `name` is in tmp.
+pub type Aside { pub readonly name: Text, draft_name: Text }
+
+// Makes the seal. Keep these files open until they've been moved, so that no other can get their
+// inodes.
+pub fn prepare(mailbox: Mailbox, draft_name: Str, removable: [FileId]) -> Aside {
+  seal = mailbox.top.create_new(Role.seal.path(draft_name), replacing: none)
+  inodes = removable.map(id => "{id.inode}").join(",")
+  Aside { name: "{sealed_prefix(draft_name, seal)}{inodes}", draft_name }
 }
 
-fn is_removable(name: Str, id: FileId) -> Bool { name.split(',').has("{id.inode}") }
+// A restored seal may well get its old inode, but nothing can set these times.
+fn sealed_prefix(draft_name: Str, seal: io.File) -> Text {
+  now = stamp.of_file(seal)
+  made = stamp.birth_of(seal) else now.changed
+  "{Role.aside.file_name(draft_name)},{now.id.inode}-{made.micros()},"
+}
+
+pub fn Aside.path(self) -> Text { "tmp/{@name}" }
+
+fn Aside.is_removable(self, id: FileId) -> Bool { @name.split(',').has("{id.inode}") }
 
 // Gives back a message that was taken by mistake. Its path may be taken again, so it goes in new.
-pub fn rescue(mailbox: Mailbox, name: Str) {
-  if stamp.id_at(mailbox.top, "tmp/{name}") is some(id) and not is_removable(name, id) {
-    draft_name = scratch.draft_name_of(name) else panic("it was set aside for a draft")
-    mailbox.top.rename_new("tmp/{name}", "new/{draft_name}")
+fn Aside.rescue(self, mailbox: Mailbox) {
+  if stamp.id_at(mailbox.top, @path()) is some(id) and not @is_removable(id) {
+    mailbox.top.rename_new(@path(), "new/{@draft_name}")
   }
 }
 
-pub fn clear(mailbox: Mailbox, name: Str) {
+pub fn Aside.clear(self, mailbox: Mailbox) {
   // A file that the name doesn't list is moved out first.
   claim before io.Folder.remove(_, _, _) {
     io.Folder.rename_new returned _
-      or (last stamp.id_at returned found and if found is some(id) { is_removable(name, id) })
+      or (last stamp.id_at returned found and if found is some(id) { @is_removable(id) })
   }
 
-  rescue(mailbox, name)
-  mailbox.top.remove("tmp/{name}")
+  @rescue(mailbox)
+  mailbox.top.remove(@path())
+  remove_seal(mailbox, @draft_name)
+}
+
+// Like `clear`, but it leaves a file that the name lists, and its seal, to a recount.
+pub fn Aside.abandon(self, mailbox: Mailbox) {
+  @rescue(mailbox)
+  if stamp.id_at(mailbox.top, @path()) is none { remove_seal(mailbox, @draft_name) }
+}
+
+// Clears what a dead save set aside, unless its seal is a copy.
+pub fn recover(mailbox: Mailbox, draft_name: Str) {
+  seal = mailbox.top.open(Role.seal.path(draft_name)) catch io.Error { reason: :missing, .. } {
+    return
+  }
+
+  prefix = sealed_prefix(draft_name, seal)
+  if mailbox.top.list_names("tmp").first_where(each => each.starts_with(prefix)) is some(name) {
+    mailbox.top.sync("tmp")  // Or else a power cut could put the file back in its folder.
+    Aside { name, draft_name }.clear(mailbox)
+  } else {
+    remove_seal(mailbox, draft_name)
+  }
+}
+
+fn remove_seal(mailbox: Mailbox, draft_name: Str) {
+  mailbox.top.remove(Role.seal.path(draft_name), durable: false)
 }

@@ -8,20 +8,21 @@ import file_details
 import io
 import system
 import unix { FileControl }
-import ./aside
+import ./aside { Aside }
 import ./chores { tidy }
 import ./contents
 import ./delivery { Delay }
 import ./mailbox { Mailbox, Turn }
 import ./maildir
 import ./original { Original }
-import ./scratch
+import ./scratch { Role }
 import ./stamp { Stamp }
 import ./target { Refusal, Target }
 import ./usage { Need }
 
 // `name` is what the tally calls it. `may_be_placed` is true once we've tried to move it to a
-// folder, unless it's known not to be there.
+// folder, unless it's known not to be there. `replaced` is where it has left the message that it
+// replaced.
 pub type Draft {
   pub readonly name: Text,
   pub readonly size: Size = 0,
@@ -29,6 +30,7 @@ pub type Draft {
   pub readonly stamp: Stamp,
   pub readonly may_be_placed: Bool = false,
   file: io.File,
+  replaced: Aside? = none,
 }
   claim every method except [fill] { @size == old @size and @is_filled == old @is_filled }
 
@@ -68,7 +70,7 @@ pub fn is_save(name: Str) -> Bool { name.has(':') }
 
 fn file_name_of(name: Str) -> Str { name.cut(':').1 else name }
 
-fn tmp_path(name: Str) -> Text { "tmp/{scratch.file_name(file_name_of(name))}" }
+fn tmp_path(name: Str) -> Text { Role.draft.path(file_name_of(name)) }
 
 // Copies the message from standard input. It never writes more than was declared.
 pub fn Draft.fill(edit self, declared_size: Size?) {
@@ -182,16 +184,14 @@ pub fn sweep(mailbox: Mailbox) {
   claim never uses Fs.rename except [io.Folder.rename_new]
 
   for name in mailbox.top.list_names("tmp") {
-    if scratch.draft_name_of(name) is none { continue }
-    if name.has(',') {
+    if Role.seal.draft_name_of(name) is some(draft_name) {
       _turn = mailbox.take_turn()  // A save that's still running has finished with it by then.
-      mailbox.top.sync("tmp")      // Or else a power cut could put the file back in its folder.
-      aside.clear(mailbox, name)
-      continue
+      aside.recover(mailbox, draft_name)
+    } else if Role.draft.draft_name_of(name) is some(draft_name) {
+      path = Role.draft.path(draft_name)
+      file = mailbox.top.open(path) catch io.Error { reason: :missing, .. } { continue }
+      if try_lock(file) { mailbox.top.remove(path, durable: false) }
     }
-
-    file = mailbox.top.open("tmp/{name}") catch io.Error { reason: :missing, .. } { continue }
-    if try_lock(file) { mailbox.top.remove("tmp/{name}", durable: false) }
   }
 }
 

@@ -30,10 +30,10 @@ pub fn Draft.place_at(edit self, mailbox: Mailbox, turn: Turn, wanted: Target) {
 // Or else a retry would find its path taken.
 fn Draft.take_back(self, mailbox: Mailbox, wanted: Target) {
   if not @is_at(mailbox, wanted.path) { return }
-  name = aside.name_for(file_name_of(@name), [@stamp.id])
-  mailbox.top.rename_new(wanted.path, "tmp/{name}", durable: false)
+  spot = aside.prepare(mailbox, file_name_of(@name), [@stamp.id])
+  mailbox.top.rename_new(wanted.path, spot.path(), durable: false)
   sync_move(mailbox, from: wanted.folder, to: "tmp")
-  aside.clear(mailbox, name)
+  spot.clear(mailbox)
 }
 
 // A power cut can undo a move until its new folder is synced, and leave both names until the old
@@ -75,28 +75,31 @@ pub fn Draft.replace(
   // It counts on the original's room only if that still had one link once it was out.
   claim if succeeds and freed is not none { has_one_link returned true }
 
-  name = @aside_name(replaced)
-  mailbox.top.rename_new(tmp_path(@name), "tmp/{name}", durable: false)
+  spot = aside.prepare(mailbox, file_name_of(@name), [@stamp.id, replaced.id])
+  mailbox.top.rename_new(tmp_path(@name), spot.path(), durable: false) catch e {
+    tidy(() => spot.abandon(mailbox))
+    fail e
+  }
+
   @may_be_placed = true
   {
-    @swap_in(mailbox, replaced, name, freed)
+    @swap_in(mailbox, replaced, spot.name, freed)
     if wanted.path != replaced.path { @move_on(mailbox, replaced, wanted) }
   } catch e {
-    tidy(() => @swap_back(mailbox, replaced, name))
-    tidy(() => aside.rescue(mailbox, name))
+    tidy(() => @swap_back(mailbox, replaced, spot.name))
+    tidy(() => spot.abandon(mailbox))
 
     // A refusal would say that no message has changed.
     if @may_be_placed and e is Refusal(_) { fail Delay.disturbed }
     fail e
   }
+
+  @replaced = spot
 }
 
-pub fn Draft.remove_replaced(self, mailbox: Mailbox, replaced: Original) {
-  aside.clear(mailbox, @aside_name(replaced))
-}
-
-fn Draft.aside_name(self, replaced: Original) -> Text {
-  aside.name_for(file_name_of(@name), [@stamp.id, replaced.id])
+pub fn Draft.remove_replaced(self, mailbox: Mailbox) {
+  spot = @replaced else panic("the message has replaced another")
+  spot.clear(mailbox)
 }
 
 // Only once the original is aside can we be sure which file it was, and that it has no other link.

@@ -71,7 +71,8 @@ pub fn save(mailbox: Mailbox, path: Str, replaced_path: Str?, declared_size: Siz
   ]
   claim never uses Fs.remove except [
     io.Folder.rename_new,
-    aside.clear,
+    aside.Aside.clear,
+    aside.remove_seal,
     Draft.discard,
     recount.run,
     recount.Recount.finish,
@@ -297,7 +298,7 @@ fn confirm(mailbox: Mailbox, edit turn: Turn, message: Draft, wanted: Target, ch
   })
 
   replaced = wanted.replaced else return
-  message.remove_replaced(mailbox, replaced)
+  message.remove_replaced(mailbox)
   if charged is some(found) and deletion.is_unlinked(replaced.file) {
     deletion.credit(edit turn, maildir.unique_name(replaced.file_name), found)
   }

@@ -184,7 +184,8 @@ test "a recount removes what a dead save set aside, unless that's another messag
     is_own = each(false, true)
     as_other_program(box => {
       id = stamp.id_at(box, if is_own { "tmp/file" } else { "tmp" }) else panic("it's there")
-      box.rename("tmp/file", "tmp/{aside.name_for(scratch.new_draft_name(), [id])}")
+      opened = mailbox.open("box", 0s) catch e { panic("{e}") }
+      box.rename("tmp/file", aside.prepare(opened, scratch.new_draft_name(), [id]).path())
     })
 
     expect run_command("recount box").exit_code == 0 and sizes_in("/tmp/") == [3]

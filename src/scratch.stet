@@ -3,9 +3,9 @@
 // Other programs have files there too, and may park any message there under its own name. So ours
 // begin with a dot, which no message's name does.
 import codec
-import ./maildir
 
-const prefix = ".draft."
+// For the last two, see aside.stet.
+pub type Role = draft | aside | seal
 
 // Returns a name that no other draft has. A delivery's message keeps it.
 pub fn new_draft_name() -> Text {
@@ -19,17 +19,16 @@ fn is_draft_name(name: Str) -> Bool {
     and codec.from_hex(digits)?.size == 12
 }
 
-// The draft's other files have this name too, and then a comma and more.
-pub fn file_name(draft_name: Str) -> Text {
-  claim not maildir.is_message_name(result)
+pub fn Role.file_name(self, draft_name: Str) -> Text {
+  claim result.starts_with(".")
 
-  "{prefix}{draft_name}"
+  ".{@name}.{draft_name}"
 }
 
-// Returns the draft that a file in tmp belongs to, or none if the file isn't ours.
-pub fn draft_name_of(name: Str) -> Str? {
-  claim if maildir.is_message_name(name) { result is none }
+pub fn Role.path(self, draft_name: Str) -> Text { "tmp/{@file_name(draft_name)}" }
 
-  draft_name = (try name.strip_prefix(prefix)).cut(',').0
+// Undoes `file_name`. Returns none for any other file.
+pub fn Role.draft_name_of(self, file_name: Str) -> Str? {
+  draft_name = try file_name.strip_prefix(".{@name}.")
   if is_draft_name(draft_name) { draft_name } else { none }
 }

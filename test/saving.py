@@ -2,8 +2,10 @@
 """Saves and replaces messages on a real disk, with real processes."""
 import collections
 import concurrent.futures
+import itertools
 import os
 import random
+import shutil
 import subprocess
 import threading
 import time
@@ -223,7 +225,17 @@ def test_a_message_that_a_killed_save_took_by_mistake_comes_back(box):
     finally:
         os.killpg(tracer.pid, 9)
         tracer.wait()
-    assert run("recount", box).returncode == 0
+
+    # A copy can't tell it from the old version, and so neither removes it nor puts it in a folder.
+    shutil.copytree(box, "unsure")
+    assert run("recount", "unsure").returncode == 0 and messages("unsure") == {"cur/a": b""}
+    assert [entry.stat().st_size for entry in os.scandir("unsure/tmp")] == [len(b"other")]
+
+    # None of this makes the mailbox a copy.
+    os.rename(box, "renamed")
+    os.remove("renamed/quota/tally")
+    make_mailbox("renamed", 200)
+    os.rename("renamed", box)
     assert sorted(messages(box).values()) == [b"", b"other"] and not os.listdir(f"{box}/tmp")
 
 
@@ -243,6 +255,24 @@ def test_a_replaced_draft_does_not_come_back_in_a_copy(box):
         assert messages(each) == {"cur/d": b"new draft\n"}
         assert run("deliver", each, message=b"x\n").returncode == 0
     assert not os.listdir(f"{box}/tmp")
+
+
+def test_a_restore_keeps_one_version_wherever_a_replacement_was_killed(box):
+    """A real disk gives the restored files the inodes that it has just freed."""
+    restores = ["rm -r $0; tar xf backup.tar", "rm -r $0; tar xmf backup.tar", "tar xf backup.tar"]
+    for call in ["renameat2", "unlinkat"]:
+        for restore in restores:
+            for count in itertools.count(1):
+                shutil.rmtree(box, ignore_errors=True)
+                make_mailbox(box, 12, 10)
+                assert save(box, "cur/d", b"old draft\n") == 0
+                code = save_until_killed(box, ".Sent/cur/s", b"new draft\n", f"{call}:when={count}")
+                before = messages(box)
+                subprocess.run(["sh", "-ec", f"tar cf backup.tar $0; {restore}", box], check=True)
+                assert run("recount", box).returncode == 0 and messages(box) == before and len(before) == 1
+                if code != -9:
+                    assert code == 0 and count > 1
+                    break
 
 
 def wait_until(is_done):
@@ -268,5 +298,6 @@ if __name__ == "__main__":
         test_a_save_that_fits_lists_no_folder("fitting")
         test_a_message_that_a_killed_save_took_by_mistake_comes_back("mistaken")
         test_a_replaced_draft_does_not_come_back_in_a_copy("migrated")
+        test_a_restore_keeps_one_version_wherever_a_replacement_was_killed("restored")
     else:
         print("strace can't run here, so its tests were skipped.")
