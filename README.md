@@ -139,8 +139,10 @@ A copy is known by the empty `.seal.` file that's made just before. So an `.asid
 seal is lost, as a power cut could do on a disk that reorders changes to a folder, or if the seal's owner,
 mode or links change on a disk that keeps no birth times.
 
-Earlier versions gave a draft its message's name, which ends in `.mailquota`. What they left can't be
-told from a parked message, so it stays too, until you remove it.
+Earlier versions gave a draft its message's name, which ends in `.mailquota`. Such a leftover can't be
+told from a parked message, so it stays too, until you remove it. What their saves set aside has inode
+numbers after that name. The first recount deals with it as with an `.aside.` file if the tally has that
+save, and the file's birth time shows that it's no copy. Otherwise it stays.
 
 ## How it works
 
@@ -250,7 +252,9 @@ in the folders. It has *settled* once no name is left to look up and no move is 
   the same after looking names up. It goes no further if Linux says that it dropped any events.
 - A recount replaces the tally only with the total of a settled census that was brought up to date in
   that turn. It drops a sound tally's reservation only if it took that delivery to have ended.
-- When it clears up `tmp`, it removes or moves only files there whose names no message can have.
+- When it clears up `tmp`, it removes or moves only files there whose names no message can have. The one
+  exception is a file that it took for what an earlier version's save set aside. That it judges those
+  rightly is only tested.
 - A drift is what was found, less what the tally had stored or held for dead deliveries. Its reasons
   add up to it, and none of it is left untraced unless the last recount's list of messages couldn't be
   read. Which message and cause each reason names is only tested.

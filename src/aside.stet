@@ -13,7 +13,7 @@
 //
 // Use these names only during a turn.
 import io
-import ./mailbox { Mailbox }
+import ./mailbox { Mailbox, Turn }
 import ./scratch { Role }
 import ./stamp { FileId }
 
@@ -77,6 +77,23 @@ pub fn recover(mailbox: Mailbox, draft_name: Str) {
   } else {
     remove_seal(mailbox, draft_name)
   }
+}
+
+// An earlier version made no seal, and used the name DRAFT-NAME,INODE[,INODE].
+pub fn parse_unsealed(name: Str) -> Aside? {
+  (draft_name, some(inodes)) = name.cut(',') else return none
+  has_inodes = inodes.split(',').all(inode => inode.to_int() is not none)
+  if scratch.is_draft_name(draft_name) and has_inodes { Aside { name, draft_name } } else { none }
+}
+
+// Returns true if the tally has its save, and the file was born by then. So it's no parked message
+// from elsewhere, and no copy.
+pub fn Aside.predates_its_save(self, mailbox: Mailbox, turn: Turn) -> Bool {
+  journal = turn.reading.readable() else return false
+  entry =
+    journal.entries.first_where(each => each.name.ends_with(":{@draft_name}")) else return false
+  file = mailbox.top.open(@path()) catch io.Error { reason: :missing, .. } { return false }
+  entry.stamp is some(reserved) and stamp.birth_of(file) is some(born) and born <= reserved.changed
 }
 
 fn remove_seal(mailbox: Mailbox, draft_name: Str) {

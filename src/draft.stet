@@ -177,9 +177,10 @@ fn is_locked(mailbox: Mailbox, path: Str) -> Bool {
 
 // Removes the drafts of deliveries that have died, and what dead saves had set aside.
 pub fn sweep(mailbox: Mailbox) {
-  // It removes or moves nothing that has a message's name, or that isn't in tmp.
-  claim before io.Folder.remove(_, path, _) { is_scratch(path) }
-  claim before io.Folder.rename_new(_, from, _, _, _) { is_scratch(from) }
+  // It removes or moves nothing that has a message's name, or that isn't in tmp, unless it was
+  // found to be what an earlier version's save had set aside.
+  claim before io.Folder.remove(_, path, _) { is_scratch(path) or was_set_aside(path) }
+  claim before io.Folder.rename_new(_, from, _, _, _) { is_scratch(from) or was_set_aside(from) }
   claim never uses Fs.remove except [io.Folder.remove, io.Folder.rename_new]
   claim never uses Fs.rename except [io.Folder.rename_new]
 
@@ -191,12 +192,22 @@ pub fn sweep(mailbox: Mailbox) {
       path = Role.draft.path(draft_name)
       file = mailbox.top.open(path) catch io.Error { reason: :missing, .. } { continue }
       if try_lock(file) { mailbox.top.remove(path, durable: false) }
+    } else if aside.parse_unsealed(name) is some(spot) {
+      turn = mailbox.take_turn()
+      if spot.predates_its_save(mailbox, turn) {
+        mailbox.top.sync("tmp")  // Or else a power cut could put the file back in its folder.
+        spot.clear(mailbox)
+      }
     }
   }
 }
 
 spec fn is_scratch(path: Str) -> Bool {
   path.strip_prefix("tmp/") is some(name) and not maildir.is_message_name(name)
+}
+
+spec fn was_set_aside(path: Str) -> Bool {
+  last Aside.predates_its_save(spot, _, _) returned true and path == spot.path()
 }
 
 // The lock is shared, so that two processes that ask at once don't take each other for the owner.

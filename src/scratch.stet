@@ -12,7 +12,7 @@ pub fn new_draft_name() -> Text {
   "{Clock.now().seconds()}.R{codec.hex(Random.bytes(12))}.mailquota"
 }
 
-fn is_draft_name(name: Str) -> Bool {
+pub fn is_draft_name(name: Str) -> Bool {
   [seconds, unique, "mailquota"] = name.split('.').list() else return false
   seconds.to_int() is not none
     and unique.strip_prefix("R") is some(digits)

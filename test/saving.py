@@ -275,6 +275,29 @@ def test_a_restore_keeps_one_version_wherever_a_replacement_was_killed(box):
                     break
 
 
+def test_what_an_earlier_version_set_aside_is_cleared_unless_it_is_a_copy(box):
+    for is_spare in [True, False]:
+        here, copy = f"{box}-{is_spare}", f"{box}-{is_spare}-copy"
+        make_mailbox(here, 100)
+        assert save(here, "cur/d", b"old") == 0 and save_until_killed(here, "cur/d", b"new", "unlinkat") == -9
+        aside, seal = (f"{here}/tmp/{name}" for name in sorted(os.listdir(f"{here}/tmp")))
+        name = f"{seal.split('.seal.')[1]},1,{os.stat(aside).st_ino if is_spare else 2}"
+        os.rename(aside, f"{here}/tmp/{name}")
+        os.remove(seal)
+
+        time.sleep(0.05)  # The disk's clock has to tick.
+        shutil.copytree(here, copy)
+        assert run("recount", copy).returncode == run("recount", here).returncode == 0
+        assert messages(copy) == {"cur/d": b"new"} and os.listdir(f"{copy}/tmp") == [name]
+        if keeps_birth_times():
+            assert sorted(messages(here).values()) == ([b"new"] if is_spare else [b"new", b"old"])
+        assert os.listdir(f"{here}/tmp") == ([] if keeps_birth_times() else [name])
+
+
+def keeps_birth_times():
+    return subprocess.check_output(["stat", "-c", "%W", "."]) != b"0\n"
+
+
 def wait_until(is_done):
     deadline = time.monotonic() + 30
     while not is_done():
@@ -299,5 +322,6 @@ if __name__ == "__main__":
         test_a_message_that_a_killed_save_took_by_mistake_comes_back("mistaken")
         test_a_replaced_draft_does_not_come_back_in_a_copy("migrated")
         test_a_restore_keeps_one_version_wherever_a_replacement_was_killed("restored")
+        test_what_an_earlier_version_set_aside_is_cleared_unless_it_is_a_copy("upgraded")
     else:
         print("strace can't run here, so its tests were skipped.")
