@@ -12,8 +12,8 @@ None.
    there.
 2. My mail is bounced only if it really doesn't fit beside what's in my folders. Any doubt or
    failure means try later.
-3. A message that was accepted is in my mailbox, whole, even after a power cut. One that was bounced
-   isn't.
+3. A message that was accepted is in my mailbox, whole, even after a power cut, and even if its folder
+   had to be made. One that was bounced isn't.
 4. A message that's moved between folders during a recount is counted exactly once.
 5. A recount loses no delivery, save or deletion that runs beside it, and gives back the room that
    crashed ones held.
@@ -92,6 +92,8 @@ None.
 - On a disk that can't swap two names, `--replace` answers try later, unless it's a repeat.
 - A save makes whichever of its folder's `cur`, `new` and `tmp` are missing, just before it places the
   message.
+- A missing `tmp` is made even for a message that's then bounced, or if the limits are damaged. A recount
+  makes a missing `new` only to give back a message that a save took by mistake.
 - A replacement holds only the bytes by which it's larger than OLD, and `status` shows those. A second
   one of the same OLD isn't held up by the first, and whichever finishes first is accepted. The other is
   too if it's then a repeat.

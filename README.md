@@ -39,6 +39,9 @@ Build it with `stet release -o out/mailquota`, and put `out` on your PATH.
 cut short. `--wait TIME` sets how long to wait for each lock, which is 10s by default. There's no
 command to move a message: any program may just rename it.
 
+`deliver` and `save` make the folders that they need, as after a restore that drops empty ones. A mailbox
+that's missing or has no limits gets try later, and nothing is made.
+
 ## Setting up a mail server
 
 Have it run this:
@@ -304,6 +307,7 @@ each file operation, and most of them with real processes too:
   that a whole recount is exact. That reading a folder waits out a rename there is assumed of Linux.
 - That a recount removes dead deliveries' files, and leaves other programs' hidden files.
 - That a recount of a copy adds no version to the folders, wherever a replacement was stopped.
+- That missing folders are made, and that a message that's accepted into one survives a power cut.
 - That the fingerprint changes whenever the folders do.
 - That the index gives just the files that were counted.
 - That a moved or edited file is taken for the same one, and a new one with an old one's inode isn't.

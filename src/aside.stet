@@ -42,6 +42,7 @@ fn Aside.is_removable(self, id: FileId) -> Bool { @name.split(',').has("{id.inod
 // Gives back a message that was taken by mistake. Its path may be taken again, so it goes in new.
 fn Aside.rescue(self, mailbox: Mailbox) {
   if stamp.id_at(mailbox.top, @path()) is some(id) and not @is_removable(id) {
+    mailbox.top.make_folders("new")
     mailbox.top.rename_new(@path(), "new/{@draft_name}")
   }
 }

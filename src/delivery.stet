@@ -293,6 +293,9 @@ fn place_and_confirm(mailbox: Mailbox, edit message: Draft) {
 
   claim if succeeds { Turn.record called }
 
+  // This syncs the folder's name even if it's there, since whoever made it may not have.
+  mailbox.top.make_folders("new")
+
   var turn = mailbox.take_turn()
   :sound(journal) = turn.reading else fail Delay.lost_room
   if not admission.may_place(journal.tally, turn.limits, message.name, Need {

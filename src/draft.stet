@@ -56,7 +56,14 @@ pub fn create(mailbox: Mailbox, saved_as: Str? = none) -> Draft {
   loop {
     own_name = scratch.new_draft_name()
     name = if saved_as is some(prefix) { "{prefix}:{own_name}" } else { own_name }
-    file = mailbox.top.create_new(tmp_path(name), replacing: none)
+    file = mailbox.top.create_new(
+      tmp_path(name),
+      replacing: none,
+    ) catch io.Error { reason: :missing, .. } {
+      mailbox.top.make_folders("tmp")
+      mailbox.top.create_new(tmp_path(name), replacing: none)
+    }
+
     file.lock(mailbox.patience)
 
     // A recount may have swept it away just before we locked it.
@@ -184,7 +191,8 @@ pub fn sweep(mailbox: Mailbox) {
   claim never uses Fs.remove except [io.Folder.remove, io.Folder.rename_new]
   claim never uses Fs.rename except [io.Folder.rename_new]
 
-  for name in mailbox.top.list_names("tmp") {
+  names = mailbox.top.list_names("tmp") catch io.Error { reason: :missing, .. } { return }
+  for name in names {
     if Role.seal.draft_name_of(name) is some(draft_name) {
       _turn = mailbox.take_turn()  // A save that's still running has finished with it by then.
       aside.recover(mailbox, draft_name)
