@@ -20,17 +20,16 @@ None.
 6. The reasons that a recount gives add up to the drift that it found.
 7. A message that fits a sound, short tally, with what it frees, is delivered or saved without listing
    my folders.
-8. Deleting one message never frees the room that another one takes up.
-9. A deletion that's given no credit never gets mail bounced that fits.
-10. Replacing a message leaves exactly one whole version in my folders, whenever it's stopped, and the
-    new one once it's accepted. The one exception is a race with another program and a kill at once,
-    which README.md describes.
-11. A save never overwrites or removes any message but the one I asked to replace.
-12. A repeat, which is a save whose very bytes are already at its PATH, takes no more of my quota.
-13. A save is never taken for a repeat of a message that differs from it by even one byte.
-14. A recount never destroys an accepted message that I haven't deleted or replaced.
-15. A recount never puts a replaced version, or one that was never placed, into my folders, even in a
-    copy of my mailbox.
+8. A deletion never frees the room that another message takes up, and if it frees none, that never gets
+   mail bounced that fits.
+9. Replacing a message leaves exactly one whole version in my folders, whenever it's stopped, and the
+   new one once it's accepted. No recount adds a replaced version or one that was never placed, even in a
+   copy of my mailbox. The one exception is a race with another program and a kill at once, which
+   README.md describes.
+10. No save or recount overwrites or destroys a message, except the one that I asked to replace. That
+    goes for one that's parked in `tmp` too.
+11. A save is taken for a repeat only if its very bytes are already at its PATH, and it then takes no
+    more of my quota.
 
 ## Other rules
 
