@@ -46,6 +46,16 @@ test "nothing but a message can be deleted" with scenarios {
   })
 }
 
+test "a message that can't be read can't be deleted or replaced" with scenarios {
+  with_mailbox(() => {
+    plant_and_count()
+    as_other_program(box => file_details.set_metadata(box, "new/b", mode: 0))
+    command =
+      each("delete box new/b", "save box new/b --replace new/b", "save box cur/c --replace new/b")
+    expect run_command(command, input: "hi").exit_code == 75 and messages() == [30, 60]
+  })
+}
+
 test "a message that still has another name isn't credited" with scenarios {
   with_mailbox(() => {
     plant_and_count()

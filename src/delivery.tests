@@ -64,6 +64,17 @@ test "room that a running delivery holds means try later, even after a recount" 
   })
 }
 
+test "so does a tally that's too high beside a running delivery, with no recount" with scenarios {
+  with_mailbox(() => {
+    plant("cur/a", 50)
+    slow = start_delivery(40)
+    remove_file("box/cur/a")
+    before = last_recount()
+    expect send(20).exit_code == 75 and last_recount() == before
+    expect finish_delivery(slow, 40) == 0 and send(20).exit_code == 0
+  })
+}
+
 test "room that a dead delivery held is given back, and its draft is removed" with scenarios {
   with_mailbox(() => {
     plant("tmp/someone-elses", 3)

@@ -46,3 +46,36 @@ test "missing or damaged limits are never guessed at" with scenarios {
     expect run_command("status box").stderr.contains("quota/limits is damaged")
   })
 }
+
+test "a mailbox that other programs have filled is counted, explained and repaired" with scenarios {
+  with_mailbox(() => {
+    write_file("box/cur/a:2,S", "aaaa\n")
+    write_file("box/.Trash/cur/b", "bb\n")
+    write_file("box/cur/.hidden", "h\n")
+    write_file("box/Plain/cur/c", "c\n")
+    expect run_command("limit box --bytes 1K --messages 3") == CommandResult {}
+    expect run_command("recount box").stdout
+      == "counted: 8 bytes in 2 messages\nthere was no tally to compare with\n"
+
+    write_file("box/cur/a:2,S", "aaaaaaa\n")
+    write_file("box/new/x y%", "stray\n")
+    expect run_command("recount box").stdout.lines() == [
+      "counted: 17 bytes in 3 messages",
+      "drift: +9 bytes, +1 message",
+      "  +3 bytes, +0 messages: a has changed size",
+      "  +6 bytes, +1 message: x%20y%25 was added by another program",
+    ]
+    expect run_command("deliver box") == CommandResult { exit_code: 77, stdout: "over quota\n" }
+
+    write_file("box/quota/tally", "junk\n")
+    expect run_command("status box").stdout
+      == "limit: 1024 bytes in 3 messages\nthe tally is damaged at line 1, and needs a recount\n"
+    expect run_command("delete box .Trash/cur/b") == CommandResult {}
+    result = run_command("deliver box --size 5", input: "hi\n")
+    expect result.exit_code == 75
+      and result.stdout == "try later: the message's size isn't the 5 that --size gave\n"
+      and result.stderr.contains("damaged")
+    expect run_command("status box").stdout
+      == "limit: 1024 bytes in 3 messages\nstored: 14 bytes in 2 messages\n"
+  })
+}

@@ -45,6 +45,11 @@ expect_text out 'try later'
 expect_exit 0 delete box "$placed"
 expect_exit 66 delete box "$placed"
 
+# A name that's too long for the disk is a failure to delete, but just a missing OLD to a save.
+too_long=cur/$(printf '%0256d' 0)
+expect_exit 75 delete box "$too_long"
+expect_exit 66 save box cur/a --replace "$too_long" < message
+
 # A name needn't be UTF-8, and a link, a pipe or a file in a linked folder isn't a message.
 odd=$(printf 'cur/caf\351 1:2,S')
 printf 12345 > "box/$odd"
