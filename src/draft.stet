@@ -11,13 +11,12 @@ import unix { FileControl }
 import ./aside { Aside }
 import ./chores { tidy }
 import ./contents
-import ./delivery { Delay }
 import ./mailbox { Mailbox, Turn }
 import ./maildir
 import ./original { Original }
 import ./scratch { Role }
 import ./stamp { Stamp }
-import ./target { Refusal, Target }
+import ./target { Mishap, Refusal, Target }
 import ./usage { Need }
 
 // `name` is what the tally calls it. `may_be_placed` is true once we've tried to move it to a

@@ -5,9 +5,10 @@ import settings
 import system
 import tasks
 import ./deletion { NoSuchMessage }
-import ./delivery { Answer }
+import ./delivery
 import ./mailbox
 import ./recount
+import ./room { Answer }
 import ./saving
 import ./status
 import ./target { Refusal }

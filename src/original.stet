@@ -6,6 +6,7 @@ import ./charge { Charge }
 import ./deletion
 import ./mailbox { Mailbox, Turn }
 import ./maildir
+import ./recount { Recount }
 import ./stamp { FileId }
 import ./target { Refusal }
 
@@ -68,4 +69,16 @@ pub fn Original.gain(self, charged: Size?) -> Gain {
   now = file_details.metadata_of(@file)
   if now.links != 1 { return :nothing }
   if charged is some(size) and size == now.size { :room(size) } else { :after_recount }
+}
+
+// Returns what a message gains by this turn's tally. That's nothing if it replaces none.
+pub fn gain_in(mailbox: Mailbox, turn: Turn, replaced: read Original?) -> Gain {
+  old_one = replaced else return :nothing
+  old_one.gain(old_one.charge(mailbox, turn)?.size)
+}
+
+// Like `gain_in`, for the turn of a recount, which has yet to write its index.
+pub fn gain_after(counted: Recount, replaced: read Original?) -> Gain {
+  old_one = replaced else return :nothing
+  old_one.gain(counted.size_of(old_one.id))
 }

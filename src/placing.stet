@@ -90,7 +90,7 @@ pub fn Draft.replace(
     tidy(() => spot.abandon(mailbox))
 
     // A refusal would say that no message has changed.
-    if @may_be_placed and e is Refusal(_) { fail Delay.disturbed }
+    if @may_be_placed and e is Refusal(_) { fail Mishap.disturbed }
     fail e
   }
 
@@ -111,12 +111,12 @@ fn Draft.swap_in(self, mailbox: Mailbox, replaced: Original, name: Str, freed: S
 
   swap_with(mailbox, replaced, name) catch e { original.fail_to_find(e) }
   if stamp.id_at(mailbox.top, "tmp/{name}") != replaced.id { fail Refusal.no_original }
-  if freed is not none and not has_one_link(replaced.file) { fail Delay.disturbed }
+  if freed is not none and not has_one_link(replaced.file) { fail Mishap.disturbed }
   sync_move(mailbox, from: "tmp", to: replaced.folder)
 }
 
 fn Draft.move_on(self, mailbox: Mailbox, replaced: Original, wanted: Target) {
-  if not @is_at(mailbox, replaced.path) { fail Delay.disturbed }
+  if not @is_at(mailbox, replaced.path) { fail Mishap.disturbed }
   mailbox.top.rename_new(replaced.path, wanted.path, durable: false) catch e {
     target.fail_to_reach(e)
   }
@@ -124,7 +124,7 @@ fn Draft.move_on(self, mailbox: Mailbox, replaced: Original, wanted: Target) {
   // Another program's message may have taken that name since we looked.
   if stamp.id_at(mailbox.top, wanted.path) is some(moved) and moved != @stamp.id {
     mailbox.top.rename_new(wanted.path, replaced.path)
-    fail Delay.disturbed
+    fail Mishap.disturbed
   }
 
   sync_move(mailbox, from: replaced.folder, to: wanted.folder)

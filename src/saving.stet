@@ -5,15 +5,15 @@ import ./aside
 import ./charge { Charge }
 import ./chores { tidy }
 import ./deletion
-import ./delivery { Answer, Delay }
 import ./draft { Draft }
 import ./mailbox { Mailbox, Turn }
 import ./maildir
 import ./original { Gain, Original }
 import ./recount
 import ./repeat
+import ./room { Answer, Delay }
 import ./tally { Entry }
-import ./target { Refusal, Target }
+import ./target { Mishap, Refusal, Target }
 import ./usage { Need }
 
 // Reads the message from standard input. The paths are relative to the mailbox, as in
@@ -37,11 +37,11 @@ pub fn save(mailbox: Mailbox, path: Str, replaced_path: Str?, declared_size: Siz
   claim not repeat.is_in_place returned true or confirm never called
   claim not starts_as_repeat returned true
     or (Turn.record never called and recount.run never called and maildir.fingerprint never called)
-  claim not ends_as_repeat returned true or delivery.release called
-  claim before delivery.reserve(_, _, _, _) { starts_as_repeat returned false }
+  claim not ends_as_repeat returned true or room.release called
+  claim before room.reserve(_, _, _, _) { starts_as_repeat returned false }
 
   // A replacement is neither judged nor placed unless its size was given or it has a byte.
-  claim before delivery.reserve(_, _, size, _) {
+  claim before room.reserve(_, _, size, _) {
     replaced_path is none or declared_size is not none or size > 0
   }
 
@@ -80,8 +80,8 @@ pub fn save(mailbox: Mailbox, path: Str, replaced_path: Str?, declared_size: Siz
 
   // No folder is listed for a message that fits a sound, short tally.
   claim never uses Fs.list except [recount.run, maildir.fingerprint]
-  claim before recount.run(_, _) { delivery.has_reason_to_list() }
-  claim before maildir.fingerprint(_) { delivery.has_reason_to_list() }
+  claim before recount.run(_, _) { room.has_reason_to_list() }
+  claim before maildir.fingerprint(_) { room.has_reason_to_list() }
 
   wanted = target.find(mailbox, path, replaced_path, declared_size)
   var message = draft.create(mailbox, saved_as: maildir.unique_name(wanted.file_name))
@@ -97,7 +97,7 @@ pub fn save(mailbox: Mailbox, path: Str, replaced_path: Str?, declared_size: Siz
 
   answer = offer(mailbox, edit message, wanted, declared_size) catch e {
     // This takes a turn, so another save that was halfway through placing its message has finished.
-    delivery.give_up(mailbox, message)
+    room.give_up(mailbox, message)
     if e is Refusal(reason)
         and ends_as_repeat(mailbox, edit message, wanted, declared_size, reason) {
       return :accept(wanted.path)
@@ -173,7 +173,7 @@ fn ends_as_repeat(
   }
 
   if message.is_filled and repeat.is_in_place(mailbox, message, wanted) { return true }
-  if refusal is :taken and wanted.is_vacant(mailbox) { fail Delay.path_changed }
+  if refusal is :taken and wanted.is_vacant(mailbox) { fail Mishap.path_changed }
   false
 }
 
@@ -200,7 +200,7 @@ fn offer(mailbox: Mailbox, edit message: Draft, wanted: Target, declared_size: S
   // This is what a sender that died leaves, and it would wipe out the original.
   if wanted.replaced_path is not none and declared_size is none and message.size == 0 {
     wanted.check(mailbox)  // A refusal comes first.
-    fail Delay.empty_input
+    fail Mishap.empty_input
   }
 
   if not get_room(mailbox, message, wanted, declared_size else message.size) { return :over_quota }
@@ -219,7 +219,7 @@ fn offer(mailbox: Mailbox, edit message: Draft, wanted: Target, declared_size: S
 fn get_room(mailbox: Mailbox, message: Draft, wanted: Target, size: Size) -> Bool {
   claim if succeeds and not result { was_bounced() }
 
-  decision = delivery.reserve(mailbox, message, size, wanted.replaced)
+  decision = room.reserve(mailbox, message, size, wanted.replaced)
   wanted.check(mailbox)  // A refusal comes before the quota's answer.
   match decision {
     :accept => true

@@ -17,6 +17,17 @@ pub Refusal is Shown {
   fn text(self) -> LogLine { @message }
 }
 
+// The reasons for try later that only a save has.
+pub table Mishap | message: LogLine {
+  disturbed      | "another program changed the message while it was being replaced"
+  path_changed   | "what took the path has gone again, and may have been the same message"
+  empty_input    | "the input is empty"
+}
+
+pub Mishap is Shown {
+  fn text(self) -> LogLine { @message }
+}
+
 // `path` is `folder` and then `file_name`, and is relative to the mailbox.
 // - `occupant`: the message that was there at the start, if the save may turn out to repeat it.
 // - `replaced`: the message that was at `replaced_path` at the start. A repeat needs none.
