@@ -6,7 +6,6 @@ import ./mailbox { Mailbox, Turn }
 import ./maildir
 import ./recount
 import ./room { Answer, Delay }
-import ./tally { Entry }
 import ./usage { Need }
 
 // Reads the message from standard input. With `declared_size`, it answers before reading anything
@@ -67,12 +66,8 @@ fn offer(mailbox: Mailbox, edit message: Draft, declared_size: Size?) -> Answer 
   claim before Draft.sync(_) { Draft.fill returned _ }
 
   if declared_size is none { message.fill(none) }
-  match room.reserve(mailbox, message, declared_size else message.size, replaced: none) {
-    :accept => {}
-    :over_quota => return :over_quota
-    :wait_for_others => fail Delay.room_is_held
-    :recount => panic("a recount verifies the tally")
-  }
+  decision = room.reserve(mailbox, message, declared_size else message.size, replaced: none)
+  if room.grant(decision) is :over_quota { return :over_quota }
 
   if declared_size is not none { message.fill(declared_size) }
   message.sync()
@@ -96,15 +91,13 @@ fn place_and_confirm(mailbox: Mailbox, edit message: Draft) {
 
   var turn = mailbox.take_turn()
   :sound(journal) = turn.reading else fail Delay.lost_room
-  if not admission.may_place(journal.tally, turn.limits, message.name, Need {
-    size: message.size,
-  }) {
+  need = Need { size: message.size }
+  if not admission.may_place(journal.tally, turn.limits, message.name, need) {
     fail Delay.lost_room
   }
 
   message.place(mailbox, turn)
 
   // The message has been delivered, so to fail now would have it sent twice.
-  entry = Entry { action: :confirm, name: message.name, size: message.size, stamp: message.stamp }
-  tidy(() => turn.record(entry))
+  tidy(() => room.confirm(edit turn, message))
 }

@@ -202,6 +202,29 @@ fn standing_of(mailbox: Mailbox, turn: Turn, journal: Journal) -> Standing {
   if is_unchanged { :verified } else { :unverified }
 }
 
+pub type Grant = reserved | over_quota
+
+// Takes what `reserve` returned, and fails if that means try later.
+pub fn grant(decision: Decision) -> Grant {
+  match decision {
+    :accept => :reserved
+    :over_quota => :over_quota
+    :wait_for_others => fail Delay.room_is_held
+    :recount => panic("a recount verifies the tally")
+  }
+}
+
+// Call this in the turn that placed the message.
+pub fn confirm(edit turn: Turn, message: Draft) {
+  turn.record(Entry {
+    action: :confirm,
+    name: message.name,
+    size: message.size,
+    stamp: message.stamp,
+  })
+}
+
+// Clears up after a message that failed on its way.
 pub fn give_up(mailbox: Mailbox, message: Draft) {
   claim before release(_, _) { not message.may_be_placed }
   claim message.may_be_placed or release called
@@ -213,6 +236,10 @@ pub fn give_up(mailbox: Mailbox, message: Draft) {
 
 fn release(mailbox: Mailbox, name: Str) {
   var turn = mailbox.take_turn()
+  release_in_turn(edit turn, name)
+}
+
+pub fn release_in_turn(edit turn: Turn, name: Str) {
   if turn.reading is :sound(journal) and journal.tally.reserved.get(name) is some(held) {
     turn.record(Entry { action: :release, name, size: held.size })
   }

@@ -11,8 +11,7 @@ import ./maildir
 import ./original { Gain, Original }
 import ./recount
 import ./repeat
-import ./room { Answer, Delay }
-import ./tally { Entry }
+import ./room { Answer, Delay, Grant }
 import ./target { Mishap, Refusal, Target }
 import ./usage { Need }
 
@@ -34,7 +33,7 @@ pub fn save(mailbox: Mailbox, path: Str, replaced_path: Str?, declared_size: Siz
 
   // It's never charged. If it's found before room is asked for, it leaves the tally alone and lists
   // no folder. If it's found later, the release of its room has been tried.
-  claim not repeat.is_in_place returned true or confirm never called
+  claim not repeat.is_in_place returned true or confirm_and_credit never called
   claim not starts_as_repeat returned true
     or (Turn.record never called and recount.run never called and maildir.fingerprint never called)
   claim not ends_as_repeat returned true or room.release called
@@ -177,6 +176,9 @@ fn ends_as_repeat(
   false
 }
 
+// A save is judged once more if its original is linked or first counted after the room is reserved.
+const max_judgments = 2
+
 fn offer(mailbox: Mailbox, edit message: Draft, wanted: Target, declared_size: Size?) -> Answer {
   // All of the message is written before it's synced.
   claim before Draft.sync(_) { old message.is_filled or Draft.fill returned _ }
@@ -186,7 +188,9 @@ fn offer(mailbox: Mailbox, edit message: Draft, wanted: Target, declared_size: S
   }
 
   claim if fails Refusal(_) {
-    confirm never called and Draft.place_at never returned _ and Draft.replace never returned _
+    confirm_and_credit never called
+      and Draft.place_at never returned _
+      and Draft.replace never returned _
   }
 
   claim if succeeds and result is :over_quota { was_bounced() and is_untouched() }
@@ -203,34 +207,33 @@ fn offer(mailbox: Mailbox, edit message: Draft, wanted: Target, declared_size: S
     fail Mishap.empty_input
   }
 
-  if not get_room(mailbox, message, wanted, declared_size else message.size) { return :over_quota }
-  if not message.is_filled { message.fill(declared_size) }
-  message.sync()
-  if not place_and_confirm(mailbox, edit message, wanted) {
-    // What the original frees may have changed, as when it has just been linked or counted.
-    if not get_room(mailbox, message, wanted, message.size) { return :over_quota }
-    if not place_and_confirm(mailbox, edit message, wanted) { fail Delay.lost_room }
+  size = declared_size else message.size
+  for judgment in 0..max_judgments {
+    if get_room(mailbox, message, wanted, size) is :over_quota { return :over_quota }
+    if judgment == 0 {
+      if not message.is_filled { message.fill(declared_size) }
+      message.sync()
+    }
+
+    if place_and_confirm(mailbox, edit message, wanted) is :placed { return :accept(wanted.path) }
   }
 
-  :accept(wanted.path)
+  fail Delay.lost_room
 }
 
-// Returns false if the message is over quota.
-fn get_room(mailbox: Mailbox, message: Draft, wanted: Target, size: Size) -> Bool {
-  claim if succeeds and not result { was_bounced() }
+fn get_room(mailbox: Mailbox, message: Draft, wanted: Target, size: Size) -> Grant {
+  claim if succeeds and result is :over_quota { was_bounced() }
 
   decision = room.reserve(mailbox, message, size, wanted.replaced)
   wanted.check(mailbox)  // A refusal comes before the quota's answer.
-  match decision {
-    :accept => true
-    :over_quota => false
-    :wait_for_others => fail Delay.room_is_held
-    :recount => panic("a recount verifies the tally")
-  }
+  room.grant(decision)
 }
 
-// Returns false, and releases the room, if the message has to be judged again.
-fn place_and_confirm(mailbox: Mailbox, edit message: Draft, wanted: Target) -> Bool {
+type Placement =
+  | placed
+  | judge_again  // What the original frees may have changed, so the room has been released.
+
+fn place_and_confirm(mailbox: Mailbox, edit message: Draft, wanted: Target) -> Placement {
   // A replacement counts only on the room that its original was found to free in this turn.
   claim before Draft.replace(_, _, _, _, _, freed) {
     last Original.gain returned gain and freed == gain.freed()
@@ -241,9 +244,15 @@ fn place_and_confirm(mailbox: Mailbox, edit message: Draft, wanted: Target) -> B
   }
 
   // Nothing is confirmed, and the original isn't removed, until the message has been placed.
-  claim before confirm(_, _, _, _, _) { Draft.place_at returned _ or Draft.replace returned _ }
+  claim before confirm_and_credit(_, _, _, _, _) {
+    Draft.place_at returned _ or Draft.replace returned _
+  }
+
   claim if succeeds {
-    if result { confirm called and was_placed(wanted.replaced is not none) } else { is_untouched() }
+    match result {
+      :placed => confirm_and_credit called and was_placed(wanted.replaced is not none)
+      :judge_again => is_untouched()
+    }
   }
 
   // Only the original's own charge is credited, and only once that file has no name left.
@@ -267,8 +276,8 @@ fn place_and_confirm(mailbox: Mailbox, edit message: Draft, wanted: Target) -> B
   if not admission.may_place(journal.tally, turn.limits, message.name, need) {
     held = journal.tally.reserved.get(message.name) else fail Delay.lost_room
     if held == need and gain is not :after_recount { fail Delay.lost_room }
-    turn.record(Entry { action: :release, name: message.name, size: held.size })
-    return false
+    room.release_in_turn(edit turn, message.name)
+    return :judge_again
   }
 
   wanted.make_folder(mailbox)
@@ -279,24 +288,24 @@ fn place_and_confirm(mailbox: Mailbox, edit message: Draft, wanted: Target) -> B
   }
 
   // The message has been saved, so nothing may fail from here on.
-  tidy(() => confirm(mailbox, edit turn, message, wanted, charged))
-  true
+  tidy(() => confirm_and_credit(mailbox, edit turn, message, wanted, charged))
+  :placed
 }
 
 // Until the confirmation, the original's charge covers the new message. So the original is kept
 // that long, or a file that got its inode might be credited with that charge.
-fn confirm(mailbox: Mailbox, edit turn: Turn, message: Draft, wanted: Target, charged: Charge?) {
+fn confirm_and_credit(
+  mailbox: Mailbox,
+  edit turn: Turn,
+  message: Draft,
+  wanted: Target,
+  charged: Charge?,
+) {
   proved require if charged is some(found) and turn.reading is :sound(journal) {
     found.is_held_in_full(journal)
   }
 
-  turn.record(Entry {
-    action: :confirm,
-    name: message.name,
-    size: message.size,
-    stamp: message.stamp,
-  })
-
+  room.confirm(edit turn, message)
   replaced = wanted.replaced else return
   message.remove_replaced(mailbox)
   if charged is some(found) and deletion.is_unlinked(replaced.file) {
