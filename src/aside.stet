@@ -13,6 +13,7 @@
 //
 // Use these names only during a turn.
 import io
+import ./label
 import ./mailbox { Mailbox, Turn }
 import ./scratch { Role }
 import ./stamp { FileId }
@@ -91,8 +92,11 @@ pub fn parse_unsealed(name: Str) -> Aside? {
 // from elsewhere, and no copy.
 pub fn Aside.predates_its_save(self, mailbox: Mailbox, turn: Turn) -> Bool {
   journal = turn.reading.readable() else return false
-  entry =
-    journal.entries.first_where(each => each.name.ends_with(":{@draft_name}")) else return false
+  entry = journal.entries.first_where(each => {
+    named = label.parse(each.name)
+    named.is_save() and named.draft_name == @draft_name
+  }) else return false
+
   file = mailbox.top.open(@path()) catch io.Error { reason: :missing, .. } { return false }
   entry.stamp is some(reserved) and stamp.birth_of(file) is some(born) and born <= reserved.changed
 }

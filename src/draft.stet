@@ -11,6 +11,7 @@ import unix { FileControl }
 import ./aside { Aside }
 import ./chores { tidy }
 import ./contents
+import ./label { Label }
 import ./mailbox { Mailbox, Turn }
 import ./maildir
 import ./original { Original }
@@ -19,17 +20,21 @@ import ./stamp { Stamp }
 import ./target { Mishap, Refusal, Target }
 import ./usage { Need }
 
-// `name` is what the tally calls it. `may_be_placed` is true once we've tried to move it to a
-// folder, unless it's known not to be there. `replaced` is where it has left the message that it
-// replaced.
+// - `name`: what the tally calls it, as label.stet describes.
+// - `own_name`: what its files in tmp are named after.
+// - `may_be_placed`: true once we've tried to move it to a folder, unless it's known not to be
+//   there.
+// - `set_aside`: where it has left the message that it replaced.
 pub type Draft {
   pub readonly name: Text,
   pub readonly size: Size = 0,
   pub readonly is_filled: Bool = false,
   pub readonly stamp: Stamp,
   pub readonly may_be_placed: Bool = false,
+  own_name: Text,
+  is_save: Bool,
   file: io.File,
-  replaced: Aside? = none,
+  set_aside: Aside? = none,
 }
   claim every method except [fill] { @size == old @size and @is_filled == old @is_filled }
 
@@ -39,8 +44,7 @@ pub WrongSize is Shown {
   fn text(self) -> LogLine { "the message's size isn't the {@declared} that --size gave" }
 }
 
-// A save gives the name that its message will have. The tally puts that and a colon before the
-// file's own, since two saves may want the same one.
+// A save gives the name that its message will have.
 pub fn create(mailbox: Mailbox, saved_as: Str? = none) -> Draft {
   // It starts as a new and empty file.
   claim if succeeds {
@@ -54,29 +58,24 @@ pub fn create(mailbox: Mailbox, saved_as: Str? = none) -> Draft {
 
   loop {
     own_name = scratch.new_draft_name()
-    name = if saved_as is some(prefix) { "{prefix}:{own_name}" } else { own_name }
-    file = mailbox.top.create_new(
-      tmp_path(name),
-      replacing: none,
-    ) catch io.Error { reason: :missing, .. } {
+    path = Role.draft.path(own_name)
+    file = mailbox.top.create_new(path, replacing: none) catch io.Error { reason: :missing, .. } {
       mailbox.top.make_folders("tmp")
-      mailbox.top.create_new(tmp_path(name), replacing: none)
+      mailbox.top.create_new(path, replacing: none)
     }
 
     file.lock(mailbox.patience)
 
     // A recount may have swept it away just before we locked it.
     if file_details.metadata_of(file).links > 0 {
-      return Draft { name, stamp: stamp.of_file(file), file }
+      name = Label { draft_name: own_name, saved_as }.text()
+      is_save = saved_as is not none
+      return Draft { name, stamp: stamp.of_file(file), own_name, is_save, file }
     }
   }
 }
 
-pub fn is_save(name: Str) -> Bool { name.has(':') }
-
-fn file_name_of(name: Str) -> Str { name.cut(':').1 else name }
-
-fn tmp_path(name: Str) -> Text { Role.draft.path(file_name_of(name)) }
+fn Draft.tmp_path(self) -> Text { Role.draft.path(@own_name) }
 
 // Copies the message from standard input. It never writes more than was declared.
 pub fn Draft.fill(edit self, declared_size: Size?) {
@@ -156,24 +155,26 @@ pub fn Draft.place(edit self, mailbox: Mailbox, turn: Turn) {
   claim before io.Folder.sync(_, _) { io.Folder.rename returned _ }
 
   @may_be_placed = true
-  mailbox.top.rename(tmp_path(@name), @path(), durable: false)
+  mailbox.top.rename(@tmp_path(), @path(), durable: false)
   mailbox.top.sync("new")
 }
 
 // Where a delivery's message is once it has been placed.
-pub fn Draft.path(self) -> Text { "new/{@name}" }
+pub fn Draft.path(self) -> Text { "new/{@own_name}" }
 
 pub fn Draft.discard(self, mailbox: Mailbox) {
-  mailbox.top.remove(tmp_path(@name), durable: false)
+  mailbox.top.remove(@tmp_path(), durable: false)
 
   // A save's path may be another message's by now, so it takes its own back during its turn.
-  if @may_be_placed and not is_save(@name) { mailbox.top.remove(@path()) }
+  if @may_be_placed and not @is_save { mailbox.top.remove(@path()) }
 }
 
 // Returns true if the delivery with this name is running, and has yet to place its message.
 pub fn is_under_way(mailbox: Mailbox, name: Str) -> Bool {
+  draft_name = label.parse(name).draft_name
+
   // The second path is where an earlier version has its draft, if one runs on through an upgrade.
-  is_locked(mailbox, tmp_path(name)) or is_locked(mailbox, "tmp/{file_name_of(name)}")
+  is_locked(mailbox, Role.draft.path(draft_name)) or is_locked(mailbox, "tmp/{draft_name}")
 }
 
 fn is_locked(mailbox: Mailbox, path: Str) -> Bool {

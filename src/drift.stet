@@ -1,9 +1,8 @@
 // Explains the difference between a tally and what a recount found. No answer depends on this.
 import ./census { Message }
 import ./checked_lines { escape }
-import ./draft
 import ./journal { Journal, bytes_stored_by, messages_stored_by }
-import ./maildir
+import ./label
 import ./stamp { FileId, Likeness }
 import ./tally { Entry }
 import ./usage { Usage, amount }
@@ -40,7 +39,7 @@ pub data Drift { total: Difference, findings: List<Finding>, unexplained: Differ
 
 // The name that each file was charged under. A move can give it another, and that's no drift.
 //
-// A save that was never confirmed keeps its reservation's whole name, since another message may
+// A save that was never confirmed keeps its whole label, since another message may
 // have the one that it wanted. With --size, its stamp was taken before it was written.
 type Names { by_likeness: Map<Likeness, Str>, unconfirmed: Map<(FileId, Size), Str> }
 
@@ -53,7 +52,7 @@ fn Names.new(earlier: [Message], entries: [Entry], abandoned: [Entry]) -> Names 
   for entry in entries {
     if entry.action is :reserve | :confirm and entry.stamp is some(stamp) {
       by_likeness[stamp.likeness()] = if entry.action is :confirm {
-        maildir.unique_name(entry.name)
+        label.parse(entry.name).message_name()
       } else {
         entry.name
       }
@@ -61,7 +60,7 @@ fn Names.new(earlier: [Message], entries: [Entry], abandoned: [Entry]) -> Names 
   }
 
   for entry in abandoned {
-    if draft.is_save(entry.name) and entry.stamp is some(stamp) {
+    if label.parse(entry.name).is_save() and entry.stamp is some(stamp) {
       unconfirmed[(stamp.id, entry.size)] = entry.name
     }
   }
@@ -224,7 +223,7 @@ pub fn Drift.lines(self) -> List<Text> {
 
   var lines: List<Text> = ["drift: {@total}"]
   for finding in @findings {
-    name = escape(maildir.unique_name(finding.name))
+    name = escape(label.parse(finding.name).message_name())
     lines.push("  {finding.difference}: {name} {finding.cause.wording}")
   }
 

@@ -15,7 +15,7 @@ pub fn Draft.place_at(edit self, mailbox: Mailbox, turn: Turn, wanted: Target) {
   claim @may_be_placed or io.Folder.rename_new never returned _
 
   @may_be_placed = true
-  mailbox.top.rename_new(tmp_path(@name), wanted.path, durable: false) catch e {
+  mailbox.top.rename_new(@tmp_path(), wanted.path, durable: false) catch e {
     @may_be_placed = e.reason is :other  // Only a failing disk leaves that in doubt.
     if @may_be_placed { tidy(() => @take_back(mailbox, wanted)) }
     target.fail_to_reach(e)
@@ -30,7 +30,7 @@ pub fn Draft.place_at(edit self, mailbox: Mailbox, turn: Turn, wanted: Target) {
 // Or else a retry would find its path taken.
 fn Draft.take_back(self, mailbox: Mailbox, wanted: Target) {
   if not @is_at(mailbox, wanted.path) { return }
-  spot = aside.prepare(mailbox, file_name_of(@name), [@stamp.id])
+  spot = aside.prepare(mailbox, @own_name, [@stamp.id])
   mailbox.top.rename_new(wanted.path, spot.path(), durable: false)
   sync_move(mailbox, from: wanted.folder, to: "tmp")
   spot.clear(mailbox)
@@ -75,8 +75,8 @@ pub fn Draft.replace(
   // It counts on the original's room only if that still had one link once it was out.
   claim if succeeds and freed is not none { has_one_link returned true }
 
-  spot = aside.prepare(mailbox, file_name_of(@name), [@stamp.id, replaced.id])
-  mailbox.top.rename_new(tmp_path(@name), spot.path(), durable: false) catch e {
+  spot = aside.prepare(mailbox, @own_name, [@stamp.id, replaced.id])
+  mailbox.top.rename_new(@tmp_path(), spot.path(), durable: false) catch e {
     tidy(() => spot.abandon(mailbox))
     fail e
   }
@@ -94,11 +94,11 @@ pub fn Draft.replace(
     fail e
   }
 
-  @replaced = spot
+  @set_aside = spot
 }
 
 pub fn Draft.remove_replaced(self, mailbox: Mailbox) {
-  spot = @replaced else panic("the message has replaced another")
+  spot = @set_aside else panic("the message has replaced another")
   spot.clear(mailbox)
 }
 
@@ -138,7 +138,7 @@ fn Draft.swap_back(edit self, mailbox: Mailbox, replaced: Original, name: Str) {
   }
 
   if @is_at(mailbox, "tmp/{name}") and has_one_link(@file) {
-    mailbox.top.rename_new("tmp/{name}", tmp_path(@name), durable: false)
+    mailbox.top.rename_new("tmp/{name}", @tmp_path(), durable: false)
     @may_be_placed = false
   }
 }
