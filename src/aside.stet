@@ -12,18 +12,14 @@
 //     tmp/.seal.DRAFT-NAME
 //
 // Use these names only during a turn.
-import io
-import ./label
-import ./mailbox { Mailbox, Turn }
-import ./scratch { Role }
-import ./stamp { FileId }
+part of scratch
 
 // `name` is in tmp.
-pub type Aside { pub readonly name: Text, draft_name: Text }
+pub type Aside { name: Text, draft_name: Text }
 
 // Makes the seal. Keep these files open until they've been moved, so that no other can get their
 // inodes.
-pub fn prepare(mailbox: Mailbox, draft_name: Str, removable: [FileId]) -> Aside {
+pub fn prepare_aside(mailbox: Mailbox, draft_name: Str, removable: [FileId]) -> Aside {
   seal = mailbox.top.create_new(Role.seal.path(draft_name), replacing: none)
   inodes = removable.map(id => "{id.inode}").join(",")
   Aside { name: "{sealed_prefix(draft_name, seal)}{inodes}", draft_name }
@@ -37,6 +33,18 @@ fn sealed_prefix(draft_name: Str, seal: io.File) -> Text {
 }
 
 pub fn Aside.path(self) -> Text { "tmp/{@name}" }
+
+// Exchanges the file that's here with the one in a message folder.
+//
+// `Folder.swap` won't do. It refuses a file that's open for writing, as one that was just saved is.
+pub fn Aside.swap_with(self, mailbox: Mailbox, folder_path: Str, file_name: Str) {
+  (tmp, other) = (mailbox.top.subfolder(folder), mailbox.top.subfolder(folder_path))
+  match FileControl.swap_in(tmp.handle, @name, other.handle, system.raw_name_bytes(file_name)) {
+    :done => {}
+    :unsupported => fail other.error(file_name, :unsupported)
+    :failed(reason) => fail other.error(file_name, reason)
+  }
+}
 
 fn Aside.is_removable(self, id: FileId) -> Bool { @name.split(',').has("{id.inode}") }
 
@@ -66,39 +74,10 @@ pub fn Aside.abandon(self, mailbox: Mailbox) {
   if stamp.id_at(mailbox.top, @path()) is none { remove_seal(mailbox, @draft_name) }
 }
 
-// Clears what a dead save set aside, unless its seal is a copy.
-pub fn recover(mailbox: Mailbox, draft_name: Str) {
-  seal = mailbox.top.open(Role.seal.path(draft_name)) catch io.Error { reason: :missing, .. } {
-    return
-  }
-
-  prefix = sealed_prefix(draft_name, seal)
-  if mailbox.top.list_names("tmp").first_where(each => each.starts_with(prefix)) is some(name) {
-    mailbox.top.sync("tmp")  // Or else a power cut could put the file back in its folder.
-    Aside { name, draft_name }.clear(mailbox)
-  } else {
-    remove_seal(mailbox, draft_name)
-  }
-}
-
-// An earlier version made no seal, and used the name DRAFT-NAME,INODE[,INODE].
-pub fn parse_unsealed(name: Str) -> Aside? {
-  (draft_name, some(inodes)) = name.cut(',') else return none
-  has_inodes = inodes.split(',').all(inode => inode.to_int() is not none)
-  if scratch.is_draft_name(draft_name) and has_inodes { Aside { name, draft_name } } else { none }
-}
-
-// Returns true if the tally has its save, and the file was born by then. So it's no parked message
-// from elsewhere, and no copy.
-pub fn Aside.predates_its_save(self, mailbox: Mailbox, turn: Turn) -> Bool {
-  journal = turn.reading.readable() else return false
-  entry = journal.entries.first_where(each => {
-    named = label.parse(each.name)
-    named.is_save() and named.draft_name == @draft_name
-  }) else return false
-
-  file = mailbox.top.open(@path()) catch io.Error { reason: :missing, .. } { return false }
-  entry.stamp is some(reserved) and stamp.birth_of(file) is some(born) and born <= reserved.changed
+// Like `clear`, for a save that died, and so may not have synced its move.
+fn Aside.recover(self, mailbox: Mailbox) {
+  mailbox.top.sync(folder)  // Or else a power cut could put the file back where it came from.
+  @clear(mailbox)
 }
 
 fn remove_seal(mailbox: Mailbox, draft_name: Str) {

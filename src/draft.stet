@@ -1,21 +1,15 @@
-// A message on its way in, as a file in tmp.
-//
-// Its delivery keeps the file locked, and the kernel unlocks it when that process dies. That's how
-// the others tell a slow delivery from a dead one, with no timeout and no process ID.
+// A message on its way in. Until it's placed, it's a file in tmp, as scratch.stet describes.
 part placing
 
 import file_details
 import io
-import system
 import unix { FileControl }
-import ./aside { Aside }
 import ./chores { tidy }
 import ./contents
 import ./label { Label }
 import ./mailbox { Mailbox, Turn }
-import ./maildir
 import ./original { Original }
-import ./scratch { Role }
+import ./scratch { Aside }
 import ./stamp { Stamp }
 import ./target { Mishap, Refusal, Target }
 import ./usage { Need }
@@ -56,26 +50,12 @@ pub fn create(mailbox: Mailbox, saved_as: Str? = none) -> Draft {
 
   claim io.File.write_at never called
 
-  loop {
-    own_name = scratch.new_draft_name()
-    path = Role.draft.path(own_name)
-    file = mailbox.top.create_new(path, replacing: none) catch io.Error { reason: :missing, .. } {
-      mailbox.top.make_folders("tmp")
-      mailbox.top.create_new(path, replacing: none)
-    }
-
-    file.lock(mailbox.patience)
-
-    // A recount may have swept it away just before we locked it.
-    if file_details.metadata_of(file).links > 0 {
-      name = Label { draft_name: own_name, saved_as }.text()
-      is_save = saved_as is not none
-      return Draft { name, stamp: stamp.of_file(file), own_name, is_save, file }
-    }
-  }
+  (own_name, file) = scratch.create_draft(mailbox)
+  name = Label { draft_name: own_name, saved_as }.text()
+  Draft { name, stamp: stamp.of_file(file), own_name, is_save: saved_as is not none, file }
 }
 
-fn Draft.tmp_path(self) -> Text { Role.draft.path(@own_name) }
+fn Draft.tmp_path(self) -> Text { scratch.draft_path(@own_name) }
 
 // Copies the message from standard input. It never writes more than was declared.
 pub fn Draft.fill(edit self, declared_size: Size?) {
@@ -167,59 +147,4 @@ pub fn Draft.discard(self, mailbox: Mailbox) {
 
   // A save's path may be another message's by now, so it takes its own back during its turn.
   if @may_be_placed and not @is_save { mailbox.top.remove(@path()) }
-}
-
-// Returns true if the delivery with this name is running, and has yet to place its message.
-pub fn is_under_way(mailbox: Mailbox, name: Str) -> Bool {
-  draft_name = label.parse(name).draft_name
-
-  // The second path is where an earlier version has its draft, if one runs on through an upgrade.
-  is_locked(mailbox, Role.draft.path(draft_name)) or is_locked(mailbox, "tmp/{draft_name}")
-}
-
-fn is_locked(mailbox: Mailbox, path: Str) -> Bool {
-  file = mailbox.top.open(path) catch io.Error { reason: :missing, .. } { return false }
-  not try_lock(file)
-}
-
-// Removes the drafts of deliveries that have died, and what dead saves had set aside.
-pub fn sweep(mailbox: Mailbox) {
-  // It removes or moves nothing that has a message's name, or that isn't in tmp, unless it was
-  // found to be what an earlier version's save had set aside.
-  claim before io.Folder.remove(_, path, _) { is_scratch(path) or was_set_aside(path) }
-  claim before io.Folder.rename_new(_, from, _, _, _) { is_scratch(from) or was_set_aside(from) }
-  claim never uses Fs.remove except [io.Folder.remove, io.Folder.rename_new]
-  claim never uses Fs.rename except [io.Folder.rename_new]
-
-  names = mailbox.top.list_names("tmp") catch io.Error { reason: :missing, .. } { return }
-  for name in names {
-    if Role.seal.draft_name_of(name) is some(draft_name) {
-      _turn = mailbox.take_turn()  // A save that's still running has finished with it by then.
-      aside.recover(mailbox, draft_name)
-    } else if Role.draft.draft_name_of(name) is some(draft_name) {
-      path = Role.draft.path(draft_name)
-      file = mailbox.top.open(path) catch io.Error { reason: :missing, .. } { continue }
-      if try_lock(file) { mailbox.top.remove(path, durable: false) }
-    } else if aside.parse_unsealed(name) is some(spot) {
-      turn = mailbox.take_turn()
-      if spot.predates_its_save(mailbox, turn) {
-        mailbox.top.sync("tmp")  // Or else a power cut could put the file back in its folder.
-        spot.clear(mailbox)
-      }
-    }
-  }
-}
-
-spec fn is_scratch(path: Str) -> Bool {
-  path.strip_prefix("tmp/") is some(name) and not maildir.is_message_name(name)
-}
-
-spec fn was_set_aside(path: Str) -> Bool {
-  last Aside.predates_its_save(spot, _, _) returned true and path == spot.path()
-}
-
-// The lock is shared, so that two processes that ask at once don't take each other for the owner.
-fn try_lock(file: io.File) -> Bool {
-  file.lock(0s, shared: true) catch io.Error { reason: :busy, .. } { return false }
-  true
 }

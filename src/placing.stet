@@ -30,9 +30,9 @@ pub fn Draft.place_at(edit self, mailbox: Mailbox, turn: Turn, wanted: Target) {
 // Or else a retry would find its path taken.
 fn Draft.take_back(self, mailbox: Mailbox, wanted: Target) {
   if not @is_at(mailbox, wanted.path) { return }
-  spot = aside.prepare(mailbox, @own_name, [@stamp.id])
+  spot = scratch.prepare_aside(mailbox, @own_name, [@stamp.id])
   mailbox.top.rename_new(wanted.path, spot.path(), durable: false)
-  sync_move(mailbox, from: wanted.folder, to: "tmp")
+  sync_move(mailbox, from: wanted.folder, to: scratch.folder)
   spot.clear(mailbox)
 }
 
@@ -75,7 +75,7 @@ pub fn Draft.replace(
   // It counts on the original's room only if that still had one link once it was out.
   claim if succeeds and freed is not none { has_one_link returned true }
 
-  spot = aside.prepare(mailbox, @own_name, [@stamp.id, replaced.id])
+  spot = scratch.prepare_aside(mailbox, @own_name, [@stamp.id, replaced.id])
   mailbox.top.rename_new(@tmp_path(), spot.path(), durable: false) catch e {
     tidy(() => spot.abandon(mailbox))
     fail e
@@ -83,10 +83,10 @@ pub fn Draft.replace(
 
   @may_be_placed = true
   {
-    @swap_in(mailbox, replaced, spot.name, freed)
+    @swap_in(mailbox, replaced, spot, freed)
     if wanted.path != replaced.path { @move_on(mailbox, replaced, wanted) }
   } catch e {
-    tidy(() => @swap_back(mailbox, replaced, spot.name))
+    tidy(() => @swap_back(mailbox, replaced, spot))
     tidy(() => spot.abandon(mailbox))
 
     // A refusal would say that no message has changed.
@@ -103,16 +103,16 @@ pub fn Draft.remove_replaced(self, mailbox: Mailbox) {
 }
 
 // Only once the original is aside can we be sure which file it was, and that it has no other link.
-fn Draft.swap_in(self, mailbox: Mailbox, replaced: Original, name: Str, freed: Size?) {
+fn Draft.swap_in(self, mailbox: Mailbox, replaced: Original, spot: Aside, freed: Size?) {
   claim before stamp.id_at(_, _) { FileControl.swap_in returned :done }
   claim before has_one_link(file) {
     FileControl.swap_in returned :done and file.name == replaced.file.name
   }
 
-  swap_with(mailbox, replaced, name) catch e { original.fail_to_find(e) }
-  if stamp.id_at(mailbox.top, "tmp/{name}") != replaced.id { fail Refusal.no_original }
+  spot.swap_with(mailbox, replaced.folder, replaced.file_name) catch e { original.fail_to_find(e) }
+  if stamp.id_at(mailbox.top, spot.path()) != replaced.id { fail Refusal.no_original }
   if freed is not none and not has_one_link(replaced.file) { fail Mishap.disturbed }
-  sync_move(mailbox, from: "tmp", to: replaced.folder)
+  sync_move(mailbox, from: scratch.folder, to: replaced.folder)
 }
 
 fn Draft.move_on(self, mailbox: Mailbox, replaced: Original, wanted: Target) {
@@ -131,30 +131,15 @@ fn Draft.move_on(self, mailbox: Mailbox, replaced: Original, wanted: Target) {
 }
 
 // Undoes a replacement, unless the message has moved on or been given another link.
-fn Draft.swap_back(edit self, mailbox: Mailbox, replaced: Original, name: Str) {
+fn Draft.swap_back(edit self, mailbox: Mailbox, replaced: Original, spot: Aside) {
   if @is_at(mailbox, replaced.path) {
-    swap_with(mailbox, replaced, name)
-    sync_move(mailbox, from: "tmp", to: replaced.folder)
+    spot.swap_with(mailbox, replaced.folder, replaced.file_name)
+    sync_move(mailbox, from: scratch.folder, to: replaced.folder)
   }
 
-  if @is_at(mailbox, "tmp/{name}") and has_one_link(@file) {
-    mailbox.top.rename_new("tmp/{name}", @tmp_path(), durable: false)
+  if @is_at(mailbox, spot.path()) and has_one_link(@file) {
+    mailbox.top.rename_new(spot.path(), @tmp_path(), durable: false)
     @may_be_placed = false
-  }
-}
-
-// `Folder.swap` won't do. It refuses a file that's open for writing, as one that was just saved is.
-fn swap_with(mailbox: Mailbox, replaced: Original, name: Str) {
-  (tmp, folder) = (mailbox.top.subfolder("tmp"), mailbox.top.subfolder(replaced.folder))
-  match FileControl.swap_in(
-    tmp.handle,
-    name,
-    folder.handle,
-    system.raw_name_bytes(replaced.file_name),
-  ) {
-    :done => {}
-    :unsupported => fail folder.error(replaced.file_name, :unsupported)
-    :failed(reason) => fail folder.error(replaced.file_name, reason)
   }
 }
 

@@ -7,7 +7,6 @@ import codec
 import io
 import ./census { Census, Message }
 import ./chores { tidy }
-import ./draft
 import ./drift { Drift }
 import ./index
 import ./inventory
@@ -15,6 +14,7 @@ import ./journal { Baseline, Reading }
 import ./mailbox { Mailbox, Problem, RecountLock, Turn }
 import ./maildir
 import ./scan { Scan, Upset }
+import ./scratch
 import ./stamp { FileId, Stamp }
 import ./tally { Entry }
 import ./usage { Usage }
@@ -37,7 +37,7 @@ pub type Recount {
 }
 
 pub fn run(mailbox: Mailbox, lock: RecountLock) -> Recount {
-  tidy(() => draft.sweep(mailbox))
+  tidy(() => scratch.sweep(mailbox))
   for _ in 0..max_attempts {
     return attempt(mailbox, lock) catch e {
       if e is Upset(_) | io.Error { reason: :missing, .. } { continue }
@@ -79,11 +79,11 @@ fn attempt(mailbox: Mailbox, lock: RecountLock) -> Recount {
   // A reservation is dropped only if its delivery was seen to have ended, and kept only if it
   // wasn't.
   claim before Turn.replace_tally(turn, _, kept) {
-    (every entry in kept { draft.is_under_way(name: entry.name) returned true })
+    (every entry in kept { scratch.is_under_way(name: entry.name) returned true })
       and if turn.reading is :sound(journal) {
         every name, _ in journal.tally.reserved {
           (any entry in kept { entry.name == name })
-            or draft.is_under_way(name: name) returned false
+            or scratch.is_under_way(name: name) returned false
         }
       }
   }
@@ -103,7 +103,7 @@ fn attempt(mailbox: Mailbox, lock: RecountLock) -> Recount {
   replaced = copy turn.reading
   var under_way = List<Entry>(), abandoned = List<Entry>()
   for entry in replaced.readable()?.reservations() else [] {
-    if draft.is_under_way(mailbox, entry.name) {
+    if scratch.is_under_way(mailbox, entry.name) {
       under_way.push(entry)
     } else {
       abandoned.push(entry)

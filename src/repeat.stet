@@ -5,6 +5,7 @@ import ./deletion
 import ./draft { Draft }
 import ./mailbox { Mailbox }
 import ./maildir
+import ./scratch
 import ./stamp { FileId }
 import ./target { Refusal, Target }
 
@@ -59,7 +60,7 @@ pub fn is_in_place(mailbox: Mailbox, message: Draft, wanted: Target) -> Bool {
       }
 
       // A replacement that was killed may not have synced its swap.
-      if wanted.replaced_path is not none { mailbox.top.sync("tmp") }
+      if wanted.replaced_path is not none { mailbox.top.sync(scratch.folder) }
       return true
     }
   }

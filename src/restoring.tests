@@ -1,6 +1,5 @@
 // Tests a mailbox whose empty folders were dropped, as by a restore.
 import server/scenarios { main_host, run_command, start_command, wait }
-import ./aside
 import ./mailbox
 import ./scenes {
   as_other_program, expect_nothing_held, expect_no_drift, interrupted_by, messages, names_in, plant,
@@ -85,7 +84,7 @@ test "a message that a dead save took by mistake comes back, even with no new" w
     drop_folders(["new"])
     as_other_program(box => {
       opened = mailbox.open("box", 0s) catch e { panic("{e}") }
-      box.save(aside.prepare(opened, scratch.new_draft_name(), []).path(), "other")
+      box.save(scratch.prepare_aside(opened, scratch.new_draft_name(), []).path(), "other")
     })
 
     expect run_command("recount box").exit_code == 0 and messages() == [5]

@@ -13,6 +13,7 @@ import ./maildir
 import ./original { Gain, Original }
 import ./recount
 import ./scan { Scan }
+import ./scratch
 import ./tally { Entry }
 import ./usage { Need, Usage }
 
@@ -192,7 +193,7 @@ fn standing_of(mailbox: Mailbox, turn: Turn, journal: Journal) -> Standing {
 
   if turn.has_recounted { return :verified }
   for name, _ in journal.tally.reserved {
-    if not draft.is_under_way(mailbox, name) { return :doubtful }
+    if not scratch.is_under_way(mailbox, name) { return :doubtful }
   }
 
   // This spares a full mailbox a scan for each message that it bounces.

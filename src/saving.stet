@@ -1,7 +1,6 @@
 // Saves one message at a path that the caller chose. It gets its room just as a delivery does.
 import io
 import ./admission
-import ./aside
 import ./charge { Charge }
 import ./chores { tidy }
 import ./deletion
@@ -12,6 +11,7 @@ import ./original { Gain, Original }
 import ./recount
 import ./repeat
 import ./room { Answer, Delay, Grant }
+import ./scratch { Aside }
 import ./target { Mishap, Refusal, Target }
 import ./usage { Need }
 
@@ -64,14 +64,14 @@ pub fn save(mailbox: Mailbox, path: Str, replaced_path: Str?, declared_size: Siz
   // It never renames over a file, or removes one but from tmp. A recount does both in quota.
   claim never uses Fs.rename except [
     io.Folder.rename_new,
-    draft.swap_with,
+    Aside.swap_with,
     recount.run,
     recount.Recount.finish,
   ]
   claim never uses Fs.remove except [
     io.Folder.rename_new,
-    aside.Aside.clear,
-    aside.remove_seal,
+    Aside.clear,
+    scratch.remove_seal,
     Draft.discard,
     recount.run,
     recount.Recount.finish,

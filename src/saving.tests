@@ -1,7 +1,6 @@
 import server/scenarios {
   CommandResult, power_loss, read_file, remove_file, run_command, set_disk_fault,
 }
-import ./aside
 import ./scratch
 import ./stamp
 import ./scenes {
@@ -185,7 +184,7 @@ test "a recount removes what a dead save set aside, unless that's another messag
     as_other_program(box => {
       id = stamp.id_at(box, if is_own { "tmp/file" } else { "tmp" }) else panic("it's there")
       opened = mailbox.open("box", 0s) catch e { panic("{e}") }
-      box.rename("tmp/file", aside.prepare(opened, scratch.new_draft_name(), [id]).path())
+      box.rename("tmp/file", scratch.prepare_aside(opened, scratch.new_draft_name(), [id]).path())
     })
 
     expect run_command("recount box").exit_code == 0 and sizes_in("/tmp/") == [3]

@@ -1,6 +1,6 @@
 import ./checked_lines { escape }
-import ./draft
 import ./mailbox { Mailbox, Turn }
+import ./scratch
 import ./usage { amount }
 
 // This ends the turn, so that a slow reader of the text can't hold up deliveries.
@@ -10,7 +10,7 @@ pub fn describe(mailbox: Mailbox, take turn: Turn) -> Text {
     :sound(journal) => {
       lines.push("stored: {journal.tally.stored}")
       for name, need in journal.tally.reserved {
-        state = if draft.is_under_way(mailbox, name) { "reserved" } else { "doubtful" }
+        state = if scratch.is_under_way(mailbox, name) { "reserved" } else { "doubtful" }
         lines.push("{state}: {amount(need.bytes(), "byte")} for {escape(name)}")
       }
     }
