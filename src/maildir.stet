@@ -29,6 +29,29 @@ pub fn split_message_path(path: Str) -> (Str, Str)? {
   if is_message_folder and is_message_name(file_name) { (folder, file_name) } else { none }
 }
 
+// Why a command looks for the message at a path.
+pub type Lookup =
+  | to_delete
+  | to_replace
+  | to_compare  // A save is a repeat if the message at its path has the same bytes.
+
+// Returns true if this error means that there's no message there, and not that the lookup failed.
+pub fn Lookup.finds_nothing(self, e: io.Error) -> Bool {
+  match e.reason {
+    // Nothing is there, or nothing that a recount would count.
+    :missing | :not_folder | :is_folder | :not_file | :link => true
+
+    // The name is too long for the disk. `delete` answers try later to that, which is an open
+    // question in NOTES.md. A save has refused such a path before it comes to compare.
+    :invalid => self is :to_replace
+
+    // A message that we may not read can't be shown to be a repeat. But it's there, so it would be
+    // wrong to say that there's none to delete or replace.
+    :denied => self is :to_compare
+    else => false
+  }
+}
+
 // Returns the names of the mail folders other than the inbox.
 pub fn subfolders(top: io.Folder) -> List<Text> {
   top.list()

@@ -1,11 +1,9 @@
 // The message that a save is to replace. It's kept open, so that no other file can get its inode.
 import file_details
 import io
-import ./chores { leave_for_recount }
-import ./charge { Charge }
-import ./deletion
+import ./crediting
 import ./mailbox { Mailbox, Turn }
-import ./maildir
+import ./maildir { Lookup }
 import ./recount { Recount }
 import ./stamp { FileId }
 import ./target { Refusal }
@@ -32,20 +30,8 @@ pub fn Original.check(self, mailbox: Mailbox) {
 }
 
 pub fn fail_to_find(e: io.Error) -> never {
-  if deletion.is_no_message(e) or e.reason is :invalid { fail Refusal.no_original }
+  if Lookup.to_replace.finds_nothing(e) { fail Refusal.no_original }
   fail e
-}
-
-// Returns what deleting it would give back, if it has no other link.
-pub fn Original.charge(self, mailbox: Mailbox, turn: Turn) -> Charge? {
-  claim if succeeds and result is some(found) {
-    turn.reading is :sound(current) and found.is_held_in_full(current)
-  }
-
-  deletion.charge_for(mailbox, turn, @file) catch io.Error(e) {
-    leave_for_recount(e)
-    none
-  }
 }
 
 // The room that a message can count on from the one that it replaces.
@@ -74,7 +60,7 @@ pub fn Original.gain(self, charged: Size?) -> Gain {
 // Returns what a message gains by this turn's tally. That's nothing if it replaces none.
 pub fn gain_in(mailbox: Mailbox, turn: Turn, replaced: read Original?) -> Gain {
   old_one = replaced else return :nothing
-  old_one.gain(old_one.charge(mailbox, turn)?.size)
+  old_one.gain(crediting.look_up(mailbox, turn, old_one.file)?.size)
 }
 
 // Like `gain_in`, for the turn of a recount, which has yet to write its index.

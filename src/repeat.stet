@@ -1,10 +1,9 @@
 // A save that's sent again, and finds its very bytes at its path. It changes no message and no
 // charge.
 import io
-import ./deletion
 import ./draft { Draft }
 import ./mailbox { Mailbox }
-import ./maildir
+import ./maildir { Lookup }
 import ./scratch
 import ./stamp { FileId }
 import ./target { Refusal, Target }
@@ -80,6 +79,6 @@ fn check_replaced(mailbox: Mailbox, old_path: Str, kept: FileId) {
 
     folder.sync()
   } catch io.Error(e) {
-    if not deletion.is_no_message(e) and e.reason is not :invalid { fail e }
+    if not Lookup.to_replace.finds_nothing(e) { fail e }
   }
 }

@@ -3,7 +3,7 @@ import io
 import ./admission
 import ./charge { Charge }
 import ./chores { tidy }
-import ./deletion
+import ./crediting
 import ./draft { Draft }
 import ./mailbox { Mailbox, Turn }
 import ./maildir
@@ -240,7 +240,7 @@ fn place_and_confirm(mailbox: Mailbox, edit message: Draft, wanted: Target) -> P
   }
 
   claim before Original.gain(_, size) {
-    last Original.charge returned found and size == found?.size
+    last crediting.look_up returned found and size == found?.size
   }
 
   // Nothing is confirmed, and the original isn't removed, until the message has been placed.
@@ -256,18 +256,18 @@ fn place_and_confirm(mailbox: Mailbox, edit message: Draft, wanted: Target) -> P
   }
 
   // Only the original's own charge is credited, and only once that file has no name left.
-  claim before deletion.credit(_, _, credited) {
-    last Original.charge returned some(found)
+  claim before crediting.credit(_, _, credited) {
+    last crediting.look_up returned some(found)
       and credited == found
       and Draft.remove_replaced returned _
-      and last deletion.is_unlinked returned true
+      and last crediting.is_unlinked returned true
   }
 
   var turn = mailbox.take_turn()
   wanted.check(mailbox)
   var charged: Charge? = none, gain = Gain.nothing
   if wanted.replaced is some(replaced) {
-    charged = replaced.charge(mailbox, turn)
+    charged = crediting.look_up(mailbox, turn, replaced.file)
     gain = replaced.gain(charged?.size)
   }
 
@@ -308,7 +308,5 @@ fn confirm_and_credit(
   room.confirm(edit turn, message)
   replaced = wanted.replaced else return
   message.remove_replaced(mailbox)
-  if charged is some(found) and deletion.is_unlinked(replaced.file) {
-    deletion.credit(edit turn, maildir.unique_name(replaced.file_name), found)
-  }
+  crediting.credit_if_gone(edit turn, replaced.file, replaced.file_name, charged)
 }

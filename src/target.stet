@@ -1,9 +1,8 @@
 // Where a save is to put its message, and what that is to replace.
 import io
 import system
-import ./deletion
 import ./mailbox { Mailbox }
-import ./maildir
+import ./maildir { Lookup }
 import ./original { Original }
 
 // After any of these, no message has changed.
@@ -81,7 +80,7 @@ pub fn find(mailbox: Mailbox, path: Str, replaced_path: Str?, declared_size: Siz
 // could match. A symbolic link is no message.
 pub fn open_match(mailbox: Mailbox, path: Str, size: Size?) -> io.File? {
   file = mailbox.top.open(path) catch e {
-    if deletion.is_no_message(e) or e.reason is :denied { return none }
+    if Lookup.to_compare.finds_nothing(e) { return none }
     fail e
   }
 
