@@ -54,12 +54,12 @@ pub fn is_in_place(mailbox: Mailbox, message: Draft, wanted: Target) -> Bool {
     _turn = mailbox.take_turn()
     if stamp.at(mailbox.top, wanted.path) == compared {
       wanted.sync_folder(mailbox)
-      if wanted.replaced_path is some(old_path) and old_path != wanted.path {
+      if wanted.old_path() is some(old_path) and old_path != wanted.path {
         check_replaced(mailbox, old_path, compared.id)
       }
 
       // A replacement that was killed may not have synced its swap.
-      if wanted.replaced_path is not none { mailbox.top.sync(scratch.folder) }
+      if wanted.old_path() is not none { mailbox.top.sync(scratch.folder) }
       return true
     }
   }

@@ -146,7 +146,7 @@ fn starts_as_repeat(
   if repeat.is_in_place(mailbox, message, wanted) { return true }
 
   // A different message at the start is a clash, even if it has gone since.
-  if wanted.replaced_path != wanted.path
+  if wanted.old_path() != wanted.path
       and wanted.occupant is some(file)
       and not message.has_bytes_of(file) {
     fail Refusal.taken
@@ -184,7 +184,7 @@ fn offer(mailbox: Mailbox, edit message: Draft, wanted: Target, declared_size: S
   claim before Draft.sync(_) { old message.is_filled or Draft.fill returned _ }
 
   claim if succeeds and result is :accept(placed) {
-    placed == wanted.path and was_placed(wanted.replaced_path is not none)
+    placed == wanted.path and was_placed(wanted.old_path() is not none)
   }
 
   claim if fails Refusal(_) {
@@ -202,7 +202,7 @@ fn offer(mailbox: Mailbox, edit message: Draft, wanted: Target, declared_size: S
   }
 
   // This is what a sender that died leaves, and it would wipe out the original.
-  if wanted.replaced_path is not none and declared_size is none and message.size == 0 {
+  if wanted.old_path() is not none and declared_size is none and message.size == 0 {
     wanted.check(mailbox)  // A refusal comes first.
     fail Mishap.empty_input
   }
@@ -224,7 +224,7 @@ fn offer(mailbox: Mailbox, edit message: Draft, wanted: Target, declared_size: S
 fn get_room(mailbox: Mailbox, message: Draft, wanted: Target, size: Size) -> Grant {
   claim if succeeds and result is :over_quota { was_bounced() }
 
-  decision = room.reserve(mailbox, message, size, wanted.replaced)
+  decision = room.reserve(mailbox, message, size, wanted.original())
   wanted.check(mailbox)  // A refusal comes before the quota's answer.
   room.grant(decision)
 }
@@ -250,7 +250,7 @@ fn place_and_confirm(mailbox: Mailbox, edit message: Draft, wanted: Target) -> P
 
   claim if succeeds {
     match result {
-      :placed => confirm_and_credit called and was_placed(wanted.replaced is not none)
+      :placed => confirm_and_credit called and was_placed(wanted.original() is not none)
       :judge_again => is_untouched()
     }
   }
@@ -266,7 +266,7 @@ fn place_and_confirm(mailbox: Mailbox, edit message: Draft, wanted: Target) -> P
   var turn = mailbox.take_turn()
   wanted.check(mailbox)
   var charged: Charge? = none, gain = Gain.nothing
-  if wanted.replaced is some(replaced) {
+  if wanted.original() is some(replaced) {
     charged = crediting.look_up(mailbox, turn, replaced.file)
     gain = replaced.gain(charged?.size)
   }
@@ -281,7 +281,7 @@ fn place_and_confirm(mailbox: Mailbox, edit message: Draft, wanted: Target) -> P
   }
 
   wanted.make_folder(mailbox)
-  if wanted.replaced is some(replaced) {
+  if wanted.original() is some(replaced) {
     message.replace(mailbox, turn, wanted, replaced, need.freed)
   } else {
     message.place_at(mailbox, turn, wanted)
@@ -306,7 +306,7 @@ fn confirm_and_credit(
   }
 
   room.confirm(edit turn, message)
-  replaced = wanted.replaced else return
+  replaced = wanted.original() else return
   message.remove_replaced(mailbox)
   crediting.credit_if_gone(edit turn, replaced.file, replaced.file_name, charged)
 }

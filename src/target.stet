@@ -27,53 +27,96 @@ pub Mishap is Shown {
   fn text(self) -> LogLine { @message }
 }
 
-// `path` is `folder` and then `file_name`, and is relative to the mailbox.
-// - `occupant`: the message that was there at the start, if the save may turn out to repeat it.
-// - `replaced`: the message that was at `replaced_path` at the start. A repeat needs none.
+// What was at OLD, the path that --replace gave, at the start.
+pub type Replacing =
+  | nothing
+  | missing(path: Text)  // The save is refused, unless it's a repeat.
+  | found(Original)
+
+// `path` is `folder` and then `file_name`, and is relative to the mailbox. `occupant` is the
+// message that was there at the start, if the save may turn out to repeat it.
 pub type Target {
   pub readonly path: Text,
   pub readonly folder: Text,
   pub readonly file_name: Text,
   pub readonly occupant: io.File?,
-  pub readonly replaced_path: Text?,
-  pub readonly replaced: Original?,
+  replacing: Replacing,
 }
-  claim if @replaced is not none { @replaced_path is not none }
 
-pub fn find(mailbox: Mailbox, path: Str, replaced_path: Str?, declared_size: Size?) -> Target {
-  claim if succeeds {
-    result.path == path and result.replaced_path == replaced_path
+pub fn Target.old_path(self) -> Str? {
+  match @replacing {
+    :nothing => none
+    :missing(path) => path[..]
+    :found(replaced) => replaced.path[..]
   }
+}
+
+pub fn Target.original(self) -> read Original? {
+  if @replacing is :found(replaced) { replaced } else { none }
+}
+
+// Refuses a save that can be neither placed nor a repeat, before any input is read.
+pub fn find(mailbox: Mailbox, path: Str, replaced_path: Str?, declared_size: Size?) -> Target {
+  claim if succeeds { result.path == path and result.old_path() == replaced_path }
 
   (folder, file_name) = maildir.split_message_path(path) else fail Refusal.not_counted
-  var occupant: io.File? = none
-  if kind_at(mailbox, folder, file_name) is some(kind)
-      and not (replaced_path == path and kind is :file) {
-    if kind is not :file { fail Refusal.taken }
-    occupant = open_match(mailbox, path, declared_size)
-
-    // It's looked for again, since it may have just been moved away.
-    if occupant is none and kind_at(mailbox, folder, file_name) is not none { fail Refusal.taken }
-  }
-
-  var replaced: Original? = none
-  if replaced_path is some(old_path) {
-    replaced = original.open(mailbox, old_path) catch e {
-      // One that we may not read is still there, so this is no repeat.
-      if occupant is not none and e is io.Error { reason: :denied, .. } { fail Refusal.taken }
-      if e is not Refusal(_) { fail e }
-      none
+  match replaced_path {
+    none => {
+      occupant = open_occupant(mailbox, folder, file_name, declared_size)
+      Target { path, folder, file_name, occupant, replacing: :nothing }
     }
 
-    // This comes second, since the same replacement may have just finished.
-    if occupant is none and (replaced is none or old_path == path) {
+    // In place, so a message at the path is expected, and is no clash.
+    some(old_path) if old_path == path => {
+      if kind_at(mailbox, folder, file_name) is some(kind) and kind is not :file {
+        fail Refusal.taken
+      }
+
+      replacing = open_old(mailbox, old_path)
       occupant = open_match(mailbox, path, declared_size)
+      if replacing is :missing(_) and occupant is none { fail Refusal.no_original }
+      Target { path, folder, file_name, occupant, replacing }
     }
 
-    if occupant is none and replaced is none { fail Refusal.no_original }
+    some(old_path) => {
+      var occupant = open_occupant(mailbox, folder, file_name, declared_size)
+      replacing = open_old(mailbox, old_path) catch e {
+        // One that we may not read is still there, so this is no repeat.
+        if occupant is not none and e is io.Error { reason: :denied, .. } { fail Refusal.taken }
+        fail e
+      }
+
+      // The same replacement may have finished since we found the path vacant.
+      if replacing is :missing(_) and occupant is none {
+        occupant = open_match(mailbox, path, declared_size) else fail Refusal.no_original
+      }
+
+      Target { path, folder, file_name, occupant, replacing }
+    }
+  }
+}
+
+// Returns none if the path is vacant, and fails if the input can't be a repeat of what's there.
+fn open_occupant(mailbox: Mailbox, folder: Str, file_name: Str, size: Size?) -> io.File? {
+  kind = try kind_at(mailbox, folder, file_name)
+  if kind is not :file { fail Refusal.taken }
+  occupant = open_match(mailbox, "{folder}/{file_name}", size)
+
+  // It's looked for again, since it may have just been moved away.
+  if occupant is none and kind_at(mailbox, folder, file_name) is not none { fail Refusal.taken }
+  occupant
+}
+
+fn open_old(mailbox: Mailbox, path: Str) -> Replacing {
+  claim if succeeds {
+    match result {
+      :nothing => false
+      :missing(sought) => sought == path
+      :found(replaced) => replaced.path == path
+    }
   }
 
-  Target { path, folder, file_name, occupant, replaced_path, replaced }
+  :found(original.open(mailbox, path) catch Refusal(_) { return :missing(path) })
 }
 
 // Opens the message at this path, if there's one that we may read and that an input of this size
@@ -89,11 +132,12 @@ pub fn open_match(mailbox: Mailbox, path: Str, size: Size?) -> io.File? {
 
 // Fails if the message couldn't be placed now. Other programs take no lock, so that can change.
 pub fn Target.check(self, mailbox: Mailbox) {
-  if @replaced_path != @path and not @is_vacant(mailbox) { fail Refusal.taken }
-
-  if @replaced_path is none { return }
-  replaced = @replaced else fail Refusal.no_original
-  replaced.check(mailbox)
+  if @old_path() != @path and not @is_vacant(mailbox) { fail Refusal.taken }
+  match @replacing {
+    :nothing => {}
+    :missing(_) => fail Refusal.no_original
+    :found(replaced) => replaced.check(mailbox)
+  }
 }
 
 pub fn Target.is_vacant(self, mailbox: Mailbox) -> Bool {
