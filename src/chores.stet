@@ -1,5 +1,5 @@
 // Runs a step whose failure changes no answer, since a later recount makes up for it.
-pub fn tidy<E: Shown>(step: fn() fails E) {
+pub fn try_or_log<E: Shown>(step: fn() fails E) {
   step() catch e { leave_for_recount(e) }
 }
 

@@ -6,7 +6,7 @@ import io
 import system
 import unix { FileControl }
 import ./charge
-import ./chores { tidy }
+import ./chores { try_or_log }
 import ./crediting { charge_for, credit, is_unlinked }
 import ./mailbox { Mailbox, Turn }
 import ./maildir { Lookup }
@@ -72,7 +72,7 @@ pub fn delete(mailbox: Mailbox, path: Str) {
   }
 
   folder.sync()
-  tidy(() => crediting.credit_if_gone(edit turn, file, file_name, charged))
+  try_or_log(() => crediting.credit_if_gone(edit turn, file, file_name, charged))
 
   is_long = turn.reading.is_long()
   _ = take turn

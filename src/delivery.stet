@@ -1,6 +1,6 @@
 // Delivers one message: reserve its size, write it, place it, and confirm it.
 import ./admission
-import ./chores { tidy }
+import ./chores { try_or_log }
 import ./draft { Draft }
 import ./mailbox { Mailbox, Turn }
 import ./maildir
@@ -47,7 +47,7 @@ pub fn deliver(mailbox: Mailbox, declared_size: Size?) -> Answer {
     fail e
   }
 
-  if answer is :over_quota { tidy(() => message.discard(mailbox)) }
+  if answer is :over_quota { try_or_log(() => message.discard(mailbox)) }
   answer
 }
 
@@ -99,5 +99,5 @@ fn place_and_confirm(mailbox: Mailbox, edit message: Draft) {
   message.place(mailbox, turn)
 
   // The message has been delivered, so to fail now would have it sent twice.
-  tidy(() => room.confirm(edit turn, message))
+  try_or_log(() => room.confirm(edit turn, message))
 }

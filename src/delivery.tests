@@ -4,7 +4,7 @@ import server/scenarios {
   start_command, wait, write_file,
 }
 import ./scenes {
-  as_other_program, finish_delivery, last_recount, messages, plant, send, sizes_in, start_delivery,
+  as_other_program, finish_input, last_recount, messages, plant, send, sizes_in, start_delivery,
   stored, with_mailbox,
 }
 
@@ -59,7 +59,7 @@ test "room that a running delivery holds means try later, even after a recount" 
     }
 
     expect send(40).exit_code == 0
-    expect finish_delivery(slow, 60) == 0
+    expect finish_input(slow, 60) == 0
     expect messages() == [40, 60] and send(1) == bounced
   })
 }
@@ -71,7 +71,7 @@ test "so does a tally that's too high beside a running delivery, with no recount
     remove_file("box/cur/a")
     before = last_recount()
     expect send(20).exit_code == 75 and last_recount() == before
-    expect finish_delivery(slow, 40) == 0 and send(20).exit_code == 0
+    expect finish_input(slow, 40) == 0 and send(20).exit_code == 0
   })
 }
 
@@ -143,7 +143,7 @@ test "a delivery whose room is taken away places nothing" with scenarios {
       expect send(59).exit_code == 0
     }
 
-    expect finish_delivery(slow, 60) == 75 and not messages().has(60)
+    expect finish_input(slow, 60) == 75 and not messages().has(60)
   })
 }
 
@@ -167,7 +167,7 @@ test "the exit code is still the answer if nobody reads the output" with scenari
   with_mailbox(() => {
     process = start_command("deliver box")
     process.close_output()
-    expect finish_delivery(process, 5) == 0 and messages() == [5]
+    expect finish_input(process, 5) == 0 and messages() == [5]
   })
 }
 

@@ -4,7 +4,7 @@ part placing
 import file_details
 import io
 import unix { FileControl }
-import ./chores { tidy }
+import ./chores { try_or_log }
 import ./contents
 import ./label { Label }
 import ./mailbox { Mailbox, Turn }

@@ -3,7 +3,7 @@ import file_details
 import server/scenarios { CommandResult, run_command }
 import ./drift { Difference }
 import ./inodes { InodeTable, Inodes, tick, with_reusing_disk }
-import ./scenes { as_other_program, messages, plant, send, send_to, stored, with_mailbox }
+import ./scenes { as_other_program, messages, plant, send, run_save, stored, with_mailbox }
 import ./usage { Usage }
 
 table Bulk | size: Size {
@@ -31,7 +31,7 @@ type Fate = delete | remove | grow | move(Target) | link(Target) | duplicate(Tar
 type Step =
   | deliver(Bulk)
   | save(Bulk)
-  | save_draft(Bulk)
+  | plant_draft(Bulk)
   | recount
   | befall(pick: u8, Fate)
   | replace(pick: u8, Bulk, in_place: Bool)
@@ -81,10 +81,10 @@ fn Model.recount(edit self) {
   }
 }
 
-// With a path, it's a save.
-fn Model.deliver(edit self, size: Size, at: Str? = none) {
+// With a path, it's a save, and otherwise a delivery.
+fn Model.store(edit self, size: Size, at: Str? = none) {
   if not fits(@charged(), size) { @recount() }
-  result = if at is some(path) { send_to(path, size) } else { send(size) }
+  result = if at is some(path) { run_save(path, size) } else { send(size) }
   if result.stdout.trim().strip_prefix("accept ") is some(path) {
     expect result.exit_code == 0 and fits(@counted_and_there(), size)
     @add(path, File { size, charge: size })
@@ -192,8 +192,8 @@ fn Model.befall(edit self, path: Str, fate: Fate) {
 
 fn Model.step(edit self, step: Step) {
   match step {
-    :deliver(bulk) => @deliver(bulk.size)
-    :save(bulk) => @deliver(bulk.size, at: ".Sent/cur/saved{@files.size}")
+    :deliver(bulk) => @store(bulk.size)
+    :save(bulk) => @store(bulk.size, at: ".Sent/cur/saved{@files.size}")
     :replace(pick, bulk, in_place) => if not @paths.is_empty() {
       path = copy @paths.keys()[Int(pick) % @paths.size]
       @replace(path, bulk.size, if in_place { copy path } else { "new/saved{@files.size}" })
@@ -201,7 +201,7 @@ fn Model.step(edit self, step: Step) {
     :resend(pick, replaced, is_altered) => if not @paths.is_empty() {
       @resend(@paths.keys()[Int(pick) % @paths.size], replaced, is_altered)
     }
-    :save_draft(bulk) => {
+    :plant_draft(bulk) => {
       path = ".Drafts/cur/draft{@files.size}:2,DS"
       plant(path, bulk.size)
       @add(path, File { size: bulk.size })

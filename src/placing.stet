@@ -17,12 +17,12 @@ pub fn Draft.place_at(edit self, mailbox: Mailbox, turn: Turn, wanted: Target) {
   @may_be_placed = true
   mailbox.top.rename_new(@tmp_path(), wanted.path, durable: false) catch e {
     @may_be_placed = e.reason is :other  // Only a failing disk leaves that in doubt.
-    if @may_be_placed { tidy(() => @take_back(mailbox, wanted)) }
+    if @may_be_placed { try_or_log(() => @take_back(mailbox, wanted)) }
     target.fail_to_reach(e)
   }
 
   mailbox.top.sync(wanted.folder) catch e {
-    tidy(() => @take_back(mailbox, wanted))
+    try_or_log(() => @take_back(mailbox, wanted))
     fail e
   }
 }
@@ -77,7 +77,7 @@ pub fn Draft.replace(
 
   spot = scratch.prepare_aside(mailbox, @own_name, [@stamp.id, replaced.id])
   mailbox.top.rename_new(@tmp_path(), spot.path(), durable: false) catch e {
-    tidy(() => spot.abandon(mailbox))
+    try_or_log(() => spot.abandon(mailbox))
     fail e
   }
 
@@ -86,8 +86,8 @@ pub fn Draft.replace(
     @swap_in(mailbox, replaced, spot, freed)
     if wanted.path != replaced.path { @move_on(mailbox, replaced, wanted) }
   } catch e {
-    tidy(() => @swap_back(mailbox, replaced, spot))
-    tidy(() => spot.abandon(mailbox))
+    try_or_log(() => @swap_back(mailbox, replaced, spot))
+    try_or_log(() => spot.abandon(mailbox))
 
     // A refusal would say that no message has changed.
     if @may_be_placed and e is Refusal(_) { fail Mishap.disturbed }

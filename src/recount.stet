@@ -6,7 +6,7 @@
 import codec
 import io
 import ./census { Census, Message }
-import ./chores { tidy }
+import ./chores { try_or_log }
 import ./drift { Drift }
 import ./index
 import ./inventory
@@ -31,13 +31,13 @@ pub type Recount {
   baseline: Baseline,
   files: Map<FileId, Stamp>,
   index_writer: index.Writer?,
-  replaced: Reading,
+  old_tally: Reading,
   abandoned: List<Entry>,
   scan: Scan,  // Closing this is slow, so it's kept until the turn has ended.
 }
 
 pub fn run(mailbox: Mailbox, lock: RecountLock) -> Recount {
-  tidy(() => scratch.sweep(mailbox))
+  try_or_log(() => scratch.sweep(mailbox))
   for _ in 0..max_attempts {
     return attempt(mailbox, lock) catch e {
       if e is Upset(_) | io.Error { reason: :missing, .. } { continue }
@@ -100,9 +100,9 @@ fn attempt(mailbox: Mailbox, lock: RecountLock) -> Recount {
   baseline = Baseline { counted, id: codec.hex(Random.bytes(8)), fingerprint }
 
   // A dead delivery's message is either in the count or will never come, so its entry is dropped.
-  replaced = copy turn.reading
+  old_tally = copy turn.reading
   var under_way = List<Entry>(), abandoned = List<Entry>()
-  for entry in replaced.readable()?.reservations() else [] {
+  for entry in old_tally.readable()?.reservations() else [] {
     if scratch.is_under_way(mailbox, entry.name) {
       under_way.push(entry)
     } else {
@@ -111,9 +111,9 @@ fn attempt(mailbox: Mailbox, lock: RecountLock) -> Recount {
   }
 
   var index_writer: index.Writer? = none
-  tidy(() => { index_writer = index.start(mailbox) })
+  try_or_log(() => { index_writer = index.start(mailbox) })
   turn.replace_tally(baseline, under_way)
-  Recount { turn, baseline, files, index_writer, replaced, abandoned, scan: counting }
+  Recount { turn, baseline, files, index_writer, old_tally, abandoned, scan: counting }
 }
 
 // Returns the size that it counted a file at. The index can't tell until `finish` has written it.
@@ -121,7 +121,7 @@ pub fn Recount.size_of(self, id: FileId) -> Size? { @files.get(id)?.size }
 
 // Recounts if the tally is long, unless another process is already doing so.
 pub fn compact(mailbox: Mailbox) {
-  tidy(() => {
+  try_or_log(() => {
     lock = mailbox.lock_recount(0s) catch Problem(_) { return }
     is_still_long = mailbox.take_turn().reading.is_long()
     if not is_still_long { return }
@@ -142,16 +142,21 @@ pub fn Recount.finish(take self, mailbox: Mailbox) -> Report {
   }
 
   _ = take @turn
-  if take @index_writer is some(writer) { tidy(() => writer.finish(@baseline, @files.values())) }
+  if take @index_writer is some(writer) {
+    try_or_log(() => writer.finish(@baseline, @files.values()))
+  }
+
   _ = take @files  // This makes room for the lists of names.
 
   found = @scan.census.messages().values()
-  explanation = @replaced.readable().map(journal => {
+  explanation = @old_tally.readable().map(journal => {
     drift.explain(journal, @abandoned, read_inventory(mailbox, journal.baseline), found)
   })
 
-  tidy(() => mailbox.top.save(inventory_path, inventory.text(@baseline, found), durable: false))
-  damaged_line = if @replaced is :damaged(line_number, _) { line_number } else { none }
+  try_or_log(
+    () => mailbox.top.save(inventory_path, inventory.text(@baseline, found), durable: false)
+  )
+  damaged_line = if @old_tally is :damaged(line_number, _) { line_number } else { none }
   Report { counted: @baseline.counted, damaged_line, drift: explanation }
 }
 

@@ -5,8 +5,8 @@ import server/scenarios {
   CommandResult, HostProcess, main_host, read_file, run_command, start_command, wait, write_file,
 }
 import ./scenes {
-  as_other_program, expect_no_drift, expect_nothing_held, finish_delivery, interrupted_by, messages,
-  plant, send, send_to, sizes_in, start_save, stored, with_mailbox,
+  as_other_program, expect_no_drift, expect_nothing_held, finish_input, interrupted_by, messages,
+  plant, send, run_save, sizes_in, start_save, stored, with_mailbox,
 }
 import ./stamp { Stamp }
 
@@ -25,7 +25,7 @@ test "a repeat is accepted whatever the limits, and leaves the file and the tall
     if each(false, true) {
       plant("cur/a", size)
     } else {
-      expect send_to("cur/a", size).exit_code == 0
+      expect run_save("cur/a", size).exit_code == 0
     }
 
     limits = each("--bytes 200 --messages 4", "--bytes 60 --messages 1", "--bytes 0 --messages 0")
@@ -33,7 +33,7 @@ test "a repeat is accepted whatever the limits, and leaves the file and the tall
     if each(false, true) { write_file("box/quota/tally", "damage") }
     (file, tally) = (stamp_at("cur/a"), read_file("box/quota/tally"))
     wait(1m)
-    expect send_to("cur/a {each("", "--size {size}")}", size) == accepted("cur/a")
+    expect run_save("cur/a {each("", "--size {size}")}", size) == accepted("cur/a")
     expect stamp_at("cur/a") == file and read_file("box/quota/tally") == tally
     expect messages() == [size] and sizes_in("/tmp/").is_empty()
   })
@@ -65,29 +65,29 @@ test "any other message at the path is still a clash, with no wait for the tally
 
 test "so is a symbolic link to the same bytes, or a message that can't be read" with scenarios {
   with_mailbox(() => {
-    expect send_to("cur/a", 1).exit_code == 0
+    expect run_save("cur/a", 1).exit_code == 0
     as_other_program(box => file_details.make_symlink_below(box, "cur/link", "a"))
-    expect send_to("cur/link {each("", "--size 1")}", 1).exit_code == 73
+    expect run_save("cur/link {each("", "--size 1")}", 1).exit_code == 73
     as_other_program(box => file_details.set_metadata(box, "cur/a", mode: 0))
-    expect send_to("cur/a", each(1, 2)).exit_code == 73
+    expect run_save("cur/a", each(1, 2)).exit_code == 73
   })
 }
 
 test "another size is refused before the input, and input of another length means try later"
     with scenarios {
   with_mailbox(() => {
-    expect send_to("cur/a", 5).exit_code == 0
+    expect run_save("cur/a", 5).exit_code == 0
     expect start_command("save box cur/a --size {each(4, 6)}").wait_for_exit(1m) == 73
-    expect send_to("cur/a --size 5", each(4, 6)).exit_code == 75
+    expect run_save("cur/a --size 5", each(4, 6)).exit_code == 75
     expect_nothing_held()
   })
 }
 
 test "a repeat holds no room while it reads its input" with scenarios {
   with_mailbox(() => {
-    expect send_to("cur/a", 30).exit_code == 0
+    expect run_save("cur/a", 30).exit_code == 0
     slow = start_save("cur/a --size 30")
-    expect send(70).exit_code == 0 and finish_delivery(slow, 30) == 0
+    expect send(70).exit_code == 0 and finish_input(slow, 30) == 0
     expect_no_drift()
   })
 }
@@ -95,7 +95,7 @@ test "a repeat holds no room while it reads its input" with scenarios {
 test "once the message has been moved or deleted, it's an ordinary save" with scenarios {
   with_mailbox(() => {
     (size, is_moved, code, count) = each((30, true, 0, 2), (60, true, 77, 1), (60, false, 0, 1))
-    expect send_to("cur/a", size).exit_code == 0
+    expect run_save("cur/a", size).exit_code == 0
     slow = start_save("cur/a {each("", "--size {size}")}")
     if is_moved {
       as_other_program(box => box.rename("cur/a", "cur/a:2,S"))
@@ -103,7 +103,7 @@ test "once the message has been moved or deleted, it's an ordinary save" with sc
       as_other_program(box => box.remove("cur/a"))
     }
 
-    expect finish_delivery(slow, size) == code and messages() == List.filled(count, size)
+    expect finish_input(slow, size) == code and messages() == List.filled(count, size)
     expect read_file("box/cur/a")?.size == if code == 0 { size } else { none }
     expect_nothing_held()
   })
@@ -117,7 +117,7 @@ test "a different message at the start is a clash, unless the same one takes its
     as_other_program(box => box.rename("cur/a", "cur/a:2,S"))
     code = each(0, 73)
     if code == 0 { plant("cur/a", 5) }
-    expect finish_delivery(slow, 5) == code and messages() == if code == 0 { [5, 5] } else { [5] }
+    expect finish_input(slow, 5) == code and messages() == if code == 0 { [5, 5] } else { [5] }
     expect_nothing_held()
   })
 }
@@ -129,7 +129,7 @@ test "a repeat makes the message durable, even if whoever put it there didn't" w
       box.save_new(".Sent/cur/a", "xxx", durable: false)
     })
 
-    expect send_to(".Sent/cur/a", 3) == accepted(".Sent/cur/a")
+    expect run_save(".Sent/cur/a", 3) == accepted(".Sent/cur/a")
     main_host().edit_disk(disk => disk.restart(each(0..10)))
     expect read_file("box/.Sent/cur/a") == "xxx"
   })
@@ -156,13 +156,13 @@ test "a draft is sent twice in a full mailbox, and is there once" with scenarios
 
 test "a repeat is accepted if the old message has gone, or is the very same file" with scenarios {
   with_mailbox(() => {
-    expect send_to("cur/a", 60).exit_code == 0
+    expect run_save("cur/a", 60).exit_code == 0
     plant("cur/d/a", 0)
     as_other_program(box => file_details.make_hard_link_in(box, "cur/a", "new/link"))
     (file, tally) = (stamp_at("cur/a"), read_file("box/quota/tally"))
     wait(1m)
     old_path = each("cur/a", "new/link", "cur/gone", ".Gone/cur/a", "cur/d", "quota/limits")
-    expect send_to("cur/a --replace {old_path} {each("", "--size 60")}", 60) == accepted("cur/a")
+    expect run_save("cur/a --replace {old_path} {each("", "--size 60")}", 60) == accepted("cur/a")
     expect stamp_at("cur/a") == file and stamp_at("new/link") == file
     expect read_file("box/quota/tally") == tally
     expect_nothing_held()
@@ -173,12 +173,12 @@ test "it's refused while another message is at the old path, which would be a se
     with scenarios {
   with_mailbox(() => {
     (old_size, size) = (each(10, 30), each(30, 31))
-    expect send_to("cur/a", 30).exit_code == 0 and send_to("cur/old", old_size).exit_code == 0
+    expect run_save("cur/a", 30).exit_code == 0 and run_save("cur/old", old_size).exit_code == 0
     if each(false, true) {
       as_other_program(box => file_details.set_metadata(box, "cur/old", mode: 0))
     }
 
-    expect send_to("cur/a --replace cur/old", size).exit_code == 73
+    expect run_save("cur/a --replace cur/old", size).exit_code == 73
     expect messages() == [old_size, 30]
     expect_nothing_held()
   })
@@ -186,7 +186,7 @@ test "it's refused while another message is at the old path, which would be a se
 
 test "a message is still replaced by one of its size that differs" with scenarios {
   with_mailbox(() => {
-    expect send_to("cur/a", 100).exit_code == 0
+    expect run_save("cur/a", 100).exit_code == 0
     text = "{"x".repeat(99)}y"
     expect run_command("save box cur/a --replace cur/a {each("", "--size 100")}", input: text)
       == accepted("cur/a")
@@ -197,10 +197,10 @@ test "a message is still replaced by one of its size that differs" with scenario
 
 test "a replacement whose message has been moved finds no old one" with scenarios {
   with_mailbox(() => {
-    expect send_to("cur/a", 30).exit_code == 0
+    expect run_save("cur/a", 30).exit_code == 0
     slow = start_save("cur/a --replace {each("cur/a", "cur/gone")} {each("", "--size 30")}")
     as_other_program(box => box.rename("cur/a", "cur/a:2,S"))
-    expect finish_delivery(slow, 30) == 66 and messages() == [30]
+    expect finish_input(slow, 30) == 66 and messages() == [30]
     expect_nothing_held()
   })
 }
@@ -208,7 +208,7 @@ test "a replacement whose message has been moved finds no old one" with scenario
 test "a message that comes while the input is read is repeated, and the room is given back"
     with scenarios {
   with_mailbox(() => {
-    expect send_to("cur/old", 10).exit_code == 0
+    expect run_save("cur/old", 10).exit_code == 0
     (path, options) =
       each(("cur/a", ""), ("cur/a", "--replace cur/old"), ("cur/old", "--replace cur/old"))
     slow = start_save("{path} {options} {each("", "--size 40")}")
@@ -224,7 +224,7 @@ test "a message that comes while the input is read is repeated, and the room is 
 
     expect run_command("limit box --bytes {each(0, 100)} --messages 4").exit_code == 0
     (file, charged) = (stamp_at(path), stored())
-    expect finish_delivery(slow, 40) == code and stamp_at(path) == file
+    expect finish_input(slow, 40) == code and stamp_at(path) == file
     if code == 0 { expect stored() == charged }
     expect_nothing_held()
   })
@@ -282,7 +282,7 @@ test "a save that finds its path taken, and then vacant, isn't told of a clash" 
     expect send(10).exit_code == 0
     slow = start_before_turn(none, box => box.save_new("cur/a", "xxxxx"))
     as_other_program(box => box.rename("cur/a", "cur/a:2,S"))
-    expect finish_delivery(slow, 5) == 75
+    expect finish_input(slow, 5) == 75
     expect_nothing_held()
   })
 }
@@ -291,7 +291,7 @@ test "a replacement that's sent again at any point of the first is accepted, or 
     with scenarios {
   set_time_limit(120s)
   with_mailbox(() => {
-    expect send_to("cur/old", 10).exit_code == 0
+    expect run_save("cur/old", 10).exit_code == 0
     path = each("cur/old", ".Sent/cur/a")
     command = "save box {path} --replace cur/old {each("", "--size 5")}"
     (first, second) = interrupted_by(command, "hello", () => {
@@ -311,7 +311,7 @@ test "one that's overtaken at any point by the same replacement leaves that one'
     with scenarios {
   set_time_limit(120s)
   with_mailbox(() => {
-    expect send_to("cur/old", 10).exit_code == 0
+    expect run_save("cur/old", 10).exit_code == 0
     path = each("cur/old", "cur/a")
     command = "save box {path} --replace cur/old {each("", "--size 5")}"
     (slow, placed) = interrupted_by(command, "hello", () => {
@@ -327,10 +327,10 @@ test "one that's overtaken at any point by the same replacement leaves that one'
 
 test "identical saves at once are all accepted, and charged once" with scenarios {
   with_mailbox(() => {
-    expect send_to("cur/old", 10).exit_code == 0
+    expect run_save("cur/old", 10).exit_code == 0
     (options, after) = each(("cur/a", [10, 20]), ("cur/a --replace cur/old", [20]))
     codes = simulate(only: [], () => tasks.map_index(3, i => {
-      send_to("{options} {if i == 0 { "--size 20" } else { "" }}", 20).exit_code
+      run_save("{options} {if i == 0 { "--size 20" } else { "" }}", 20).exit_code
     }))
 
     expect codes == [0, 0, 0] and messages() == after

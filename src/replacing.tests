@@ -2,8 +2,8 @@
 import file_details
 import server/scenarios { CommandResult, read_file, remove_file, run_command, wait, write_file }
 import ./scenes {
-  as_other_program, expect_no_drift, expect_nothing_held, finish_delivery, forget_last_entries,
-  last_recount, messages, plant, send, send_to, start_delivery, start_save, stored, with_mailbox,
+  as_other_program, expect_no_drift, expect_nothing_held, finish_input, forget_last_entries,
+  last_recount, messages, plant, send, run_save, start_delivery, start_save, stored, with_mailbox,
 }
 
 const bounced = CommandResult { exit_code: 77, stdout: "over quota\n" }
@@ -11,7 +11,7 @@ const bounced = CommandResult { exit_code: 77, stdout: "over quota\n" }
 // Leaves 90 bytes in the mailbox. The charge for the 30 at cur/old is in the tally or in the index.
 fn save_old() {
   plant("cur/kept", 60)
-  expect send_to("cur/old", 30).exit_code == 0
+  expect run_save("cur/old", 30).exit_code == 0
   if each(false, true) { expect run_command("recount box").exit_code == 0 }
 }
 
@@ -24,13 +24,13 @@ test "a draft is stripped, saved and sent in a full mailbox" with scenarios {
     plant("cur/kept:2,S", 60)
     plant("cur/big:2,S", 70)
     set_limits(100, 2)
-    expect send_to("cur/lean:2,S --replace cur/big:2,S", 50).stdout == "accept cur/lean:2,S\n"
-    expect send_to("cur/lean:2,S --replace cur/lean:2,S", 51) == bounced
+    expect run_save("cur/lean:2,S --replace cur/big:2,S", 50).stdout == "accept cur/lean:2,S\n"
+    expect run_save("cur/lean:2,S --replace cur/lean:2,S", 51) == bounced
     expect run_command("delete box cur/lean:2,S") == CommandResult {}
-    expect send_to(".Drafts/cur/d1:2,D", 30).stdout == "accept .Drafts/cur/d1:2,D\n"
-    expect send_to(".Sent/cur/s1:2,S --size 40 --replace .Drafts/cur/d1:2,D", 40)
+    expect run_save(".Drafts/cur/d1:2,D", 30).stdout == "accept .Drafts/cur/d1:2,D\n"
+    expect run_save(".Sent/cur/s1:2,S --size 40 --replace .Drafts/cur/d1:2,D", 40)
       == CommandResult { stdout: "accept .Sent/cur/s1:2,S\n" }
-    expect send_to(".Sent/cur/s1:2,S --replace .Drafts/cur/d1:2,D", 41)
+    expect run_save(".Sent/cur/s1:2,S --replace .Drafts/cur/d1:2,D", 41)
       is CommandResult { exit_code: 73, stdout: "", .. }
     expect run_command("recount box").stdout == "counted: 100 bytes in 2 messages\ndrift: none\n"
   })
@@ -42,12 +42,12 @@ test "a replacement is judged without the old message, and takes no recount if i
     save_old()
     set_limits(100, 2)
     (path, before) = (each("cur/old", "cur/old:2,S", ".Sent/new/a"), last_recount())
-    expect send_to("{path} --replace cur/old {each("", "--size 40")}", 40).exit_code == 0
+    expect run_save("{path} --replace cur/old {each("", "--size 40")}", 40).exit_code == 0
     expect last_recount() == before and stored() == "100 bytes in 2 messages"
     expect messages() == [40, 60] and read_file("box/{path}")?.size == 40
     expect_nothing_held()
     expect_no_drift()
-    expect send_to("cur/b --replace {path}", 41) == bounced and messages() == [40, 60]
+    expect run_save("cur/b --replace {path}", 41) == bounced and messages() == [40, 60]
   })
 }
 
@@ -58,7 +58,7 @@ test "one that's no larger is accepted over the limits, even if the tally can't 
     (bytes, count) = each((10, 4), (100, 1))
     set_limits(bytes, count)
     wait(1m)
-    expect send_to("cur/old --replace cur/old", 31) == bounced  // This leaves the tally verified.
+    expect run_save("cur/old --replace cur/old", 31) == bounced  // This leaves the tally verified.
     match each(0..4) {
       0 => {}
       1 => remove_file("box/quota/index")
@@ -80,15 +80,15 @@ test "an old message that was never counted frees nothing, and bounces nothing t
     plant("cur/old", 30)
     before = last_recount()
     if each(false, true) {
-      expect send_to("cur/a --replace cur/old", 40).exit_code == 0 and last_recount() == before
+      expect run_save("cur/a --replace cur/old", 40).exit_code == 0 and last_recount() == before
     } else {
       slow = start_delivery(10)
       if each(false, true) {
-        expect send_to("cur/a --replace cur/old", 41).exit_code == 77
+        expect run_save("cur/a --replace cur/old", 41).exit_code == 77
       }
 
-      expect send_to("cur/a --replace cur/old", 30).exit_code == 0
-      expect finish_delivery(slow, 10) == 0
+      expect run_save("cur/a --replace cur/old", 30).exit_code == 0
+      expect finish_input(slow, 10) == 0
     }
 
     expect stored().starts_with("100 bytes") and send(1) == bounced
@@ -103,7 +103,7 @@ test "one with another link frees nothing, even if it gets that while the input 
     options = if each(false, true) { "--size {size}" } else { "" }
     slow = start_save("cur/a --replace cur/old {options}")
     as_other_program(box => file_details.make_hard_link_in(box, "cur/old", "new/link"))
-    expect finish_delivery(slow, size) == code and messages() == after
+    expect finish_input(slow, size) == code and messages() == after
     expect_nothing_held()
     expect_no_drift()
   })
@@ -115,7 +115,7 @@ test "one that's first counted while the input is read is credited" with scenari
     plant("cur/old", 30)
     slow = start_save("cur/a --replace cur/old --size 40")
     expect run_command("recount box").exit_code == 0
-    expect finish_delivery(slow, 40) == 0 and stored() == "100 bytes in 2 messages"
+    expect finish_input(slow, 40) == 0 and stored() == "100 bytes in 2 messages"
     expect_no_drift()
   })
 }
@@ -123,14 +123,14 @@ test "one that's first counted while the input is read is credited" with scenari
 test "one whose save died before confirming it can be replaced in turn" with scenarios {
   with_mailbox(() => {
     plant("cur/kept", 60)
-    expect send_to("cur/old", 30).exit_code == 0
+    expect run_save("cur/old", 30).exit_code == 0
     if each(false, true) {
-      expect send_to("cur/old --replace cur/old", 35).exit_code == 0
+      expect run_save("cur/old --replace cur/old", 35).exit_code == 0
       forget_last_entries(1)
     }
 
     forget_last_entries(1)
-    expect send_to("cur/old --replace cur/old", 40).exit_code == 0
+    expect run_save("cur/old --replace cur/old", 40).exit_code == 0
     expect stored() == "100 bytes in 2 messages"
     expect_no_drift()
   })
@@ -144,7 +144,7 @@ test "a running replacement keeps the old message's room, and holds only what it
     slow = start_save("cur/old --replace cur/old --size {size}")
     if each(false, true) { expect_no_drift() }
     expect send(11) == bounced and send(spare + 1).exit_code != 0 and send(spare).exit_code == 0
-    expect finish_delivery(slow, size) == 0 and messages() == [size, spare, 60].sorted()
+    expect finish_input(slow, size) == 0 and messages() == [size, spare, 60].sorted()
     expect_no_drift()
   })
 }
@@ -156,7 +156,7 @@ test "a missing old message is refused after a bad path, and before the quota" w
     old_path =
       each("cur/none", "cur/.a", "cur/d", "x/cur/a", "../cur/a", ".No/cur/a", "quota/limits")
     (path, code) = each(("cur/a", 66), ("cur/kept", 73), ("tmp/a", 73))
-    result = send_to("{path} --replace {old_path}", 101)
+    result = run_save("{path} --replace {old_path}", 101)
     expect result.exit_code == code and result.stdout == "" and result.stderr != ""
     expect_nothing_held()
   })
@@ -178,7 +178,7 @@ test "so is one that's moved, deleted or replaced while the input is read" with 
     }
 
     before = messages()
-    expect finish_delivery(slow, size) == 66 and slow.stdout() == "" and messages() == before
+    expect finish_input(slow, size) == 66 and slow.stdout() == "" and messages() == before
     expect_nothing_held()
   })
 }
@@ -217,7 +217,7 @@ test "an empty input gets try later before the quota's answer, and changes nothi
     }
 
     tally = read_file("box/quota/tally")
-    expect send_to("{each("cur/old", ".Sent/cur/a")} --replace cur/old", 0) == empty_input
+    expect run_save("{each("cur/old", ".Sent/cur/a")} --replace cur/old", 0) == empty_input
     expect messages() == [30, 60] and read_file("box/quota/tally") == tally
     expect_nothing_held()
   })
@@ -230,7 +230,7 @@ test "it's a clash or a repeat if a message takes its path while it's read" with
     (size, has_old_gone, code) = each((1, false, 73), (1, true, 73), (0, false, 73), (0, true, 0))
     plant("cur/a", size)
     if has_old_gone { remove_file("box/cur/old") }
-    expect finish_delivery(slow, 0) == code
+    expect finish_input(slow, 0) == code
     expect_nothing_held()
   })
 }

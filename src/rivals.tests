@@ -5,7 +5,7 @@ import tasks
 import server/scenarios { power_loss, read_file, run_command }
 import ./scenes {
   as_other_program, expect_exact_room, expect_no_drift, expect_nothing_held, expect_to_fill_exactly,
-  interrupted_by, messages, plant, real_usage, send, send_to, stored, with_mailbox,
+  interrupted_by, messages, plant, real_usage, send, run_save, stored, with_mailbox,
 }
 import ./maildir
 import ./stamp { FileId }
@@ -227,7 +227,7 @@ test "of replacements of one message at once, one at most is accepted" with scen
   with_mailbox(() => {
     save_old()
     codes = simulate(only: [], () => tasks.map_index(4, i => match i {
-      0 | 1 => send_to("cur/a{i} --replace .Drafts/cur/old", Size(20 + i)).exit_code
+      0 | 1 => run_save("cur/a{i} --replace .Drafts/cur/old", Size(20 + i)).exit_code
       2 => send(10).exit_code
       else => run_command("recount box").exit_code
     }))

@@ -5,7 +5,7 @@
 // or a recount has looked. So whenever a command dies, the tally can only be too high.
 import ./admission { Decision, Standing }
 import ./census
-import ./chores { tidy }
+import ./chores { try_or_log }
 import ./draft { Draft }
 import ./journal { Journal, Reading }
 import ./mailbox { Mailbox, Turn }
@@ -231,8 +231,8 @@ pub fn give_up(mailbox: Mailbox, message: Draft) {
   claim message.may_be_placed or release called
 
   // If the message may be in a folder, its reservation has to stay until a recount has looked.
-  if not message.may_be_placed { tidy(() => release(mailbox, message.name)) }
-  tidy(() => message.discard(mailbox))
+  if not message.may_be_placed { try_or_log(() => release(mailbox, message.name)) }
+  try_or_log(() => message.discard(mailbox))
 }
 
 fn release(mailbox: Mailbox, name: Str) {

@@ -2,7 +2,7 @@
 import io
 import ./admission
 import ./charge { Charge }
-import ./chores { tidy }
+import ./chores { try_or_log }
 import ./crediting
 import ./draft { Draft }
 import ./mailbox { Mailbox, Turn }
@@ -85,12 +85,12 @@ pub fn save(mailbox: Mailbox, path: Str, replaced_path: Str?, declared_size: Siz
   wanted = target.find(mailbox, path, replaced_path, declared_size)
   var message = draft.create(mailbox, saved_as: maildir.unique_name(wanted.file_name))
   is_repeat = starts_as_repeat(mailbox, edit message, wanted, declared_size) catch e {
-    tidy(() => message.discard(mailbox))
+    try_or_log(() => message.discard(mailbox))
     fail e
   }
 
   if is_repeat {
-    tidy(() => message.discard(mailbox))
+    try_or_log(() => message.discard(mailbox))
     return :accept(wanted.path)
   }
 
@@ -105,7 +105,7 @@ pub fn save(mailbox: Mailbox, path: Str, replaced_path: Str?, declared_size: Siz
     fail e
   }
 
-  if answer is :over_quota { tidy(() => message.discard(mailbox)) }
+  if answer is :over_quota { try_or_log(() => message.discard(mailbox)) }
   answer
 }
 
@@ -288,7 +288,7 @@ fn place_and_confirm(mailbox: Mailbox, edit message: Draft, wanted: Target) -> P
   }
 
   // The message has been saved, so nothing may fail from here on.
-  tidy(() => confirm_and_credit(mailbox, edit turn, message, wanted, charged))
+  try_or_log(() => confirm_and_credit(mailbox, edit turn, message, wanted, charged))
   :placed
 }
 

@@ -4,8 +4,8 @@ import server/scenarios {
 import ./scratch
 import ./stamp
 import ./scenes {
-  real_usage, sizes_in, as_other_program, expect_no_drift, expect_nothing_held, finish_delivery,
-  forget_last_entries, interrupted_by, last_recount, messages, names_in, plant, send, send_to,
+  real_usage, sizes_in, as_other_program, expect_no_drift, expect_nothing_held, finish_input,
+  forget_last_entries, interrupted_by, last_recount, messages, names_in, plant, send, run_save,
   start_save, stored, with_mailbox,
 }
 
@@ -20,10 +20,10 @@ test "a save shares the quota with deliveries, up to each limit exactly" with sc
     expect read_file("box/cur/a:2,S") == "hello" and stored() == "65 bytes in 2 messages"
     expect last_recount() == first
 
-    expect send_to("new/b", 36) == bounced and send_to("new/b", 35).exit_code == 0
+    expect run_save("new/b", 36) == bounced and run_save("new/b", 35).exit_code == 0
     expect send(1) == bounced
-      and send_to("new/c", 0).exit_code == 0
-      and send_to("new/d", 0) == bounced
+      and run_save("new/c", 0).exit_code == 0
+      and run_save("new/d", 0) == bounced
     expect messages() == [0, 5, 35, 60]
     expect_nothing_held()
   })
@@ -31,7 +31,7 @@ test "a save shares the quota with deliveries, up to each limit exactly" with sc
 
 test "a saved message is no drift, and is credited when it's deleted" with scenarios {
   with_mailbox(() => {
-    expect send_to("cur/a:2,S {each("", "--size 30")}", 30).exit_code == 0
+    expect run_save("cur/a:2,S {each("", "--size 30")}", 30).exit_code == 0
     if each(false, true) { expect_no_drift() }
     expect run_command("delete box cur/a:2,S") == CommandResult {}
     expect stored() == "0 bytes in 0 messages"
@@ -41,12 +41,12 @@ test "a saved message is no drift, and is credited when it's deleted" with scena
 
 test "a missing folder is made for good, but not for a save that's over quota" with scenarios {
   with_mailbox(() => {
-    expect send_to(".Sent/cur/a", 101) == bounced and not names_in("").has(".Sent")
+    expect run_save(".Sent/cur/a", 101) == bounced and not names_in("").has(".Sent")
     if each(false, true) {
       as_other_program(box => box.make_folders(".Sent/cur", durable: false))
     }
 
-    expect send_to(".Sent/cur/a", 100).exit_code == 0
+    expect run_save(".Sent/cur/a", 100).exit_code == 0
     power_loss()
     expect names_in(".Sent") == ["cur", "new", "tmp"] and names_in(".Sent/cur") == ["a"]
   })
@@ -72,7 +72,7 @@ test "a path that wouldn't be counted, or is taken, is refused before the quota 
       ".File/cur/a",
       ".Odd/cur/a",
     )
-    result = send_to(path, each(2, 101))
+    result = run_save(path, each(2, 101))
     expect result.exit_code == 73 and result.stdout == "" and result.stderr != ""
     expect read_file("box/cur/taken") == "x"
     expect_nothing_held()
@@ -83,8 +83,8 @@ test "so is one that's taken while the input is read" with scenarios {
   with_mailbox(() => {
     (options, size) = each(("", 60), ("", 101), ("--size 60", 60))
     slow = start_save("cur/a {options}")
-    expect send_to("cur/a", 5).exit_code == 0
-    expect finish_delivery(slow, size) == 73 and slow.stdout() == "" and messages() == [5]
+    expect run_save("cur/a", 5).exit_code == 0
+    expect finish_input(slow, size) == 73 and slow.stdout() == "" and messages() == [5]
     expect_nothing_held()
   })
 }
@@ -111,7 +111,7 @@ test "a running save holds its room, even through a recount, and a dead one does
     slow = start_save("cur/a --size 60")
     if each(false, true) { expect_no_drift() }
     expect send(41).exit_code == 75
-      and send_to("cur/b", 41) == CommandResult {
+      and run_save("cur/b", 41) == CommandResult {
         exit_code: 75,
         stdout: "try later: the room is reserved for other deliveries\n",
       }
@@ -120,7 +120,7 @@ test "a running save holds its room, even through a recount, and a dead one does
       slow.signal(:kill)
       expect send(100).exit_code == 0
     } else {
-      expect finish_delivery(slow, 60) == 0 and send(41) == bounced
+      expect finish_input(slow, 60) == 0 and send(41) == bounced
     }
 
     expect_nothing_held()
@@ -129,7 +129,7 @@ test "a running save holds its room, even through a recount, and a dead one does
 
 test "a drift calls a saved message by its own name" with scenarios {
   with_mailbox(() => {
-    expect send_to("cur/a:2,S", 30).exit_code == 0
+    expect run_save("cur/a:2,S", 30).exit_code == 0
     remove_file("box/cur/a:2,S")
     expect run_command("recount box").stdout
       .lines()[2]
@@ -140,12 +140,12 @@ test "a drift calls a saved message by its own name" with scenarios {
 test "a drift tells whether a dead save placed its message, even beside one of that name"
     with scenarios {
   with_mailbox(() => {
-    expect send_to("cur/a", 30).exit_code == 0
+    expect run_save("cur/a", 30).exit_code == 0
     reason = if each(false, true) {
       start_save(".Sent/cur/a --size 30").signal(:kill)
       "  -30 bytes, -1 message: a was reserved by a delivery that died, and isn't there"
     } else {
-      expect send_to(".Sent/cur/a {each("", "--size 30")}", 30).exit_code == 0
+      expect run_save(".Sent/cur/a {each("", "--size 30")}", 30).exit_code == 0
       forget_last_entries(1)
       "  +0 bytes, +0 messages: a was placed by a delivery that died before confirming it"
     }
@@ -156,12 +156,12 @@ test "a drift tells whether a dead save placed its message, even beside one of t
 
 test "a save of the wrong size, or whose room is taken, means try later" with scenarios {
   with_mailbox(() => {
-    expect send_to("cur/a --size 3", each(2, 4)).exit_code == 75
+    expect run_save("cur/a --size 3", each(2, 4)).exit_code == 75
     expect_nothing_held()
 
     slow = start_save("cur/a --size 60")
     expect run_command("limit box --bytes 59 --messages 4").exit_code == 0
-    expect finish_delivery(slow, 60) == 75 and messages().is_empty()
+    expect finish_input(slow, 60) == 75 and messages().is_empty()
     expect_nothing_held()
   })
 }
@@ -171,7 +171,7 @@ test "a save that answers try later after a failed sync leaves no message" with 
     expect send(10).exit_code == 0
     good_syncs = each(0..10)
     set_disk_fault(:error_after(good_syncs), optional: true)
-    expect (send_to(".Sent/cur/a", 20).exit_code, messages()) is (0, [10, 20]) | (75, [10])
+    expect (run_save(".Sent/cur/a", 20).exit_code, messages()) is (0, [10, 20]) | (75, [10])
     if good_syncs == 9 { expect messages() == [10, 20] }  // So each sync has failed in some run.
   })
 }

@@ -63,7 +63,7 @@ pub fn interrupted(command: Str, meanwhile: concurrent fn()) -> CommandResult {
 
 pub fn send(size: Size) -> CommandResult { run_command("deliver box", input: "x".repeat(size)) }
 
-pub fn send_to(arguments: Str, size: Size) -> CommandResult {
+pub fn run_save(arguments: Str, size: Size) -> CommandResult {
   run_command("save box {arguments}", input: "x".repeat(size))
 }
 
@@ -83,7 +83,8 @@ pub fn start_delivery(size: Size) -> HostProcess {
   process
 }
 
-pub fn finish_delivery(process: HostProcess, size: Size) -> Int? {
+// Types the message for a delivery or a save that was started, and returns its exit code.
+pub fn finish_input(process: HostProcess, size: Size) -> Int? {
   process.type_text("x".repeat(size))
   process.close_input()
   process.wait_for_exit(1m)
