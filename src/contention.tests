@@ -3,11 +3,11 @@ import sim
 import tasks
 import server/scenarios { power_loss, run_command }
 import ./scenes {
-  as_other_program, expect_exact_room, expect_no_drift, interrupted_by, messages, plant, real_usage,
-  send, stored, with_mailbox,
+  as_other_program, expect_no_drift, expect_to_fill_and_sweep, interrupted_by, messages, plant,
+  real_usage, send, stored, with_mailbox,
 }
 
-fn plant_and_count() {
+fn count_40_bytes() {
   plant(".Old/cur/a", 30)
   plant("new/b", 10)
   expect run_command("recount box").exit_code == 0
@@ -24,7 +24,7 @@ table Job | command: Str            | input: Str {
 test "a command that runs in the middle of another leaves the tally exact" with scenarios {
   set_time_limit(120s)
   with_mailbox(() => {
-    plant_and_count()
+    count_40_bytes()
     (first, second) = (each(Job.all), each(Job.all))
     (result, other) = interrupted_by(first.command, first.input, () => {
       run_command("--wait 1s {second.command}", input: second.input)
@@ -51,7 +51,7 @@ test "a command that runs in the middle of another leaves the tally exact" with 
 test "a copy that's deleted beside a recount is credited just if that recount counted it"
     with scenarios {
   with_mailbox(() => {
-    plant_and_count()
+    count_40_bytes()
     plant(".Old/cur/b", 10)
     (first, second) =
       each(("recount box", "delete box .Old/cur/b"), ("delete box .Old/cur/b", "recount box"))
@@ -65,7 +65,7 @@ test "a copy that's deleted beside a recount is credited just if that recount co
 test "deliveries at once never jointly exceed a limit, and none is bounced that fits"
     with scenarios {
   with_mailbox(() => {
-    plant_and_count()
+    count_40_bytes()
     sizes: [Size; 3] = each([35, 29, 32], [1, 2, 3])
     codes = simulate(only: [], () => tasks.map_index(4, i => {
       if i < 3 { send(sizes[i]).exit_code } else { run_command("recount box").exit_code }
@@ -79,13 +79,13 @@ test "deliveries at once never jointly exceed a limit, and none is bounced that 
     }
 
     expect_no_drift()
-    expect_exact_room()
+    expect_to_fill_and_sweep()
   })
 }
 
 test "a delivery, a deletion, a move and a recount at once leave no drift" with scenarios {
   with_mailbox(() => {
-    plant_and_count()
+    count_40_bytes()
     simulate(only: [], () => sim.each_index(4, i => match i {
       0 => expect send(20).exit_code is 0 | 75
       1 => expect run_command("delete box new/b").exit_code is 0 | 75
@@ -104,21 +104,21 @@ test "whatever fails in a delivery or a save, it's never bounced, and what's acc
     with scenarios {
   set_time_limit(120s)
   with_mailbox(() => {
-    if each(false, true) { plant_and_count() }
+    if each(false, true) { count_40_bytes() }
     job = each(Job.deliver, Job.sized, Job.save)
     result = simulate(() => run_command(job.command, input: job.input))
     if each(false, true) { power_loss() }
     expect result.exit_code is 0 | 75 | 137 | 143  // The last two are SIGKILL and SIGTERM.
     delivered = messages().filter(size => size != 10 and size != 30)
     expect delivered == [job.input.size] or (delivered.is_empty() and result.exit_code != 0)
-    expect_exact_room()
+    expect_to_fill_and_sweep()
   })
 }
 
 test "whatever fails in a deletion and the recount after it, no room is lost or gained"
     with scenarios {
   with_mailbox(() => {
-    plant_and_count()
+    count_40_bytes()
     result = simulate(() => {
       deleted = run_command("delete box new/b")
       _ = run_command("recount box")
@@ -127,6 +127,6 @@ test "whatever fails in a deletion and the recount after it, no room is lost or 
 
     if each(false, true) { power_loss() }
     if result.exit_code == 0 { expect messages() == [30] }
-    expect_exact_room()
+    expect_to_fill_and_sweep()
   })
 }

@@ -4,9 +4,12 @@ import server/scenarios {
   wait, write_file,
 }
 import ./checked_lines { Chain }
-import ./scenes { as_other_program, interrupted, messages, plant, send, stored, with_mailbox }
+import ./scenes {
+  accepted_path, as_other_program, bounced, forget_last_entries, interrupted, messages, plant, send,
+  stored, with_mailbox,
+}
 
-fn plant_and_count() {
+fn count_90_bytes() {
   plant(".Trash/cur/a:2,S", 60)
   plant("new/b", 30)
   expect run_command("recount box").exit_code == 0
@@ -14,7 +17,7 @@ fn plant_and_count() {
 
 test "a deletion is credited at once, and only once" with scenarios {
   with_mailbox(() => {
-    plant_and_count()
+    count_90_bytes()
     expect run_command("delete box .Trash/cur/a:2,S") == CommandResult {}
     expect run_command("delete box .Trash/cur/a:2,S") == CommandResult {
       exit_code: 66,
@@ -27,7 +30,7 @@ test "a deletion is credited at once, and only once" with scenarios {
 
 test "nothing but a message can be deleted" with scenarios {
   with_mailbox(() => {
-    plant_and_count()
+    count_90_bytes()
     for path in ["tmp/a", "cur/.a", "cur/d/a", "x/cur/a", "../cur/a"] { plant(path, 0) }
     path = each(
       "quota/limits",
@@ -48,7 +51,7 @@ test "nothing but a message can be deleted" with scenarios {
 
 test "a message that can't be read can't be deleted or replaced" with scenarios {
   with_mailbox(() => {
-    plant_and_count()
+    count_90_bytes()
     as_other_program(box => file_details.set_metadata(box, "new/b", mode: 0))
     command =
       each("delete box new/b", "save box new/b --replace new/b", "save box cur/c --replace new/b")
@@ -58,7 +61,7 @@ test "a message that can't be read can't be deleted or replaced" with scenarios 
 
 test "a message that still has another name isn't credited" with scenarios {
   with_mailbox(() => {
-    plant_and_count()
+    count_90_bytes()
     as_other_program(box => file_details.make_hard_link_in(box, "new/b", "cur/b"))
     expect run_command("delete box new/b").exit_code == 0 and stored() == "90 bytes in 2 messages"
     expect run_command("delete box cur/b").exit_code == 0 and stored() == "60 bytes in 1 message"
@@ -68,7 +71,7 @@ test "a message that still has another name isn't credited" with scenarios {
 test "a message that's moved away during its deletion is credited only if it's gone"
     with scenarios {
   with_mailbox(() => {
-    plant_and_count()
+    count_90_bytes()
     result = interrupted("delete box new/b", () => as_other_program(box => {
       if box.exists("new/b") { box.rename("new/b", "cur/b:2,S") }
     }))
@@ -88,7 +91,7 @@ test "a message can be deleted with no tally, or one that never had it" with sce
 
 test "a message can be deleted from a full disk, and its room isn't lost" with scenarios {
   with_mailbox(() => {
-    plant_and_count()
+    count_90_bytes()
     set_disk_fault(:full)
     expect run_command("delete box new/b").exit_code == 0
     set_disk_fault(:ok)
@@ -98,17 +101,16 @@ test "a message can be deleted from a full disk, and its room isn't lost" with s
 
 // Leaves a message of 10 bytes as if its delivery had died before confirming it. Returns its name.
 fn deliver_unconfirmed() -> Text {
-  accepted = send(10).stdout
-  tally = read_file("box/quota/tally") else panic("no tally")
-  write_file("box/quota/tally", "{tally.lines()[..2].join("\n")}\n")
+  path = accepted_path(send(10))
+  forget_last_entries(1)
   expect run_command("status box").stdout.contains("doubtful: 10 bytes")
-  accepted.trim().strip_prefix("accept new/") else panic("{accepted}")
+  path.strip_prefix("new/") else panic("it was delivered to {path}")
 }
 
 test "a message whose delivery died before confirming it is settled by its deletion"
     with scenarios {
   with_mailbox(() => {
-    plant_and_count()
+    count_90_bytes()
     name = deliver_unconfirmed()
     expect run_command("delete box new/{name}") == CommandResult {}
     expect run_command("recount box").stdout == "counted: 90 bytes in 2 messages\ndrift: none\n"
@@ -117,7 +119,7 @@ test "a message whose delivery died before confirming it is settled by its delet
 
 test "deleting a copy of an unconfirmed message leaves its room charged" with scenarios {
   with_mailbox(() => {
-    plant_and_count()
+    count_90_bytes()
     name = deliver_unconfirmed()
     plant(".Trash/cur/{name}", 10)
     expect run_command("delete box .Trash/cur/{name}") == CommandResult {}
@@ -131,7 +133,7 @@ test "deleting a draft that was never counted makes no room" with scenarios {
     plant(".Drafts/cur/draft:2,DS", 80)
     expect run_command("delete box .Drafts/cur/draft:2,DS") == CommandResult {}
     expect messages() == [90] and stored() == "90 bytes in 1 message"
-    expect send(90) == CommandResult { exit_code: 77, stdout: "over quota\n" }
+    expect send(90) == bounced
   })
 }
 
@@ -151,14 +153,14 @@ test "of a draft, a copy and a counted message, only the last is credited" with 
 
     expect run_command("status box").stdout
       == "limit: 100 bytes in 10 messages\nstored: 90 bytes in 1 message\n"
-    expect send(11) == CommandResult { exit_code: 77, stdout: "over quota\n" }
+    expect send(11) == bounced
     expect run_command("recount box").stdout == "counted: 90 bytes in 1 message\ndrift: none\n"
   })
 }
 
 test "a message that has grown doesn't give back another's room" with scenarios {
   with_mailbox(() => {
-    plant_and_count()
+    count_90_bytes()
     as_other_program(box => box.open_to_write("new/b").write_at(30, "x".repeat(50)))
     expect run_command("delete box new/b") == CommandResult {}
     expect send(41).exit_code == 77 and send(40).exit_code == 0
@@ -167,7 +169,7 @@ test "a message that has grown doesn't give back another's room" with scenarios 
 
 test "a deletion that can't be told gets no credit, and bounces nothing that fits" with scenarios {
   with_mailbox(() => {
-    plant_and_count()
+    count_90_bytes()
     outdated = read_file_bytes("box/quota/index") else panic("no index")
     wait(1m)
     expect send(11).exit_code == 77  // This leaves the tally verified.
@@ -190,7 +192,7 @@ test "a deletion that can't be told gets no credit, and bounces nothing that fit
 
 test "a message that was counted before a power cut is still credited" with scenarios {
   with_mailbox(() => {
-    plant_and_count()
+    count_90_bytes()
     power_loss()
     expect run_command("delete box new/b") == CommandResult {}
     expect stored() == "60 bytes in 1 message"

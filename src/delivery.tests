@@ -4,18 +4,14 @@ import server/scenarios {
   start_command, wait, write_file,
 }
 import ./scenes {
-  as_other_program, finish_input, last_recount, messages, plant, send, sizes_in, start_delivery,
-  stored, with_mailbox,
+  accepted_path, as_other_program, bounced, finish_input, last_recount, messages, plant, send,
+  sizes_in, start_delivery, stored, with_mailbox,
 }
-
-const bounced = CommandResult { exit_code: 77, stdout: "over quota\n" }
 
 test "a message is accepted whole, until a limit is reached exactly" with scenarios {
   with_mailbox(() => {
-    result = run_command("deliver box", input: "Subject: hi\r\n\r\n")
-    expect result.exit_code == 0
-      and result.stdout.strip_prefix("accept ") is some(path)
-      and read_file("box/{path.trim()}") == "Subject: hi\r\n\r\n"
+    path = accepted_path(run_command("deliver box", input: "Subject: hi\r\n\r\n"))
+    expect read_file("box/{path}") == "Subject: hi\r\n\r\n"
 
     expect send(86) == bounced
     expect send(85).exit_code == 0
@@ -34,8 +30,8 @@ test "a message that's read in several pieces is charged for them all" with scen
     expect run_command(command, input: message) == bounced
 
     expect run_command("limit box --bytes {message.size} --messages 4").exit_code == 0
-    expect run_command(command, input: message).stdout.strip_prefix("accept ") is some(path)
-      and read_file_bytes("box/{path.trim()}") == message
+    path = accepted_path(run_command(command, input: message))
+    expect read_file_bytes("box/{path}") == message
     expect stored() == "150000 bytes in 1 message"
   })
 }

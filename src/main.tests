@@ -1,6 +1,6 @@
 // These tests run the real main on a simulated machine.
 import server/scenarios { CommandResult, run_command, write_file }
-import ./scenes { as_other_program, with_mailbox }
+import ./scenes { as_other_program, bounced, with_mailbox }
 
 test "limits can be set, changed and shown" with scenarios {
   with_mailbox(() => {
@@ -65,7 +65,7 @@ test "a mailbox that other programs have filled is counted, explained and repair
       "  +3 bytes, +0 messages: a has changed size",
       "  +6 bytes, +1 message: x%20y%25 was added by another program",
     ]
-    expect run_command("deliver box") == CommandResult { exit_code: 77, stdout: "over quota\n" }
+    expect run_command("deliver box") == bounced
 
     write_file("box/quota/tally", "junk\n")
     expect run_command("status box").stdout

@@ -3,7 +3,9 @@ import file_details
 import server/scenarios { CommandResult, run_command }
 import ./drift { Difference }
 import ./inodes { InodeTable, Inodes, tick, with_reusing_disk }
-import ./scenes { as_other_program, messages, plant, send, run_save, stored, with_mailbox }
+import ./scenes {
+  accepted_path, as_other_program, bounced, messages, plant, run_save, send, stored, with_mailbox,
+}
 import ./usage { Usage }
 
 table Bulk | size: Size {
@@ -85,11 +87,12 @@ fn Model.recount(edit self) {
 fn Model.store(edit self, size: Size, at: Str? = none) {
   if not fits(@charged(), size) { @recount() }
   result = if at is some(path) { run_save(path, size) } else { send(size) }
-  if result.stdout.trim().strip_prefix("accept ") is some(path) {
-    expect result.exit_code == 0 and fits(@counted_and_there(), size)
-    @add(path, File { size, charge: size })
+  if result.exit_code == 0 {
+    expect fits(@counted_and_there(), size)
+    @add(accepted_path(result), File { size, charge: size })
   } else {
-    expect result.exit_code == 77 and not fits(usage_of(messages().map(each => Size(each))), size)
+    expect result.exit_code == 77 and result.stdout == bounced.stdout
+    expect not fits(usage_of(messages().map(each => Size(each))), size)
   }
 }
 

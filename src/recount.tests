@@ -2,7 +2,9 @@ import file_details
 import server/scenarios {
   HostProcess, power_loss, read_file, remove_file, run_command, start_command, wait, write_file,
 }
-import ./scenes { as_other_program, interrupted, plant, send, start_delivery, stored, with_mailbox }
+import ./scenes {
+  accepted_path, as_other_program, interrupted, plant, send, start_delivery, stored, with_mailbox,
+}
 import ./tally { Action }
 
 test "a recount counts the messages of every folder, and nothing else" with scenarios {
@@ -147,7 +149,7 @@ test "a recount explains what other programs and dead deliveries did" with scena
 
 test "a message that's given another name is no drift, even if it's then deleted" with scenarios {
   with_mailbox(() => {
-    path = send(10).stdout.trim().strip_prefix("accept ") else panic("not accepted")
+    path = accepted_path(send(10))
     if each(false, true) { expect run_command("recount box").exit_code == 0 }
     as_other_program(box => box.rename(path, "cur/other,U=7:2,S"))
     if each(false, true) {

@@ -5,12 +5,10 @@ import server/scenarios {
   CommandResult, HostProcess, main_host, read_file, run_command, start_command, wait, write_file,
 }
 import ./scenes {
-  as_other_program, expect_no_drift, expect_nothing_held, finish_input, interrupted_by, messages,
-  plant, send, run_save, sizes_in, start_save, stored, with_mailbox,
+  accepted, as_other_program, expect_no_drift, expect_nothing_held, finish_input, interrupted_by,
+  messages, plant, run_save, send, sizes_in, start_save, stored, with_mailbox,
 }
 import ./stamp { Stamp }
-
-fn accepted(path: Str) -> CommandResult { CommandResult { stdout: "accept {path}\n" } }
 
 fn stamp_at(path: Str) -> Stamp {
   var found: Stamp? = none

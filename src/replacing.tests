@@ -2,14 +2,13 @@
 import file_details
 import server/scenarios { CommandResult, read_file, remove_file, run_command, wait, write_file }
 import ./scenes {
-  as_other_program, expect_no_drift, expect_nothing_held, finish_input, forget_last_entries,
-  last_recount, messages, plant, send, run_save, start_delivery, start_save, stored, with_mailbox,
+  accepted, as_other_program, bounced, expect_no_drift, expect_nothing_held, finish_input,
+  forget_last_entries, last_recount, messages, plant, run_save, send, start_delivery, start_save,
+  stored, with_mailbox,
 }
 
-const bounced = CommandResult { exit_code: 77, stdout: "over quota\n" }
-
 // Leaves 90 bytes in the mailbox. The charge for the 30 at cur/old is in the tally or in the index.
-fn save_old() {
+fn save_old_in_inbox() {
   plant("cur/kept", 60)
   expect run_save("cur/old", 30).exit_code == 0
   if each(false, true) { expect run_command("recount box").exit_code == 0 }
@@ -29,7 +28,7 @@ test "a draft is stripped, saved and sent in a full mailbox" with scenarios {
     expect run_command("delete box cur/lean:2,S") == CommandResult {}
     expect run_save(".Drafts/cur/d1:2,D", 30).stdout == "accept .Drafts/cur/d1:2,D\n"
     expect run_save(".Sent/cur/s1:2,S --size 40 --replace .Drafts/cur/d1:2,D", 40)
-      == CommandResult { stdout: "accept .Sent/cur/s1:2,S\n" }
+      == accepted(".Sent/cur/s1:2,S")
     expect run_save(".Sent/cur/s1:2,S --replace .Drafts/cur/d1:2,D", 41)
       is CommandResult { exit_code: 73, stdout: "", .. }
     expect run_command("recount box").stdout == "counted: 100 bytes in 2 messages\ndrift: none\n"
@@ -39,7 +38,7 @@ test "a draft is stripped, saved and sent in a full mailbox" with scenarios {
 test "a replacement is judged without the old message, and takes no recount if it fits"
     with scenarios {
   with_mailbox(() => {
-    save_old()
+    save_old_in_inbox()
     set_limits(100, 2)
     (path, before) = (each("cur/old", "cur/old:2,S", ".Sent/new/a"), last_recount())
     expect run_save("{path} --replace cur/old {each("", "--size 40")}", 40).exit_code == 0
@@ -54,7 +53,7 @@ test "a replacement is judged without the old message, and takes no recount if i
 test "one that's no larger is accepted over the limits, even if the tally can't tell its charge"
     with scenarios {
   with_mailbox(() => {
-    save_old()
+    save_old_in_inbox()
     (bytes, count) = each((10, 4), (100, 1))
     set_limits(bytes, count)
     wait(1m)
@@ -98,7 +97,7 @@ test "an old message that was never counted frees nothing, and bounces nothing t
 test "one with another link frees nothing, even if it gets that while the input is read"
     with scenarios {
   with_mailbox(() => {
-    save_old()
+    save_old_in_inbox()
     (size, code, after) = each((10, 0, [10, 30, 60]), (11, 77, [30, 60]))
     options = if each(false, true) { "--size {size}" } else { "" }
     slow = start_save("cur/a --replace cur/old {options}")
@@ -139,7 +138,7 @@ test "one whose save died before confirming it can be replaced in turn" with sce
 test "a running replacement keeps the old message's room, and holds only what it adds"
     with scenarios {
   with_mailbox(() => {
-    save_old()
+    save_old_in_inbox()
     (size, spare) = each((5, 10), (34, 6))
     slow = start_save("cur/old --replace cur/old --size {size}")
     if each(false, true) { expect_no_drift() }
@@ -151,7 +150,7 @@ test "a running replacement keeps the old message's room, and holds only what it
 
 test "a missing old message is refused after a bad path, and before the quota" with scenarios {
   with_mailbox(() => {
-    save_old()
+    save_old_in_inbox()
     for path in ["cur/.a", "cur/d/a", "x/cur/a"] { plant(path, 0) }
     old_path =
       each("cur/none", "cur/.a", "cur/d", "x/cur/a", "../cur/a", ".No/cur/a", "quota/limits")
@@ -164,7 +163,7 @@ test "a missing old message is refused after a bad path, and before the quota" w
 
 test "so is one that's moved, deleted or replaced while the input is read" with scenarios {
   with_mailbox(() => {
-    save_old()
+    save_old_in_inbox()
     (options, size) = each(("", 0), ("", 35), ("", 101), ("--size 35", 35))
     slow = start_save("{each("cur/old", ".Sent/cur/a")} --replace cur/old {options}")
     match each(0..4) {
@@ -187,11 +186,10 @@ const empty_input = CommandResult { exit_code: 75, stdout: "try later: the input
 
 test "a webmail that dies leaves the draft, and only --size 0 empties it" with scenarios {
   with_mailbox(() => {
-    accepted = CommandResult { stdout: "accept cur/d\n" }
     parked = "box/tmp/1799357327.R80ecae406c817d9b8f9939c1.mailquota"
     set_limits(20, 10)
     write_file("box/cur/kept:2,S", "kept\n")
-    expect run_command("save box cur/d", input: "Dear Ann,\n") == accepted
+    expect run_command("save box cur/d", input: "Dear Ann,\n") == accepted("cur/d")
     expect run_command("save box cur/d --replace cur/d") == empty_input
 
     write_file(parked, "precious\n")
@@ -199,8 +197,8 @@ test "a webmail that dies leaves the draft, and only --size 0 empties it" with s
     expect run_command("recount box").stdout == "counted: 15 bytes in 2 messages\ndrift: none\n"
     expect run_command("save box .Sent/cur/s --replace cur/gone")
       is CommandResult { exit_code: 66, stdout: "", .. }
-    expect run_command("save box cur/d --replace cur/d --size 0") == accepted
-    expect run_command("save box cur/d --replace cur/d") == accepted
+    expect run_command("save box cur/d --replace cur/d --size 0") == accepted("cur/d")
+    expect run_command("save box cur/d --replace cur/d") == accepted("cur/d")
     expect run_command("save box cur/d --replace cur/kept:2,S")
       is CommandResult { exit_code: 73, stdout: "", .. }
     expect run_command("recount box").stdout == "counted: 5 bytes in 2 messages\ndrift: none\n"
@@ -210,7 +208,7 @@ test "a webmail that dies leaves the draft, and only --size 0 empties it" with s
 
 test "an empty input gets try later before the quota's answer, and changes nothing" with scenarios {
   with_mailbox(() => {
-    save_old()
+    save_old_in_inbox()
     if each(false, true) {
       set_limits(10, 1)
       as_other_program(box => file_details.make_hard_link_in(box, "cur/old", "backup"))
@@ -225,7 +223,7 @@ test "an empty input gets try later before the quota's answer, and changes nothi
 
 test "it's a clash or a repeat if a message takes its path while it's read" with scenarios {
   with_mailbox(() => {
-    save_old()
+    save_old_in_inbox()
     slow = start_save("cur/a --replace cur/old")
     (size, has_old_gone, code) = each((1, false, 73), (1, true, 73), (0, false, 73), (0, true, 0))
     plant("cur/a", size)

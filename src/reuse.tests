@@ -6,7 +6,7 @@ import server/scenarios {
 }
 import ./inodes { InodeTable, Inodes, inode_at, tick, with_reusing_disk }
 import ./journal
-import ./scenes { as_other_program, expect_exact_room, messages, plant, send }
+import ./scenes { accepted_path, as_other_program, expect_to_fill_and_sweep, messages, plant, send }
 import ./usage { Usage }
 
 with scenarios, Inodes = InodeTable.new(keeps_births: true)
@@ -31,10 +31,10 @@ fn count_neighbor() {
 // Returns the path of a message of 30 bytes, whose charge is in the tally or else in the index.
 fn charge_message() -> Text {
   count_neighbor()
-  accepted = send(30).stdout.trim()
+  path = accepted_path(send(30))
   if each(false, true) { expect run_command("recount box").exit_code == 0 }
   tick()
-  accepted.strip_prefix("accept ") else panic("{accepted}")
+  path
 }
 
 // Makes cur/heir with the inode of a message that has gone, and with its size and time too.
@@ -77,7 +77,7 @@ test "whatever fails in deleting a file with a charged one's inode, it gives not
     maybe_lose_power()
     expect charged() == with_message
     if result.exit_code == 0 { expect messages() == [60] }
-    expect_exact_room()
+    expect_to_fill_and_sweep()
   })
 }
 
@@ -103,7 +103,7 @@ test "whatever fails in deleting an edited message, its charge is given back at 
     expect charged() is none or charged() == with_message or charged() == without_message
     plant_heir(inode, modified)
     expect_no_credit_for_heir()
-    expect_exact_room()
+    expect_to_fill_and_sweep()
   })
 }
 
@@ -133,7 +133,7 @@ test "whatever fails in a delivery, only its own file gives its room back" {
 
     plant_heir(inode, none)
     expect_no_credit_for_heir()
-    expect_exact_room()
+    expect_to_fill_and_sweep()
   })
 }
 
@@ -164,7 +164,7 @@ test "whatever fails in a recount, a file with an old one's inode gives back onl
       }
     }
 
-    expect_exact_room()
+    expect_to_fill_and_sweep()
   })
 }
 

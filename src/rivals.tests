@@ -4,8 +4,9 @@ import io
 import tasks
 import server/scenarios { power_loss, read_file, run_command }
 import ./scenes {
-  as_other_program, expect_exact_room, expect_no_drift, expect_nothing_held, expect_to_fill_exactly,
-  interrupted_by, messages, plant, real_usage, send, run_save, stored, with_mailbox,
+  as_other_program, expect_no_drift, expect_nothing_held, expect_to_fill_and_sweep,
+  expect_to_fill_exactly, interrupted_by, messages, plant, real_usage, run_save, send, stored,
+  with_mailbox,
 }
 import ./maildir
 import ./stamp { FileId }
@@ -15,7 +16,7 @@ const new_text = "the new and longer version"
 const other_text = "another program's"
 
 // The new version fits only in the old one's place.
-fn save_old() {
+fn save_old_draft() {
   plant("cur/kept", 70)
   expect run_command("save box .Drafts/cur/old", input: old_text).exit_code == 0
 }
@@ -52,7 +53,7 @@ test "whatever fails in a replacement, one whole version is left, and the new on
     with scenarios {
   set_time_limit(120s)
   with_mailbox(() => {
-    save_old()
+    save_old_draft()
     (path, options, text) = each(
       (".Drafts/cur/old", "", new_text),
       (".Drafts/cur/old:2,D", "", "shorter"),
@@ -71,7 +72,7 @@ test "whatever fails in a replacement, one whole version is left, and the new on
 // A later power cut can bring back what was removed from tmp, until the recount after that.
 test "a recount leaves nothing in tmp of a replacement that failed or was killed" with scenarios {
   with_mailbox(() => {
-    save_old()
+    save_old_draft()
     _ = simulate(except: [:power_loss], () => run_command(replace_at("cur/a"), input: new_text))
     expect run_command("recount box").exit_code == 0
     expect_nothing_held()
@@ -102,7 +103,7 @@ test "wherever a replacement stops, a recount of a copy adds nothing to the fold
     with scenarios {
   set_time_limit(120s)
   with_mailbox(() => {
-    save_old()
+    save_old_draft()
     command = replace_at(each(".Drafts/cur/old", ".Sent/cur/a"))
     _ = simulate(except: [:power_loss], () => run_command(command, input: new_text))
     before = texts()
@@ -145,7 +146,7 @@ test "whatever another program does at any point, a replacement harms no other m
     with scenarios {
   set_time_limit(120s)
   with_mailbox(() => {
-    save_old()
+    save_old_draft()
     (path, meddling) = (each(".Drafts/cur/old", "cur/a"), each(Meddling.all))
     (result, (has_meddled, met)) = interrupted_by(replace_at(path), new_text, () => {
       var has_acted = false
@@ -192,7 +193,7 @@ test "a command in the middle of a replacement, or around one, leaves the tally 
     with scenarios {
   set_time_limit(120s)
   with_mailbox(() => {
-    save_old()
+    save_old_draft()
     rival = each(Rival.all)
     (code, other) = if each(false, true) {
       interrupted_by(replace_at(".Sent/cur/a"), new_text, () => {
@@ -225,7 +226,7 @@ test "a command in the middle of a replacement, or around one, leaves the tally 
 
 test "of replacements of one message at once, one at most is accepted" with scenarios {
   with_mailbox(() => {
-    save_old()
+    save_old_draft()
     codes = simulate(only: [], () => tasks.map_index(4, i => match i {
       0 | 1 => run_save("cur/a{i} --replace .Drafts/cur/old", Size(20 + i)).exit_code
       2 => send(10).exit_code
@@ -237,7 +238,7 @@ test "of replacements of one message at once, one at most is accepted" with scen
       | (66 | 75 | 77, 0, [21])
       | (75 | 77, 75 | 77, [15])
     expect_no_drift()
-    expect_exact_room()
+    expect_to_fill_and_sweep()
   })
 }
 
@@ -245,7 +246,7 @@ test "whatever became of a save, sending it again leaves one copy, even after a 
     with scenarios {
   set_time_limit(120s)
   with_mailbox(() => {
-    save_old()
+    save_old_draft()
     (path, is_replacement) =
       each((".Sent/cur/a", false), (".Sent/cur/a", true), (".Drafts/cur/old", true))
     command = if is_replacement { replace_at(path) } else { "save box {path}" }
@@ -263,7 +264,7 @@ test "whatever became of a save, sending it again leaves one copy, even after a 
 test "whatever fails in a repeat, it's never refused, and the message and the tally stay"
     with scenarios {
   with_mailbox(() => {
-    save_old()
+    save_old_draft()
     command = replace_at(each(".Drafts/cur/old", ".Sent/cur/a"))
     expect run_command(command, input: new_text).exit_code == 0
     tally = read_file("box/quota/tally")

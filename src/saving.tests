@@ -4,19 +4,17 @@ import server/scenarios {
 import ./scratch
 import ./stamp
 import ./scenes {
-  real_usage, sizes_in, as_other_program, expect_no_drift, expect_nothing_held, finish_input,
-  forget_last_entries, interrupted_by, last_recount, messages, names_in, plant, send, run_save,
-  start_save, stored, with_mailbox,
+  accepted, as_other_program, bounced, expect_no_drift, expect_nothing_held, finish_input,
+  forget_last_entries, interrupted_by, last_recount, messages, names_in, plant, real_usage,
+  run_save, send, sizes_in, start_save, stored, with_mailbox,
 }
-
-const bounced = CommandResult { exit_code: 77, stdout: "over quota\n" }
 
 test "a save shares the quota with deliveries, up to each limit exactly" with scenarios {
   with_mailbox(() => {
     expect send(60).exit_code == 0
     first = last_recount()
     expect run_command("save box cur/a:2,S {each("", "--size 5")}", input: "hello")
-      == CommandResult { stdout: "accept cur/a:2,S\n" }
+      == accepted("cur/a:2,S")
     expect read_file("box/cur/a:2,S") == "hello" and stored() == "65 bytes in 2 messages"
     expect last_recount() == first
 

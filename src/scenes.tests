@@ -61,6 +61,17 @@ pub fn interrupted(command: Str, meanwhile: concurrent fn()) -> CommandResult {
   }).0
 }
 
+pub const bounced = CommandResult { exit_code: 77, stdout: "over quota\n" }
+
+pub fn accepted(path: Str) -> CommandResult { CommandResult { stdout: "accept {path}\n" } }
+
+// Returns where a delivery or a save says that it put its message. It must have been accepted.
+pub fn accepted_path(result: CommandResult) -> Text {
+  path = result.stdout.trim().strip_prefix("accept ") else panic("not accepted: {result.stdout}")
+  expect result.exit_code == 0
+  path
+}
+
 pub fn send(size: Size) -> CommandResult { run_command("deliver box", input: "x".repeat(size)) }
 
 pub fn run_save(arguments: Str, size: Size) -> CommandResult {
@@ -143,7 +154,9 @@ pub fn expect_to_fill_exactly() {
   expect stored() == "{real_usage()}"
 }
 
-pub fn expect_exact_room() {
+// Like `expect_to_fill_exactly`, but it checks tmp too. If those deliveries start a recount, that
+// must leave tmp empty, and otherwise they must leave tmp as it was.
+pub fn expect_to_fill_and_sweep() {
   (tally, drafts) = (read_file("box/quota/tally") else "", sizes_in("/tmp/"))
   as_other_program(box => box.save("quota/unsynced", "no power cut", durable: false))
   expect_to_fill_exactly()

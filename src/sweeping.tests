@@ -1,12 +1,13 @@
 // Tests what a recount does with the files in tmp.
-import server/scenarios { read_file, remove_file, run_command, write_file }
+import server/scenarios { CommandResult, read_file, remove_file, run_command, write_file }
 import ./scenes {
-  as_other_program, interrupted_by, messages, names_in, send, start_delivery, with_mailbox,
+  accepted_path, as_other_program, interrupted_by, messages, names_in, send, start_delivery,
+  with_mailbox,
 }
 
 // Moves the message that a command accepted to tmp, and returns its path there.
-fn park(answer: Str) -> Text {
-  path = answer.trim().strip_prefix("accept ") else panic("not accepted: {answer}")
+fn park(answer: CommandResult) -> Text {
+  path = accepted_path(answer)
   parked = "tmp/{path.cut_last('/').1 else panic("a message is in a folder")}"
   as_other_program(box => box.rename(path, parked))
   "box/{parked}"
@@ -14,7 +15,7 @@ fn park(answer: Str) -> Text {
 
 test "a parked message stays in tmp, and so does another program's file" with scenarios {
   with_mailbox(() => {
-    parked = park(run_command("deliver box", input: "precious\n").stdout)
+    parked = park(run_command("deliver box", input: "precious\n"))
     write_file("box/tmp/notes.mailquota", "notes\n")
     expect run_command("recount box").stdout.starts_with("counted: 0 bytes in 0 messages\n")
     expect read_file(parked) == "precious\n" and read_file("box/tmp/notes.mailquota") == "notes\n"
@@ -42,7 +43,7 @@ test "a parked message stays, even if it's named after a file that a command eve
     for name in names {
       for visible in Set.of([copy name, copy name.trim_prefix(".")]) {
         result = run_command("save box cur/{visible}", input: "precious")
-        if result.exit_code != 73 { parked.push(park(result.stdout)) }
+        if result.exit_code != 73 { parked.push(park(result)) }
       }
     }
 
