@@ -1,14 +1,18 @@
+// Tests a save that's sent again.
 import file_details
 import io
 import tasks
 import server/scenarios {
-  CommandResult, HostProcess, main_host, read_file, run_command, start_command, wait, write_file,
+  CommandResult, HostProcess, main_host, power_loss, read_file, run_command, start_command, wait,
+  write_file,
 }
 import ./scenes {
-  accepted, as_other_program, expect_no_drift, expect_nothing_held, finish_input, interrupted_by,
-  messages, plant, run_save, send, sizes_in, start_save, stored, with_mailbox,
+  accepted, as_other_program, expect_no_drift, expect_nothing_held, expect_to_fill_exactly,
+  finish_input, interrupted_by, messages, plant, run_save, send, sizes_in, start_save, stored,
+  with_mailbox,
 }
 import ./stamp { Stamp }
+import ./versions { drop_second_name, new_text, old_text, replace_at, save_old_draft, texts }
 
 fn stamp_at(path: Str) -> Stamp {
   var found: Stamp? = none
@@ -334,5 +338,37 @@ test "identical saves at once are all accepted, and charged once" with scenarios
     expect codes == [0, 0, 0] and messages() == after
     expect_nothing_held()
     expect_no_drift()
+  })
+}
+
+test "whatever became of a save, sending it again leaves one copy, even after a power cut"
+    with scenarios {
+  set_time_limit(120s)
+  with_mailbox(() => {
+    save_old_draft()
+    (path, is_replacement) =
+      each((".Sent/cur/a", false), (".Sent/cur/a", true), (".Drafts/cur/old", true))
+    command = if is_replacement { replace_at(path) } else { "save box {path}" }
+    text = if is_replacement { new_text } else { "sent" }
+    _ = simulate(() => run_command(command, input: text))
+    expect run_command(command, input: text).stdout == "accept {path}\n"
+    power_loss()
+    expect read_file("box/{path}") == text
+      and texts() == if is_replacement { [text] } else { [text, old_text] }
+    drop_second_name(path)
+    expect_to_fill_exactly()
+  })
+}
+
+test "whatever fails in a repeat, it's never refused, and the message and the tally stay"
+    with scenarios {
+  with_mailbox(() => {
+    save_old_draft()
+    command = replace_at(each(".Drafts/cur/old", ".Sent/cur/a"))
+    expect run_command(command, input: new_text).exit_code == 0
+    tally = read_file("box/quota/tally")
+    result = simulate(() => run_command(command, input: new_text))
+    expect result.exit_code is 0 | 75 | 137 | 143  // The last two are SIGKILL and SIGTERM.
+    expect texts() == [new_text] and read_file("box/quota/tally") == tally
   })
 }

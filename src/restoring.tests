@@ -1,4 +1,5 @@
-// Tests a mailbox whose empty folders were dropped, as by a restore.
+// Tests a mailbox that has been restored or copied, so that it has lost its empty folders, or its
+// files have new inodes.
 import server/scenarios { main_host, run_command, start_command, wait }
 import ./mailbox
 import ./scenes {
@@ -6,6 +7,7 @@ import ./scenes {
   send, with_mailbox,
 }
 import ./scratch
+import ./versions { new_text, replace_at, save_old_draft, texts }
 
 test "a mailbox with no tmp or no new takes mail" with scenarios {
   with_mailbox(() => {
@@ -97,5 +99,38 @@ test "nothing is made for a mailbox that's missing or has no limits" with scenar
     path = each("box/bare", "box/bare/missing")
     expect run_command(each("deliver {path}", "save {path} new/a"), input: "hi").exit_code == 75
     expect names_in("bare") == ["cur"]
+  })
+}
+
+// Gives every file a new inode and new times, as a migration does, or a restore into the same
+// folders.
+fn copy_mailbox() {
+  keeps_folders = each(false, true)
+  as_other_program(box => {
+    entries = box.walk(enter: _ => true)
+    files = entries
+      .filter(entry => entry.stat.kind is :file)
+      .map(entry => (copy entry.name, box.read(entry.name)))
+    if not keeps_folders {
+      for name in box.list_names() { box.remove_tree(name) }
+      for entry in entries.filter(each => each.stat.kind is :folder) {
+        box.make_folders(entry.name)
+      }
+    }
+
+    for (path, contents) in files { box.save(path, contents) }
+  })
+}
+
+test "wherever a replacement stops, a recount of a copy adds nothing to the folders"
+    with scenarios {
+  set_time_limit(120s)
+  with_mailbox(() => {
+    save_old_draft()
+    command = replace_at(each(".Drafts/cur/old", ".Sent/cur/a"))
+    _ = simulate(except: [:power_loss], () => run_command(command, input: new_text))
+    before = texts()
+    copy_mailbox()
+    expect run_command("recount box").exit_code == 0 and texts() == before and before.size == 1
   })
 }

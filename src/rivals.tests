@@ -8,46 +8,9 @@ import ./scenes {
   expect_to_fill_exactly, interrupted_by, messages, plant, real_usage, run_save, send, stored,
   with_mailbox,
 }
-import ./maildir
-import ./stamp { FileId }
+import ./versions { drop_second_name, new_text, old_text, replace_at, save_old_draft, texts }
 
-const old_text = "the old version"
-const new_text = "the new and longer version"
 const other_text = "another program's"
-
-// The new version fits only in the old one's place.
-fn save_old_draft() {
-  plant("cur/kept", 70)
-  expect run_command("save box .Drafts/cur/old", input: old_text).exit_code == 0
-}
-
-fn replace_at(path: Str) -> Text { "save box {path} --replace .Drafts/cur/old" }
-
-// Returns the text of each message but cur/kept, in order. Hard links are one message.
-fn texts() -> List<Text> {
-  var found = Map<FileId, Text>()
-  as_other_program(box => {
-    for entry in box.walk(enter: _ => true) {
-      if entry.name != "cur/kept" and maildir.split_message_path(entry.name) is not none {
-        found[stamp.id_at(box, entry.name) else panic("it was listed")] = box.read_text(entry.name)
-      }
-    }
-  })
-
-  expect read_file("box/cur/kept")?.size == 70
-  found.values().sorted()
-}
-
-// A power cut can leave a file that was moving with both names, which `messages` would count twice.
-fn drop_second_name(path: Str) {
-  as_other_program(box => {
-    if path != ".Drafts/cur/old"
-        and stamp.id_at(box, path) is some(id)
-        and stamp.id_at(box, ".Drafts/cur/old") == id {
-      box.remove(path)
-    }
-  })
-}
 
 test "whatever fails in a replacement, one whole version is left, and the new one if it's accepted"
     with scenarios {
@@ -76,39 +39,6 @@ test "a recount leaves nothing in tmp of a replacement that failed or was killed
     _ = simulate(except: [:power_loss], () => run_command(replace_at("cur/a"), input: new_text))
     expect run_command("recount box").exit_code == 0
     expect_nothing_held()
-  })
-}
-
-// Gives every file a new inode and new times, as a migration does, or a restore into the same
-// folders.
-fn copy_mailbox() {
-  keeps_folders = each(false, true)
-  as_other_program(box => {
-    entries = box.walk(enter: _ => true)
-    files = entries
-      .filter(entry => entry.stat.kind is :file)
-      .map(entry => (copy entry.name, box.read(entry.name)))
-    if not keeps_folders {
-      for name in box.list_names() { box.remove_tree(name) }
-      for entry in entries.filter(each => each.stat.kind is :folder) {
-        box.make_folders(entry.name)
-      }
-    }
-
-    for (path, contents) in files { box.save(path, contents) }
-  })
-}
-
-test "wherever a replacement stops, a recount of a copy adds nothing to the folders"
-    with scenarios {
-  set_time_limit(120s)
-  with_mailbox(() => {
-    save_old_draft()
-    command = replace_at(each(".Drafts/cur/old", ".Sent/cur/a"))
-    _ = simulate(except: [:power_loss], () => run_command(command, input: new_text))
-    before = texts()
-    copy_mailbox()
-    expect run_command("recount box").exit_code == 0 and texts() == before and before.size == 1
   })
 }
 
@@ -239,37 +169,5 @@ test "of replacements of one message at once, one at most is accepted" with scen
       | (75 | 77, 75 | 77, [15])
     expect_no_drift()
     expect_to_fill_and_sweep()
-  })
-}
-
-test "whatever became of a save, sending it again leaves one copy, even after a power cut"
-    with scenarios {
-  set_time_limit(120s)
-  with_mailbox(() => {
-    save_old_draft()
-    (path, is_replacement) =
-      each((".Sent/cur/a", false), (".Sent/cur/a", true), (".Drafts/cur/old", true))
-    command = if is_replacement { replace_at(path) } else { "save box {path}" }
-    text = if is_replacement { new_text } else { "sent" }
-    _ = simulate(() => run_command(command, input: text))
-    expect run_command(command, input: text).stdout == "accept {path}\n"
-    power_loss()
-    expect read_file("box/{path}") == text
-      and texts() == if is_replacement { [text] } else { [text, old_text] }
-    drop_second_name(path)
-    expect_to_fill_exactly()
-  })
-}
-
-test "whatever fails in a repeat, it's never refused, and the message and the tally stay"
-    with scenarios {
-  with_mailbox(() => {
-    save_old_draft()
-    command = replace_at(each(".Drafts/cur/old", ".Sent/cur/a"))
-    expect run_command(command, input: new_text).exit_code == 0
-    tally = read_file("box/quota/tally")
-    result = simulate(() => run_command(command, input: new_text))
-    expect result.exit_code is 0 | 75 | 137 | 143  // The last two are SIGKILL and SIGTERM.
-    expect texts() == [new_text] and read_file("box/quota/tally") == tally
   })
 }
