@@ -1,7 +1,6 @@
 #!/usr/bin/env python3
 """Runs the built program against itself, and against other processes that move messages."""
 import collections
-import concurrent.futures
 import ctypes
 import fcntl
 import multiprocessing
@@ -10,30 +9,13 @@ import random
 import subprocess
 import time
 
-PROGRAM = os.environ["PROGRAM"]
+from helpers import PROGRAM, in_parallel, make_mailbox, output_of, plant, run
+
 FOLDERS = ["cur", "new", ".A/cur", ".M/cur", ".Z/new"]
-
-
-def run(*args, message=b""):
-    command = [PROGRAM, "--wait", "60s", *args]
-    return subprocess.run(command, input=message, capture_output=True, timeout=200)
-
-
-def make_mailbox(box, max_bytes, max_messages):
-    result = run("limit", box, "--bytes", str(max_bytes), "--messages", str(max_messages))
-    assert result.returncode == 0, result
-    for folder in FOLDERS:
-        os.makedirs(f"{box}/{folder}", exist_ok=True)
 
 
 def sizes(box):
     return [entry.stat().st_size for folder in FOLDERS for entry in os.scandir(f"{box}/{folder}")]
-
-
-def recount(box):
-    result = run("recount", box)
-    assert result.returncode == 0, result
-    return result.stdout.decode().splitlines()
 
 
 def recount_that_waits_for(box, change):
@@ -50,18 +32,13 @@ def recount_that_waits_for(box, change):
     return output
 
 
-def in_parallel(job, count):
-    with concurrent.futures.ThreadPoolExecutor(16) as pool:
-        return list(pool.map(job, range(count)))
-
-
 def test_a_rush_fills_the_mailbox_exactly(box, max_bytes, max_messages):
-    make_mailbox(box, max_bytes, max_messages)
+    make_mailbox(box, max_bytes, max_messages, FOLDERS)
     results = in_parallel(lambda _: run("deliver", box, message=b"x" * 100), 120)
     codes = collections.Counter(result.returncode for result in results)
     assert codes[0] == 50 and set(codes) <= {0, 75, 77}, codes
     assert sizes(box) == [100] * 50 and not os.listdir(f"{box}/tmp")
-    assert recount(box) == ["counted: 5000 bytes in 50 messages", "drift: none"]
+    assert output_of("recount", box) == ["counted: 5000 bytes in 50 messages", "drift: none"]
 
 
 def keep_moving(box, names, stop):
@@ -81,17 +58,16 @@ def keep_moving(box, names, stop):
 
 
 def test_moved_messages_are_counted_once(box):
-    make_mailbox(box, 10**9, 10**6)
+    make_mailbox(box, 10**9, 10**6, FOLDERS)
     names = [f"m{size}" for size in range(3000)]
     for size, name in enumerate(names):
-        with open(f"{box}/cur/{name}", "wb") as file:
-            file.truncate(size)
+        plant(box, f"cur/{name}", size)
     counted = f"counted: {sum(range(3000))} bytes in 3000 messages"
-    assert recount(box)[0] == counted
+    assert output_of("recount", box)[0] == counted
 
     def deliver_and_delete(index):
         if index % 3 == 0:
-            assert recount(box)[1:] == ["drift: none"]
+            assert output_of("recount", box)[1:] == ["drift: none"]
             return
         result = run("deliver", box, message=b"x" * index)
         assert result.returncode == 0 and not result.stderr, result
@@ -106,9 +82,9 @@ def test_moved_messages_are_counted_once(box):
         mover.start()
     try:
         for _ in range(40):
-            assert recount(box) == [counted, "drift: none"]
+            assert output_of("recount", box) == [counted, "drift: none"]
         in_parallel(deliver_and_delete, 90)
-        assert recount(box) == [counted, "drift: none"]
+        assert output_of("recount", box) == [counted, "drift: none"]
     finally:
         stop.set()
         for mover in movers:
@@ -126,20 +102,20 @@ def keep_swapping(paths, stop):
 
 
 def test_swapped_messages_are_counted_once(box):
-    make_mailbox(box, 10**9, 10**6)
+    make_mailbox(box, 10**9, 10**6, FOLDERS)
     paths = [f"{box}/{FOLDERS[size % len(FOLDERS)]}/m{size}" for size in range(3000)]
     for size, path in enumerate(paths):
         with open(path, "wb") as file:
             file.truncate(size)
     counted = f"counted: {sum(range(3000))} bytes in 3000 messages"
-    assert recount(box)[0] == counted
+    assert output_of("recount", box)[0] == counted
 
     stop = multiprocessing.Event()
     swapper = multiprocessing.Process(target=keep_swapping, args=(paths, stop))
     swapper.start()
     try:
         for _ in range(40):
-            assert recount(box) == [counted, "drift: none"]
+            assert output_of("recount", box) == [counted, "drift: none"]
     finally:
         stop.set()
         swapper.join()
@@ -148,10 +124,9 @@ def test_swapped_messages_are_counted_once(box):
 
 def test_a_message_that_is_moved_and_then_replaced_has_its_new_size(box):
     """Linux merges the two arrivals at one name into one event. The simulated disk doesn't."""
-    make_mailbox(box, 100, 10)
+    make_mailbox(box, 100, 10, FOLDERS)
     for path, size in [("new/a", 90), ("tmp/a", 5)]:
-        with open(f"{box}/{path}", "wb") as file:
-            file.truncate(size)
+        plant(box, path, size)
 
     def move_and_replace():
         os.rename(f"{box}/new/a", f"{box}/cur/a")
@@ -162,11 +137,10 @@ def test_a_message_that_is_moved_and_then_replaced_has_its_new_size(box):
 
 
 def test_a_large_recount_survives_lost_events(box):
-    make_mailbox(box, 10**9, 10**6)
+    make_mailbox(box, 10**9, 10**6, FOLDERS)
     count = 100_000
     for index in range(count):
-        with open(f"{box}/cur/m{index}", "wb") as file:
-            file.truncate(7)
+        plant(box, f"cur/m{index}", 7)
 
     def overflow_the_queue():
         for index in range(20_000):
@@ -178,10 +152,9 @@ def test_a_large_recount_survives_lost_events(box):
 
 
 def test_a_folder_that_is_replaced_by_one_just_as_old_ends_a_verification(box):
-    make_mailbox(box, 100, 10)
+    make_mailbox(box, 100, 10, FOLDERS)
     os.makedirs(f"{box}/spare/cur")
-    with open(f"{box}/spare/cur/a", "wb") as file:
-        file.truncate(90)
+    plant(box, "spare/cur/a", 90)
 
     # A rename usually gives both folders the same change time.
     for _ in range(1000):
@@ -200,7 +173,7 @@ def test_a_folder_that_is_replaced_by_one_just_as_old_ends_a_verification(box):
 
 
 def test_killed_processes_cost_no_room(box):
-    make_mailbox(box, 6000, 1000)
+    make_mailbox(box, 6000, 1000, FOLDERS)
     with open("message", "wb") as file:
         file.write(b"x" * 100)
 

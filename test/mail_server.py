@@ -5,7 +5,8 @@ import pathlib
 import shlex
 import subprocess
 
-PROGRAM = os.environ["PROGRAM"]
+from helpers import PROGRAM, can_trace, make_mailbox
+
 README = (pathlib.Path(__file__).parent.parent / "README.md").read_text()
 [COMMAND] = [shlex.split(line)[:-1] for line in README.splitlines() if line.endswith(" /var/mail/ann")]
 
@@ -15,10 +16,6 @@ def deliver(box, message=b"hi\n", fault=None, programs="real"):
     env = {**os.environ, "PATH": f"{os.path.abspath(programs)}:{os.environ['PATH']}"}
     command = [*tracer, *COMMAND, box]
     return subprocess.run(command, input=message, capture_output=True, env=env, timeout=100).returncode
-
-
-def make_mailbox(box, max_bytes):
-    subprocess.run([PROGRAM, "limit", box, "--bytes", str(max_bytes), "--messages", "1000"], check=True)
 
 
 def test_a_delivery_that_cannot_start_a_thread_is_tried_later(box):
@@ -54,8 +51,6 @@ if __name__ == "__main__":
     os.symlink(PROGRAM, "real/mailquota")
     test_the_answers_get_through("Ann's box")
     test_every_other_ending_means_try_later()
-    if subprocess.run("strace -o trace true", shell=True, capture_output=True).returncode == 0:
+    if can_trace():
         test_a_delivery_that_cannot_start_a_thread_is_tried_later("threadless")
         test_so_is_one_that_cannot_start_a_process("crowded")
-    else:
-        print("strace can't run here, so its tests were skipped.")

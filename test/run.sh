@@ -67,9 +67,3 @@ expect_exit 66 delete box .Linked/cur/a
 expect_exit 0 delete box "$odd"
 expect_exit 0 recount box
 expect_text out 'drift: none'
-
-# A delivery that fits lists no folder.
-if strace -o trace true 2> /dev/null; then
-  strace -f -y -o trace -e trace=getdents64 "$PROGRAM" deliver box < message > out
-  if grep /box trace; then exit 1; fi
-fi

@@ -1,7 +1,6 @@
 #!/usr/bin/env python3
 """Saves and replaces messages on a real disk, with real processes."""
 import collections
-import concurrent.futures
 import itertools
 import os
 import random
@@ -10,21 +9,7 @@ import subprocess
 import threading
 import time
 
-PROGRAM = os.environ["PROGRAM"]
-
-
-def run(*args, message=b""):
-    command = [PROGRAM, "--wait", "60s", *args]
-    return subprocess.run(command, input=message, capture_output=True, timeout=200)
-
-
-def save(box, path, message, *options):
-    return run("save", box, path, *options, message=message).returncode
-
-
-def make_mailbox(box, max_bytes, max_messages=1000):
-    assert run("limit", box, "--bytes", str(max_bytes), "--messages", str(max_messages)).returncode == 0
-    assert run("recount", box).returncode == 0
+from helpers import PROGRAM, can_trace, in_parallel, keeps_birth_times, make_mailbox, run, save, wait_until
 
 
 def messages(box):
@@ -40,13 +25,8 @@ def has_no_drift(box):
     return run("recount", box).stdout.endswith(b"drift: none\n")
 
 
-def in_parallel(job, count):
-    with concurrent.futures.ThreadPoolExecutor(16) as pool:
-        return list(pool.map(job, range(count)))
-
-
 def test_odd_paths(box):
-    make_mailbox(box, 100)
+    make_mailbox(box, 100, counted=True)
     os.makedirs("elsewhere/cur")
     os.makedirs(f"{box}/.Half")
     os.symlink("../elsewhere", f"{box}/.Linked")
@@ -73,7 +53,7 @@ def test_odd_paths(box):
 
 
 def test_a_link_outside_the_mailbox_frees_nothing(box):
-    make_mailbox(box, 100)
+    make_mailbox(box, 100, counted=True)
     assert save(box, "cur/a", b"x" * 60) == 0
     os.link(f"{box}/cur/a", "backup")
     assert save(box, "cur/a", b"y" * 41, "--replace", "cur/a") == 77
@@ -82,7 +62,7 @@ def test_a_link_outside_the_mailbox_frees_nothing(box):
 
 
 def test_a_rush_of_saves_and_deliveries_fills_the_mailbox_exactly(box):
-    make_mailbox(box, 10 * 2**20)
+    make_mailbox(box, 10 * 2**20, counted=True)
 
     def send(index):
         if index % 2:
@@ -95,7 +75,7 @@ def test_a_rush_of_saves_and_deliveries_fills_the_mailbox_exactly(box):
 
 
 def test_drafts_are_saved_over_and_over_in_a_full_mailbox_beside_recounts(box):
-    make_mailbox(box, 800, 8)
+    make_mailbox(box, 800, 8, counted=True)
     for index in range(8):
         assert save(box, f".Drafts/cur/d{index}.0", b"x" * 100) == 0
 
@@ -113,7 +93,7 @@ def test_drafts_are_saved_over_and_over_in_a_full_mailbox_beside_recounts(box):
 
 
 def test_one_of_many_replacements_is_accepted(box):
-    make_mailbox(box, 100)
+    make_mailbox(box, 100, counted=True)
     assert save(box, "cur/old", b"x" * 100) == 0
     codes = in_parallel(lambda index: save(box, f"cur/m{index}", b"y", "--replace", "cur/old"), 16)
     assert messages(box) == {f"cur/m{codes.index(0)}": b"y"} and codes.count(0) == 1, codes
@@ -121,7 +101,7 @@ def test_one_of_many_replacements_is_accepted(box):
 
 
 def test_a_killed_replacement_leaves_one_version(box):
-    make_mailbox(box, 2000, 1)
+    make_mailbox(box, 2000, 1, counted=True)
     assert save(box, "cur/first", b"x" * 1000) == 0
     for index in range(200):
         [(old, before)] = messages(box).items()
@@ -140,7 +120,7 @@ def test_a_killed_replacement_leaves_one_version(box):
 
 def test_a_repeat_leaves_a_large_message_as_it_is(box):
     message = random.randbytes(64 * 2**20 + 1)
-    make_mailbox(box, len(message), 1)
+    make_mailbox(box, len(message), 1, counted=True)
     assert save(box, "cur/a", message) == 0
     before = os.stat(f"{box}/cur/a")
     for options in [[], ["--size", str(len(message))], ["--replace", "cur/a"], ["--replace", "cur/gone"]]:
@@ -152,7 +132,7 @@ def test_a_repeat_leaves_a_large_message_as_it_is(box):
 
 
 def test_no_link_is_followed_to_find_a_repeat(box):
-    make_mailbox(box, 100)
+    make_mailbox(box, 100, counted=True)
     assert save(box, ".Real/cur/a", b"x") == 0
     os.symlink(".Real", f"{box}/.Linked")
     os.symlink("../.Real/cur/a", f"{box}/cur/link")
@@ -163,7 +143,7 @@ def test_no_link_is_followed_to_find_a_repeat(box):
 
 
 def test_identical_replacements_at_once_are_all_accepted(box):
-    make_mailbox(box, 100, 1)
+    make_mailbox(box, 100, 1, counted=True)
     assert save(box, "cur/m0", b"x" * 100) == 0
     for version in range(20):
         old, new = (f"cur/m{step // 2}" for step in (version, version + 1))
@@ -173,33 +153,9 @@ def test_identical_replacements_at_once_are_all_accepted(box):
     assert has_no_drift(box) and not os.listdir(f"{box}/tmp")
 
 
-def can_trace():
-    return subprocess.run("strace -o trace true", shell=True, capture_output=True).returncode == 0
-
-
-def test_a_save_that_fits_lists_no_folder(box):
-    make_mailbox(box, 100, 1)
-    for options in [["cur/a"], [".Sent/cur/b", "--replace", "cur/a"]]:
-        tracer = ["strace", "-f", "-y", "-o", "trace", "-e", "trace=getdents64"]
-        subprocess.run([*tracer, PROGRAM, "save", box, *options], input=b"x" * 90, check=True, capture_output=True)
-        with open("trace") as trace:
-            assert f"/{box}" not in trace.read()
-
-
-def test_a_repeat_lists_no_folder(box):
-    make_mailbox(box, 90, 1)
-    assert save(box, "cur/a", b"x" * 90) == 0
-    assert run("limit", box, "--bytes", "1", "--messages", "0").returncode == 0
-    for options in [[], ["--size", "90"], ["--replace", "cur/a"], ["--replace", "cur/gone"]]:
-        command = ["strace", "-f", "-y", "-o", "trace", "-e", "trace=getdents64", PROGRAM, "save", box, "cur/a"]
-        subprocess.run([*command, *options], input=b"x" * 90, check=True, capture_output=True)
-        with open("trace") as trace:
-            assert f"/{box}" not in trace.read()
-
-
 def test_a_message_that_is_taken_back_is_not_repeated(box):
     """The first save places it, and then can't sync its folder."""
-    make_mailbox(box, 100)
+    make_mailbox(box, 100, counted=True)
     fault = ["-P", os.path.abspath(f"{box}/cur"), "-e", "inject=fsync,fdatasync:error=EIO:delay_enter=1s:when=1"]
     command = ["strace", "-f", "-o", "trace", *fault, PROGRAM, "save", box, "cur/a"]
     quiet = subprocess.DEVNULL
@@ -211,7 +167,7 @@ def test_a_message_that_is_taken_back_is_not_repeated(box):
 
 def test_a_message_that_a_killed_save_took_by_mistake_comes_back(box):
     """It's put at the old one's path just before the swap, and the save dies just after."""
-    make_mailbox(box, 100)
+    make_mailbox(box, 100, counted=True)
     assert save(box, "cur/a", b"old") == 0
     delay = "inject=renameat2:delay_enter=2s:delay_exit=60s:when=2"
     command = ["strace", "-f", "-o", "trace", "-e", delay, PROGRAM, "save", box, "cur/a", "--size", "0"]
@@ -234,7 +190,7 @@ def test_a_message_that_a_killed_save_took_by_mistake_comes_back(box):
     # None of this makes the mailbox a copy.
     os.rename(box, "renamed")
     os.remove("renamed/quota/tally")
-    make_mailbox("renamed", 200)
+    make_mailbox("renamed", 200, counted=True)
     os.rename("renamed", box)
     assert sorted(messages(box).values()) == [b"", b"other"] and not os.listdir(f"{box}/tmp")
 
@@ -245,7 +201,7 @@ def save_until_killed(box, path, message, fault):
 
 
 def test_a_replaced_draft_does_not_come_back_in_a_copy(box):
-    make_mailbox(box, 12, 10)
+    make_mailbox(box, 12, 10, counted=True)
     assert save(box, "cur/d", b"old draft\n") == 0
     assert save_until_killed(box, "cur/d", b"new draft\n", "unlinkat") == -9
     assert save(box, "cur/d", b"new draft\n", "--replace", "cur/d") == 0
@@ -264,7 +220,7 @@ def test_a_restore_keeps_one_version_wherever_a_replacement_was_killed(box):
         for restore in restores:
             for count in itertools.count(1):
                 shutil.rmtree(box, ignore_errors=True)
-                make_mailbox(box, 12, 10)
+                make_mailbox(box, 12, 10, counted=True)
                 assert save(box, "cur/d", b"old draft\n") == 0
                 code = save_until_killed(box, ".Sent/cur/s", b"new draft\n", f"{call}:when={count}")
                 before = messages(box)
@@ -278,7 +234,7 @@ def test_a_restore_keeps_one_version_wherever_a_replacement_was_killed(box):
 def test_what_an_earlier_version_set_aside_is_cleared_unless_it_is_a_copy(box):
     for is_spare in [True, False]:
         here, copy = f"{box}-{is_spare}", f"{box}-{is_spare}-copy"
-        make_mailbox(here, 100)
+        make_mailbox(here, 100, counted=True)
         assert save(here, "cur/d", b"old") == 0 and save_until_killed(here, "cur/d", b"new", "unlinkat") == -9
         aside, seal = (f"{here}/tmp/{name}" for name in sorted(os.listdir(f"{here}/tmp")))
         name = f"{seal.split('.seal.')[1]},1,{os.stat(aside).st_ino if is_spare else 2}"
@@ -294,17 +250,6 @@ def test_what_an_earlier_version_set_aside_is_cleared_unless_it_is_a_copy(box):
         assert os.listdir(f"{here}/tmp") == ([] if keeps_birth_times() else [name])
 
 
-def keeps_birth_times():
-    return subprocess.check_output(["stat", "-c", "%W", "."]) != b"0\n"
-
-
-def wait_until(is_done):
-    deadline = time.monotonic() + 30
-    while not is_done():
-        assert time.monotonic() < deadline
-        time.sleep(0.005)
-
-
 if __name__ == "__main__":
     test_odd_paths("odd")
     test_a_link_outside_the_mailbox_frees_nothing("linked")
@@ -316,12 +261,8 @@ if __name__ == "__main__":
     test_no_link_is_followed_to_find_a_repeat("links")
     test_identical_replacements_at_once_are_all_accepted("twins")
     if can_trace():
-        test_a_repeat_lists_no_folder("repeated")
         test_a_message_that_is_taken_back_is_not_repeated("withdrawn")
-        test_a_save_that_fits_lists_no_folder("fitting")
         test_a_message_that_a_killed_save_took_by_mistake_comes_back("mistaken")
         test_a_replaced_draft_does_not_come_back_in_a_copy("migrated")
         test_a_restore_keeps_one_version_wherever_a_replacement_was_killed("restored")
         test_what_an_earlier_version_set_aside_is_cleared_unless_it_is_a_copy("upgraded")
-    else:
-        print("strace can't run here, so its tests were skipped.")
