@@ -1,10 +1,31 @@
 # mailquota
 
-Keeps a Maildir++ mailbox within a byte limit and a message limit while deliveries, saves, deletions,
-moves and a recount run together, without scanning the folders for every message. It needs Linux and a
-local disk. Run it as the mailbox's owner.
+mailquota keeps a Maildir++ mailbox within a byte limit and a message limit. A mail server runs it to
+deliver a message, and a webmail runs it to save or delete one. Many of them can run at once, and each
+delivery or save is answered with accept, try later or over quota. It needs Linux and a local disk.
 
-Build it with `stet release -o out/mailquota`, and put `out` on your PATH.
+So that it needn't scan the folders for every message, it keeps a *tally*, which is a file that says how
+much is stored and how much is reserved for messages on their way in. The tally can go wrong if a command
+crashes, or if another program adds or removes mail. A *recount* counts the folders and corrects the tally
+while the other commands keep working. The difference that it finds is the *drift*, and it gives the
+reasons for that.
+
+## What you can rely on
+
+- Deliveries and saves together never take a mailbox over a limit, or further over one, even if some of
+  them crash. Mail that another program adds isn't charged until the next recount.
+- Mail is bounced only if a count of the folders shows that it doesn't fit. Doubt means try later.
+- An accepted message is on the disk, whole, even after a power cut.
+- A message that's moved between folders during a recount is counted exactly once.
+- A replacement leaves one whole version of the message, and harms no other message.
+
+These have the exceptions under [Limits](#limits). Each is tested, and parts of each are
+[proved](#whats-proved).
+
+## Try it
+
+Build it with `stet release -o out/mailquota`, and put `out` on your PATH. Run it as the mailbox's owner.
+This example starts in an empty folder. The name of the delivered message is different each time.
 
     $ mailquota limit box --bytes 20 --messages 100
     $ echo 'Subject: hello' | mailquota deliver box
@@ -27,297 +48,140 @@ Build it with `stet release -o out/mailquota`, and put `out` on your PATH.
 
 | Exit code | Meaning |
 |-|-|
-| 0 | Accept, or done |
-| 75 | Try later. This is every failure that the program can catch, and for `deliver` even a wrong command line |
-| 77 | Over quota |
-| 73 | `save` was given a path that something else has, or where a message wouldn't be counted |
-| 66 | `delete` or `save --replace` found no such message |
-| 2 | A wrong command line for any other command |
-| 102 | It ran out of memory or threads, and couldn't answer 75: see below |
+| 0 | The message was accepted, or the command is done. |
+| 75 | Try later. This is every failure that it can catch, and for `deliver` even a wrong command line. |
+| 77 | The message is over quota. |
+| 73 | `save` was given a path that something else has, or where a message wouldn't be counted. |
+| 66 | `delete` or `save --replace` found no such message. |
+| 2 | The command line is wrong, for any command but `deliver`. |
+| 102 | It ran out of memory or threads. Take this, or death by a signal, for try later. |
 
-`deliver --size BYTES` answers before it reads a message that doesn't fit, and notices one that was
-cut short. `--wait TIME` sets how long to wait for each lock, which is 10s by default. There's no
-command to move a message: any program may just rename it.
-
-`deliver` and `save` make the folders that they need, as after a restore that drops empty ones. A mailbox
-that's missing or has no limits gets try later, and nothing is made.
+With `--size BYTES`, a delivery or a save answers before it reads a message that doesn't fit, and notices
+one that was cut short. `--wait TIME` sets how long to wait for each lock, which is 10s by default. There's
+no command to move a message, since any program may just rename it.
 
 ## Setting up a mail server
 
-Have it run this:
+Have the server run this, with the message on standard input:
 
     sh -c 'trap "exit 75" EXIT; mailquota deliver "$@"; c=$?; case $c in 0|77) trap - EXIT; exit $c; esac' sh /var/mail/ann
 
-It turns every exit code but 0 and 77 into 75, even if the shell can't start the program. **Without it, a
-busy server can bounce mail that fits.** mailquota can't choose its exit code when it's too short of memory
-or threads to get started, as under `ulimit -v 65536`. Stet's runtime then ends it with 102. Nor can it when
-a signal kills it. Callers of the other commands should take such an ending for try later too.
+It turns every exit code but 0 and 77 into 75. **Without it, a busy server can bounce mail that fits,**
+since mailquota can't choose its exit code when it's killed or can't get started.
 
-**Give the mailbox's full path.** A bare name such as `-h` or `--help` is read as an option. That exits
-with 0, which the server takes for accept, and the mail is lost.
+**Give the mailbox's full path.** A bare name such as `-h` is read as an option. That exits with 0, which
+the server takes for accept, and the mail is lost.
 
 ## Saving drafts and sent mail
 
-`save MAILBOX PATH` stores standard input at PATH, within the same quota and with the same answers,
-`--size` and `--wait` as `deliver`. It makes a missing folder, and never overwrites what's at PATH.
+`save MAILBOX PATH` stores standard input at PATH, within the same quota as `deliver`. It makes a missing
+folder, and never overwrites what's at PATH.
 
-With `--replace OLD`, the new message takes the place of OLD, which may be at PATH or in any folder.
+With `--replace OLD`, the new message takes the place of OLD, which may be at PATH or in any folder. It's
+judged as if OLD had been deleted, so one that's no larger is accepted even over the limits. But an OLD
+with another hard link frees nothing. After 73, 66 or 77, no message has changed. After try later or a
+crash, either version may be left, and the new one may be at OLD.
 
-- It's judged as if OLD had been deleted. One that's no larger is accepted even over the limits.
-- An OLD with another hard link frees nothing. One that the tally hasn't counted frees nothing until a
-  recount, which the save starts if it needs that room.
-- If OLD is moved, deleted or replaced before the new one is placed, the answer is 66, unless the save
-  is then a repeat.
-- After try later, a kill or a power cut, either version may be left, and the new one may be at OLD.
-- The disk has to be able to swap two names, as ext4, XFS, Btrfs and tmpfs can.
+**Give `--size` whenever you can.** Without it, input that's cut short can't be told from a whole message,
+and replaces OLD. Only an empty replacement is noticed, and gets try later.
 
-At the start, 73 comes before 66, and both before the quota's answer. After any of 73, 66 and 77, no
-message has changed.
+If you don't know how a save ended, send it again. It's a *repeat* if the message at PATH has exactly the
+bytes of the input. A repeat is accepted even over the limits, and isn't charged again. It gets 73 while
+another message is still at OLD, since there would be two versions.
 
-**Give `--size` whenever you can.** Without it, input that's cut short, as when the webmail dies, can't
-be told from a whole message. It's accepted, and replaces OLD. Only an empty input is noticed: with
-`--replace` and no `--size`, it gets `try later: the input is empty`, changes no message and holds no room.
-That comes after 73, 66 and a repeat's accept, and before the quota's answer. `--size 0` saves an empty
-message.
+## Deleting and recounting
 
-**One case can leave two versions.** Linux can't replace a name only if it's still a given file, so a
-save swaps, looks at what it got, and swaps back if that's not OLD. Suppose that another program puts
-its own message at OLD just before the swap, and the save is killed just after. That message waits in
-`tmp` until the next recount puts it in the inbox. The new version stays at OLD, and if the old one was
-moved elsewhere, both remain.
+`delete` gives back at once just what the tally had charged for the message, even if that has been moved
+or renamed. If it can't tell what was charged, it still deletes the message, and the room comes back at the
+next recount.
 
-### Sending a save again
+You needn't run `recount` yourself. A delivery or a save starts one when the tally is missing, damaged or
+long, or when the room that a dead command reserved is in its way. It also does before it bounces a message,
+unless the folders haven't changed since the last one. But if a message would fit were it not for the room
+that running deliveries hold, it gets try later with no recount, even if the tally is too high.
 
-If you don't know how a save ended, send it again. It's a *repeat* if the message at PATH has exactly
-the bytes of its input, whoever put it there and even if it came while the input was read. The answer is
-`accept PATH`.
+A recount also removes the files that dead commands left in `tmp`. Their names begin with `.draft.`,
+`.aside.` or `.seal.`. It leaves other programs' files there, and doesn't count them.
 
-- The file stays as it is, and is synced. A repeat needs no room and isn't charged, so it's accepted
-  even over the limits. It does need disk space for a copy of its input in `tmp`.
-- With `--replace OLD`, it's accepted if OLD has gone, or is the very file that's at PATH. While another
-  message is at OLD, the answer is still 73, since there would be two versions.
-- If `--size` isn't the size of what's at PATH, a 73 comes before the input is read. Otherwise all of
-  the input is read first, and with `--size`, input of another length gets try later.
-- A symbolic link is never a repeat.
-- Only PATH is looked at. If the message has since been moved, it's an ordinary save.
+On one test machine, a delivery to a mailbox of a million messages took 3 ms. A recount of it took about
+5 s and 500 MB, and held up other deliveries for about 0.1 s.
 
-## What a deletion gives back
+## Limits
 
-Deleting a message that was delivered, saved or recounted gives back at once just what was charged for it,
-even if it has been moved, renamed or edited since. Deleting one that the tally never counted, such
-as another program's draft or copy, leaves the tally as it was.
+- A large mailbox stops taking mail if there's too little memory for its recount.
+- Stop deliveries before you swap a mailbox for a copy. One that's running can leave its message in the
+  old mailbox, or stall for minutes.
+- Run `recount` before you copy a mailbox. In a copy, a recount leaves a killed save's `.aside.` file in
+  `tmp` for you to look at, since it can't tell a spare version from a message that was taken by mistake.
+- Read standard error, since a long drift can block a command until you do. Don't show it to senders,
+  since it names messages.
+- With no `--size`, the quota doesn't bound what's written to `tmp`.
+- A `cur` that's a symbolic link isn't counted, so mail there can exceed the limits. So can a message
+  that's parked in `tmp` during a recount and then brought back.
+- A tally that has lost whole lines from its end, as in a partial restore, can be too low until the next
+  recount.
+- Mail that fits can be bounced after another program cuts a message shorter in place, or while it moves
+  one by copying.
+- An unreadable message can't be deleted or replaced, and an unreadable folder fails every recount.
+- `--replace` needs a disk that can swap two names, as ext4, XFS, Btrfs and tmpfs can.
+- Another program's move by link and unlink can undo an accepted replacement that comes between the two.
+- Two versions can be left if another program puts its own message at OLD just before a save swaps it out,
+  and the save is killed just after. The next recount puts that program's message in the inbox.
 
-Sometimes it can't be told whether a message was counted. It's deleted all the same, and its room
-comes back at the next recount. That's so when:
+## Earlier versions
 
-- The tally is missing or damaged.
-- The message was last counted by a recount, and `quota/index` is missing or damaged, or that recount
-  was stopped or ran out of disk space before writing it.
-- The message was last counted by a version of mailquota that kept no index.
-- The message replaced another, and its save was killed before confirming it.
-- The file's device or inode number has changed, as after a restore from a backup, or the clock was
-  set back between its creation and its count.
-- The disk keeps no birth times, or Linux is older than 5.8, and the file's size or modification time
-  has changed since it was charged.
-
-The next recount comes when you run `recount`, when a message doesn't seem to fit, when a delivery or a
-save that's no repeat finds the tally missing or damaged, or after 1,000 finished entries. So that room
-is always found before any mail is bounced.
-
-Run `recount` once on each mailbox after upgrading from a version with no index. Those credited every
-deletion, and may have left the tally too low.
-
-## What a recount does in `tmp`
-
-It removes the files of dead deliveries and saves. Their names begin with `.draft.`, `.aside.` or `.seal.`,
-which no message's can, so use `ls -A` to see them. A message that's parked in `tmp` stays there,
-uncounted, and so does any other program's file.
-
-A save that's killed can leave an `.aside.` file. That's a spare version, which is removed, or rarely a
-message that was taken by mistake, which goes in the inbox. **In a copy of the mailbox,** as after a
-migration or a restore, a recount can't tell which. It leaves the file in `tmp`, uncounted, for you to look
-at and remove. To avoid that, run `recount` before you copy.
-
-A copy is known by the empty `.seal.` file that's made just before. So an `.aside.` file also stays if its
-seal is lost, as a power cut could do on a disk that reorders changes to a folder, or if the seal's owner,
-mode or links change on a disk that keeps no birth times.
-
-Earlier versions gave a draft its message's name, which ends in `.mailquota`. Such a leftover can't be
-told from a parked message, so it stays too, until you remove it. What their saves set aside has inode
-numbers after that name. The first recount deals with it as with an `.aside.` file if the tally has that
-save, and the file's birth time shows that it's no copy. Otherwise it stays.
-
-## How it works
-
-- **A delivery** appends a reservation to `quota/tally`, syncs the message in `tmp`, renames it into
-  `new`, and appends a confirmation. It keeps its file locked, so a reservation whose file isn't
-  locked belongs to a dead process. That entry is doubtful, and stays charged until a recount.
-- **A save** does the same, with a rename that can't overwrite. **A replacement** reserves only what it
-  adds to OLD, which stays charged. It swaps its file with OLD in one step, checks that it got the right
-  one, and renames the new one to PATH. Then it confirms that, and removes and credits the old one.
-- **A repeat** compares its input with the file at PATH, and then takes the tally's lock to check that
-  the file is still there, since a save that can't sync its message takes it back.
-- **A deletion** looks up the file's charge in the tally and in `quota/index`, removes the message,
-  and then appends a credit. It knows a file by its inode and its birth time, and not by its name.
-- **A recount** lists the folders while inotify reports what changes, and locks the tally only for
-  the last few changes. Then it writes the index of the files that it counted. Commands start one
-  themselves when the tally is missing, damaged or long, or when a message doesn't seem to fit.
-- **A bounce** needs a verified tally: one that was recounted under the same lock, or whose folders
-  haven't changed since it was.
-
-On one test machine, a delivery to a mailbox of a million messages took 3 ms. A recount of it took
-about 5 s and 500 MB, and held other deliveries up for about 0.1 s, or 0.3 s with 20,000 renames a
-second. Much faster renaming can make a recount give up with try later. A deletion took 5 ms, or up to
-about 0.2 s more while a recount wrote its 44 MB index. A save took about a tenth longer than a delivery,
-and a replacement about 40% longer. A repeat took about 60% as long as a save, or 1 to 3 s for 2 GB.
-
-An earlier version takes a tally that has a replacement in it for damaged, and recounts.
+- Run `recount` once on each mailbox after upgrading from a version that kept no `quota/index`. Those
+  credited every deletion, and may have left the tally too low.
+- Earlier versions left files in `tmp` whose names end in `.mailquota`. Those look like parked messages, so
+  they stay until you remove them. If such a name has inode numbers after it, a recount clears the file,
+  provided that the tally has its save and its birth time shows that it's no copy.
+- An earlier version takes a tally that has a replacement in it for damaged, and recounts.
 
 ## What's proved
 
-Each proof is about one process, and the answers that the system gave it. None is about two processes
-at once, or about what a crash leaves on the disk. So it's only tested that commands running together
-stay within the limits. The rules below share two more gaps:
+The compiler proves these for every input. Each proof is about one process, and the answers that the
+system gave it. The claims beside the code in `src/` have the exact terms.
 
-- The proofs say when a command may accept or refuse. It's only tested that it then gives that answer,
-  and not try later.
-- Where a rule says that "a folder" or "a file" was synced, it's only tested that it's the right one.
+- **Room.** A message is given room exactly when it fits beside all that an undamaged tally has as
+  stored or reserved. It's placed only while the tally holds that room. A replacement may count on OLD's
+  room, but only if OLD was found to have one link, and to be charged at its size. It needs no room if it's
+  no larger than that.
+- **Accept.** Unless it's a repeat, a message is accepted only after all of its input was written, and it
+  was synced and placed, and a folder was synced.
+- **Over quota.** A message is bounced only if it wouldn't fit even with no reservations, by a tally that
+  stores just what a recount found. Either that count was brought up to date under the same lock, or the
+  folders' change times still matched it. A bounced message is never placed.
+- **Failures.** A delivery that catches a failure answers try later. So does a save, unless it took PATH to
+  be taken or unusable, or OLD to be missing.
+- **Repeats.** A save is taken for a repeat only if its input was found equal to the file at PATH, and
+  that file looked unchanged afterwards. It has then placed and confirmed nothing.
+- **Deletions.** A deletion or a replacement credits only the charge that was found for its file, and only
+  after that file was removed and had no link left.
+- **Recounts.** A recount's total has each message once, however messages were moved meanwhile. This
+  assumes that the count was given every name, and every change in order, as `src/folders.stet` sets out.
+- **Drift.** A drift's reasons add up to it. None of it is left untraced unless the last recount's list of
+  messages can't be read. That the list adds up to that recount's total is checked whenever it's read.
+- **Speed.** A delivery or a save lists no folder unless the tally was missing, damaged or long, or had no
+  room for the message.
 
-Below, a *turn* is one holding of the tally's lock. A *sound* tally is one that's there and shows no
-damage. The *fingerprint* sums up when each folder last changed.
-
-**Deliveries**
-
-- A message is given room exactly when it fits beside all that a sound tally has as stored or reserved.
-  It's placed only while the tally holds that room and is within both limits, as they were read under
-  the lock.
-- The size that's judged, reserved and confirmed for a placed message is that of the bytes that were
-  written to its file. Those are all of the input, each piece once and in order.
-- Each entry changes the tally by exactly its own size, and leaves other reservations alone. A
-  replacement's reservation holds only what it adds to OLD. An entry is refused only if it can't follow
-  the earlier ones, as when it confirms what nobody reserved.
-- A delivery answers over quota only if it took the tally as verified, and the message wouldn't fit
-  even with no reservations. That message is never placed.
-- A tally is taken as verified only if it stores just what a recount found. Either that count was
-  brought up to date in the same turn, or the folders' fingerprint, taken in this turn, is the one that
-  was recorded with it. That the fingerprint changes with the folders is only tested.
-- A delivery answers accept only after the message was written, synced and renamed, and a folder was
-  synced. Once it has tried to place the message, it doesn't release the room. A delivery that fails
-  answers try later.
-- A delivery lists no folder unless it found the tally missing, damaged or long, or the message didn't
-  seem to fit.
-
-**Saves**
-
-- A message is given room and placed as a delivery's is, but may count on the room that OLD frees. One
-  that's no larger than what it frees needn't be within the limits.
-- A replacement counts on OLD's room only if OLD was found in that turn to have one link and to be
-  charged at its size. It's accepted on that basis only if OLD still had one link after the swap.
-- With no `--size`, an empty replacement is never given room, bounced or placed.
-- Unless it's a repeat, a save answers accept only after its message was written, synced and placed, and
-  a folder was synced. A replacement has also made its swap and checked for OLD's file, and it syncs a
-  folder before it moves the message on to PATH. That it uses the right names is only tested.
-- It answers over quota only on a tally that it took as verified, and after a recount if OLD's charge
-  was in doubt. It has then made no folder and placed nothing.
-- It answers 73 only if it took PATH to be taken or unusable, and 66 only if it took OLD to be missing.
-  A save that fails in any other way answers try later. That it judges PATH and OLD rightly is only
-  tested.
-- Outside a recount, it uses no rename that can overwrite, but for the swap. It removes files only
-  when it clears up after itself, and keeps one that it took from a folder unless it had marked that file
-  for removal. That it clears up only in `tmp`, and marks only OLD and the new version, is only tested.
-- It credits only the charge that was found for OLD, after removing OLD and finding no link to it left.
-- It lists no folder unless it found the tally missing, damaged or long, or the message didn't seem to
-  fit.
-
-**Repeats**
-
-- Two files are found equal exactly when they hold the same bytes, if neither changes meanwhile.
-- A save is taken for a repeat only after all of its input was written, and that file was found equal to
-  the one opened at PATH. In a turn after that, PATH still had the inode, size and times that were read
-  before the comparison. A file and a folder were synced.
-- A save that's taken for a repeat isn't refused, and has placed and confirmed nothing. That a save looks
-  for a repeat whenever it should, and refuses one whose OLD is still there, is only tested.
-- A save that's found to be a repeat before it asks for room adds nothing to the tally and lists no
-  folder. One that's found later has tried to release its room.
-
-**Recounts**
-
-A recount's *scan* looks up names and collects Linux's events. From those, its *census* works out what's
-in the folders. It has *settled* once no name is left to look up and no move is half seen.
-
-- A settled census has each message once, at its size, and no other, however messages were moved,
-  swapped, added or removed meanwhile. This assumes that it was given every name, and events that tell of
-  every change in order, as `src/folders.stet` sets out. That the scan does give it those is only tested.
-- If two files arrive at one name in a row, Linux may report only the first. The census allows for that
-  up to the recount's turn. One that's hidden during the turn is missed, as if it had come just after.
-- The census doesn't settle just after a file is seen to leave a folder, since it may yet arrive in
-  another. To wait out such moves, the scan reads that folder before it collects more events, and does
-  the same after looking names up. It goes no further if Linux says that it dropped any events.
-- A recount replaces the tally only with the total of a settled census that was brought up to date in
-  that turn. It drops a sound tally's reservation only if it took that delivery to have ended.
-- When it clears up `tmp`, it removes or moves only files there whose names no message can have. The one
-  exception is a file that it took for what an earlier version's save set aside. That it judges those
-  rightly is only tested.
-- A drift is what was found, less what the tally had stored or held for dead deliveries. Its reasons
-  add up to it, and none of it is left untraced unless the last recount's list of messages couldn't be
-  read. Which message and cause each reason names is only tested.
-
-**Deletions**
-
-- A deletion succeeds only if the message was removed and a folder was synced.
-- A credit comes only after the message was removed and a folder was synced, and only if the file then
-  had no other link.
-- A deletion credits only a charge that the tally or the index has for the device and inode of the file
-  that it opened. If the file's birth time is known, that's never the charge of a file that was last seen
-  to change before this one was made.
-- A charge that's found is credited once, and the tally then charges just that much less. The
-  exceptions are a file with another link, a step that fails, and a tally that has less than that.
-- No charge is found for a file whose latest entry is a credit. One is always found if that entry is
-  a confirmation, or if the file has no entry and the index gave one. Either has to be taken for the same
-  file, and not an earlier one with its inode.
-
-**The tally's file**
-
-- Any entry is appended as one line, whose text reads back as that entry. So does the first line, if
-  its ID and fingerprint are single words and the fingerprint isn't `-`. A reader that has got as far as
-  the writer accepts the next line's checksum. Reading a whole file, line after line, is only tested.
-
-## What's checked as it runs
-
-- The checksum of each line of the tally, the limits and the list of messages, and of each record of
-  the index that a lookup reads. A tally that has lost whole lines from its end still passes, and can
-  be too low until the next recount.
-- That each entry can follow the ones above it.
-- That the last recount's list of messages adds up to what that recount counted. The proof about a
-  drift's reasons rests on this.
+As it runs, it also checks the checksum of each line that it reads from the tally, and that each entry can
+follow the ones above it.
 
 ## What's only tested
 
-These are tested on a simulated machine, with kills, power cuts, disk faults and a second command at
-each file operation, and most of them with real processes too:
+No proof is about two processes at once, or about what a crash leaves on the disk. The tests cover those
+on a simulated machine, with kills, power cuts, disk faults and a second command at each file operation.
+Scripts try the built program on a real disk too, though with no power cuts. These are only tested:
 
-- That the locks keep processes apart, and tell a dead delivery from a running one.
-- That the right folders are synced, and that the tally never has less than the folders hold.
-- That a replacement leaves exactly one whole version, and harms no message that another program moves,
-  links or puts in its way. The one exception, above, takes such a race and a kill at once.
-- That sending a save again leaves one copy, wherever the first was stopped, and that identical saves at
-  once are charged once.
-- That a refused save changes no message and holds no room, and that an accepted one is no drift.
-- That a scan lists every folder, passes on every event and starts again when the folders change, so
-  that a whole recount is exact. That reading a folder waits out a rename there is assumed of Linux.
-- That a recount removes dead deliveries' files, and leaves other programs' hidden files.
-- That a recount of a copy adds no version to the folders, wherever a replacement was stopped.
-- That missing folders are made, and that a message that's accepted into one survives a power cut.
-- That the fingerprint changes whenever the folders do.
-- That the index gives just the files that were counted.
-- That a moved or edited file is taken for the same one, and a new one with an old one's inode isn't.
-  For this the simulated disk is made to reuse inodes and keep birth times. It reuses them only between
-  commands.
-- That a deletion with no credit gets no mail bounced that fits.
-- That a whole tally reads back as it was written, and that a torn or changed line is noticed.
-- That each drift is traced to the right message and cause, and printed.
+- Commands that run together stay within the limits, and tell a dead delivery from a running one.
+- A command that may accept or refuse does so, and doesn't just answer try later.
+- The right files and folders are synced, so that an accepted message survives a power cut.
+- A save judges PATH and OLD rightly, and a replacement leaves one whole version and harms no other message.
+- Sending a save again leaves one copy, wherever the first was stopped.
+- A recount lists every folder and hears of every change, and a change shows in the folders' change times.
+- A recount clears dead commands' files from `tmp`, and each drift names the right message and cause.
+- A moved file is taken for the same one, and a new file with an old one's inode isn't.
+- A whole tally reads back as it was written, and a torn or changed line is noticed.
+- The command line for mail servers exits only with 0, 75 or 77.
 
-These are tested only on a real disk: that new files are private, that symbolic links aren't followed,
-that a message that's being taken back isn't taken for a repeat, that a name that's too long is refused,
-that a recount finds an arrival that Linux has hidden, that the fingerprint tells apart two folders with
-the same change time, and that the command line for mail servers exits only with 0, 75 or 77.
+NOTES.md has the finer rules. To run the proofs and the tests, use `stet prove` and `stet test --scripts`.
